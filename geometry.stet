@@ -1,0 +1,16 @@
+// The values that the other modules share.
+
+// With 32 bits for a coordinate, a product of three differences is exact in an i128.
+pub data Point { x: i32, y: i32, z: i32 }
+
+pub data Triangle { a: Point, b: Point, c: Point }
+
+// The length of a cube's edge, in the mesh's units.
+pub type CubeSize = Int where 1 <= it <= 0x7fff_ffff
+
+// A cube's place along one axis. Cube n reaches from n * size to (n + 1) * size, and includes both.
+// The range covers every cube that a Point can touch.
+pub type Index = Int where -0x8000_0001 <= it <= 0x7fff_ffff
+
+// The cubes from first to last along one axis, including both.
+pub data Span { first: Index, last: Index } where first <= last

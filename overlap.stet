@@ -1,0 +1,128 @@
+// Finds the cubes that a triangle touches.
+//
+// A triangle misses a cube exactly when their shadows on one of 13 axes lie apart. Those are the
+// grid's three axes, the triangle's normal, and each edge crossed with each of the grid's axes.
+// That holds for a triangle with no area too, since an axis of length zero separates nothing.
+//
+// Along a line of cubes, those that one axis doesn't separate are consecutive. So rather than try
+// each cube, this solves for the ends of that span, and a tall wall costs no more than a low one.
+import arrays
+import ./geometry { CubeSize, Index, Point, Span, Triangle }
+
+// A triangle that's ready to be tested against cubes of one size.
+pub type Outline {
+  size: CubeSize,
+  // The cubes that touch the triangle's bounding box.
+  pub readonly xs: Span,
+  ys: Span,
+  zs: Span,
+  plane: Slab,
+  // The edges, as they're seen along each of the grid's axes.
+  along_x: [Slab; 3],
+  along_y: [Slab; 3],
+  along_z: [Slab; 3],
+}
+
+data Axis { x: i128, y: i128, z: i128 }
+
+// The axis fails to separate a cube from the triangle exactly when its dot product with the cube's
+// lowest corner is from low to high.
+data Slab { axis: Axis, low: i128, high: i128 }
+
+pub fn Outline.new(triangle: Triangle, size: CubeSize) -> Outline {
+  Triangle { a, b, c } = triangle
+  edges = [edge(a, b), edge(b, c), edge(c, a)]
+  Outline {
+    size,
+    xs: cubes_touching(a.x, b.x, c.x, size),
+    ys: cubes_touching(a.y, b.y, c.y, size),
+    zs: cubes_touching(a.z, b.z, c.z, size),
+    plane: Slab(cross(edges[0], edges[1]), triangle, size),
+    along_x: arrays.map(edges, e => Slab(Axis { x: 0, y: e.z, z: -e.y }, triangle, size)),
+    along_y: arrays.map(edges, e => Slab(Axis { x: -e.z, y: 0, z: e.x }, triangle, size)),
+    along_z: arrays.map(edges, e => Slab(Axis { x: e.y, y: -e.x, z: 0 }, triangle, size)),
+  }
+}
+
+// Calls visit with the y of each column at this x that the triangle touches, and with the cubes
+// that it touches there.
+pub fn Outline.each_column(self, x: Index, visit: fn(Index, Span)) {
+  ys = @columns_at(x) else return
+  for y in ys.first..=ys.last {
+    if @cubes_at(x, y) is some(zs) { visit(y, zs) }
+  }
+}
+
+// The columns at this x that no level axis separates from the triangle.
+fn Outline.columns_at(self, x: Index) -> Span? {
+  if not @xs.first <= x <= @xs.last { return none }
+  var ys = @ys
+  for slab in @along_z {
+    ys = try slab.narrow(ys, slab.axis.x * (x * @size), slab.axis.y * @size)
+  }
+
+  ys
+}
+
+// The cubes of one of those columns that no other axis separates from it.
+fn Outline.cubes_at(self, x: Index, y: Index) -> Span? {
+  // The plane goes first, since it usually leaves the edges nothing to cut.
+  var zs = try @plane.narrow_column(@zs, x, y, @size)
+  for slab in @along_x { zs = try slab.narrow_column(zs, x, y, @size) }
+  for slab in @along_y { zs = try slab.narrow_column(zs, x, y, @size) }
+  zs
+}
+
+// The cubes along one axis that touch the stretch from the least of three numbers to the greatest.
+fn cubes_touching(a: i32, b: i32, c: i32, size: CubeSize) -> Span {
+  Span {
+    first: (Int(min(a, min(b, c))) - 1).floor_div(size),
+    last: Int(max(a, max(b, c))).floor_div(size),
+  }
+}
+
+fn Slab.new(axis: Axis, triangle: Triangle, size: CubeSize) -> Slab {
+  a = dot(axis, triangle.a)
+  b = dot(axis, triangle.b)
+  c = dot(axis, triangle.c)
+
+  // How far a cube's shadow reaches on each side of its lowest corner's.
+  ahead = (max(axis.x, 0) + max(axis.y, 0) + max(axis.z, 0)) * size
+  behind = (min(axis.x, 0) + min(axis.y, 0) + min(axis.z, 0)) * size
+  Slab { axis, low: min(a, min(b, c)) - ahead, high: max(a, max(b, c)) - behind }
+}
+
+fn Slab.narrow_column(self, zs: Span, x: Index, y: Index, size: CubeSize) -> Span? {
+  @narrow(zs, @axis.x * (x * size) + @axis.y * (y * size), @axis.z * size)
+}
+
+// Keeps each n of the span for which start + step * n is in the slab.
+fn Slab.narrow(self, span: Span, start: i128, step: i128) -> Span? {
+  if step >= 0 {
+    multiples_between(span, step, @low - start, @high - start)
+  } else {
+    multiples_between(span, -step, start - @high, start - @low)
+  }
+}
+
+// Keeps each n of the span for which step * n is from low to high. It only divides to move an end.
+fn multiples_between(span: Span, step: i128, low: i128, high: i128) -> Span? {
+  require step >= 0
+
+  least = step * span.first
+  most = step * span.last
+  if most < low or least > high { return none }
+  first = if least < low { Int((low - 1).floor_div(step)) + 1 } else { span.first }
+  last = if most > high { Int(high.floor_div(step)) } else { span.last }
+  if first <= last { Span { first, last } } else { none }
+}
+
+fn edge(from: Point, to: Point) -> Axis {
+  Axis { x: Int(to.x) - from.x, y: Int(to.y) - from.y, z: Int(to.z) - from.z }
+}
+
+fn cross(u: Axis, v: Axis) -> Axis {
+  Axis { x: u.y * v.z - u.z * v.y, y: u.z * v.x - u.x * v.z, z: u.x * v.y - u.y * v.x }
+}
+
+fn dot(axis: Axis, point: Point) -> i128 { axis.x * point.x + axis.y * point.y + axis.z * point.z }
