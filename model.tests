@@ -32,3 +32,20 @@ pub fn touches(triangle: Triangle, size: Int, x: Int, y: Int, z: Int) -> Bool {
     divisor > 0 and limits.all(limit => limit.u * u + limit.v * v <= limit.most * divisor)
   }))
 }
+
+// The sign with which the ray down a column crosses a triangle whose coordinates are under 1,000.
+//
+// It has no rule for ties. Instead it magnifies the triangle, and really moves the ray a little
+// toward +y and far less toward +x, after which the ray can't meet an edge.
+pub fn crossing(triangle: Triangle, size: Int, x: Int, y: Int) -> Int {
+  scale = 100_000_000
+  ray_x = (2 * x + 1) * size * (scale / 2) + 1
+  ray_y = (2 * y + 1) * size * (scale / 2) + 10_000
+  Triangle { a, b, c } = triangle
+  sides = [(a, b), (b, c), (c, a)].map(((from, to)) => {
+    (Int(to.x) - from.x) * (ray_y - scale * from.y)
+      - (Int(to.y) - from.y) * (ray_x - scale * from.x)
+  })
+
+  if sides.all(side => side > 0) { 1 } else if sides.all(side => side < 0) { -1 } else { 0 }
+}
