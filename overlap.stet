@@ -29,12 +29,17 @@ data Axis { x: i128, y: i128, z: i128 }
 // lowest corner is from low to high.
 data Slab { axis: Axis, low: i128, high: i128 }
 
+// The values of x at which a triangle touches any cubes.
+pub fn rows(triangle: Triangle, size: CubeSize) -> Span {
+  cubes_touching(triangle.a.x, triangle.b.x, triangle.c.x, size)
+}
+
 pub fn Outline.new(triangle: Triangle, size: CubeSize) -> Outline {
   Triangle { a, b, c } = triangle
   edges = [edge(a, b), edge(b, c), edge(c, a)]
   Outline {
     size,
-    xs: cubes_touching(a.x, b.x, c.x, size),
+    xs: rows(triangle, size),
     ys: cubes_touching(a.y, b.y, c.y, size),
     zs: cubes_touching(a.z, b.z, c.z, size),
     plane: Slab(cross(edges[0], edges[1]), triangle, size),

@@ -1,5 +1,6 @@
 // Shapes for the tests.
 import ./geometry { Point, Triangle }
+import ./voxels { Mesh }
 
 // Coordinates are few, so that vertices often coincide, line up, or lie on a grid plane or a ray.
 pub type Small = i32 where -5 <= it <= 5
@@ -11,3 +12,37 @@ pub fn SmallPoint.point(self) -> Point { Point { x: @x, y: @y, z: @z } }
 pub fn at(x: i32, y: i32, z: i32) -> Point { Point { x, y, z } }
 
 pub fn triangle(a: Point, b: Point, c: Point) -> Triangle { Triangle { a, b, c } }
+
+// A closed box that faces outward. Its last two faces are its lid.
+pub fn box(low: Point, high: Point) -> Mesh {
+  vertices = List.filled_by(
+    8,
+    i => at(
+      if i % 2 == 0 { low.x } else { high.x },
+      if i / 2 % 2 == 0 { low.y } else { high.y },
+      if i / 4 == 0 { low.z } else { high.z },
+    ),
+  )
+
+  sides = [[0, 2, 3, 1], [0, 1, 5, 4], [1, 3, 7, 5], [3, 2, 6, 7], [2, 0, 4, 6], [4, 5, 7, 6]]
+  var faces = List<[Int; 3]>()
+  for [a, b, c, d] in sides { faces.extend([[a, b, c], [a, c, d]]) }
+  Mesh { vertices, faces }
+}
+
+pub fn cube(low: i32, high: i32) -> Mesh { box(at(low, low, low), at(high, high, high)) }
+
+pub fn inside_out(mesh: Mesh) -> Mesh {
+  Mesh { vertices: mesh.vertices, faces: mesh.faces.map(([a, b, c]) => [a, c, b]) }
+}
+
+pub fn joined(parts: [Mesh]) -> Mesh {
+  var mesh = Mesh { vertices: [], faces: [] }
+  for part in parts {
+    offset = mesh.vertices.size
+    mesh.vertices.extend(part.vertices)
+    for [a, b, c] in part.faces { mesh.faces.push([a + offset, b + offset, c + offset]) }
+  }
+
+  mesh
+}
