@@ -1,5 +1,5 @@
 // Slow, plain answers for the tests to compare with. They call none of the package's code.
-import ./geometry { Triangle }
+import ./geometry { Point, Triangle }
 
 // The condition that u * self.u + v * self.v <= self.most.
 data Limit { u: i128, v: i128, most: i128 }
@@ -49,3 +49,45 @@ pub fn crossing(triangle: Triangle, size: Int, x: Int, y: Int) -> Int {
 
   if sides.all(side => side > 0) { 1 } else if sides.all(side => side < 0) { -1 } else { 0 }
 }
+
+// Six times the volume of a tetrahedron. It's positive if a, b and c go counterclockwise as they're
+// seen from d.
+pub fn six_volumes(a: Point, b: Point, c: Point, d: Point) -> i128 {
+  [u, v, w] = [offset(a, b), offset(a, c), offset(a, d)]
+  u[0] * (v[1] * w[2] - v[2] * w[1])
+    - u[1] * (v[0] * w[2] - v[2] * w[0])
+    + u[2] * (v[0] * w[1] - v[1] * w[0])
+}
+
+fn offset(a: Point, b: Point) -> [i128; 3] { [i128(b.x) - a.x, i128(b.y) - a.y, i128(b.z) - a.z] }
+
+// Whether a point is strictly inside a tetrahedron, decided with no ray.
+pub fn holds(corners: [Point; 4], point: Point) -> Bool {
+  [a, b, c, d] = corners
+  parts = [
+    six_volumes(point, b, c, d),
+    six_volumes(a, point, c, d),
+    six_volumes(a, b, point, d),
+    six_volumes(a, b, c, point),
+  ]
+
+  parts.all(part => part > 0) or parts.all(part => part < 0)
+}
+
+// The sum of the crossings above the middle of a cube that no triangle touches. The triangles'
+// coordinates have to be under 1,000.
+pub fn winding(triangles: [Triangle], size: Int, x: Int, y: Int, z: Int) -> Int {
+  middle = Point {
+    x: i32((2 * x + 1) * size),
+    y: i32((2 * y + 1) * size),
+    z: i32((2 * z + 1) * size),
+  }
+
+  triangles.sum(t => {
+    // The ray reaches a triangle that faces up if the cube is behind it, and otherwise in front.
+    sign = crossing(t, size, x, y)
+    if sign * six_volumes(doubled(t.a), doubled(t.b), doubled(t.c), middle) < 0 { sign } else { 0 }
+  })
+}
+
+fn doubled(point: Point) -> Point { Point { x: 2 * point.x, y: 2 * point.y, z: 2 * point.z } }

@@ -1,5 +1,7 @@
 // Shapes for the tests.
+import random
 import ./geometry { Point, Triangle }
+import ./model
 import ./voxels { Mesh }
 
 // Coordinates are few, so that vertices often coincide, line up, or lie on a grid plane or a ray.
@@ -45,4 +47,26 @@ pub fn joined(parts: [Mesh]) -> Mesh {
   }
 
   mesh
+}
+
+// A closed tetrahedron that faces outward, though it may be flat.
+pub fn tetrahedron(corners: [Point; 4]) -> Mesh {
+  [a, b, c, d] = corners
+  mesh = Mesh { vertices: [a, b, c, d], faces: [[0, 2, 1], [0, 1, 3], [1, 2, 3], [2, 0, 3]] }
+  if model.six_volumes(a, b, c, d) < 0 { inside_out(mesh) } else { mesh }
+}
+
+// Four corners within `reach` of the origin. Each is in the outer half of a different octant, so
+// that the tetrahedron has cubes inside it.
+pub fn fat_corners(edit rng: random.Rng, reach: Int) -> [Point; 4] {
+  var corners = [at(0, 0, 0); 4]
+  for i, (x, y, z) in [(1, 1, 1), (1, -1, -1), (-1, 1, -1), (-1, -1, 1)] {
+    corners[i] = at(
+      i32(x * (reach - rng.below(reach / 2))),
+      i32(y * (reach - rng.below(reach / 2))),
+      i32(z * (reach - rng.below(reach / 2))),
+    )
+  }
+
+  corners
 }
