@@ -12,6 +12,8 @@ pub type Kind = surface | interior
 // The cubes of the column at x and y, from z = bottom to z = top, including both.
 pub data Run { x: Index, y: Index, bottom: Index, top: Index, kind: Kind } where bottom <= top
 
+pub fn Run.length(self) -> Int { @top - @bottom + 1 }
+
 // The cubes that one triangle touches in the column at y, and how that column's ray crosses it.
 pub data Hit { y: Index, zs: Span, sign: Sign }
 

@@ -41,6 +41,9 @@ pub type Voxels {
   pub readonly unbalanced: List<Column>,
 }
 
+// These are in the mesh's units, cubed.
+pub data VolumeBounds { lower: i128, upper: i128 }
+
 // Finds a mesh's surface and interior cubes. The time and memory that it takes grow with the number
 // of columns that each triangle touches, and not with their height.
 pub fn voxelize(mesh: Mesh, cube_size: Int) -> Voxels fails Problem {
@@ -53,6 +56,34 @@ pub fn voxelize(mesh: Mesh, cube_size: Int) -> Voxels fails Problem {
 pub fn Voxels.kind_at(self, x: Int, y: Int, z: Int) -> Kind? {
   run = try @runs.get(@runs.partition_point(run => (run.x, run.y, run.top) < (x, y, z)))
   if run.x == x and run.y == y and run.bottom <= z { run.kind } else { none }
+}
+
+// The number of cubes of one kind.
+pub fn Voxels.count(self, kind: Kind) -> i128 {
+  @runs.sum(run => if run.kind == kind { run.length() } else { 0 })
+}
+
+// Bounds the volume that a closed mesh encloses. The lower bound is that of the interior cubes, and
+// the upper adds the surface cubes. Nothing says where the solid ends in a column that doesn't
+// balance, so the upper bound counts such a column at the whole height of the model.
+pub fn Voxels.volume(self) -> VolumeBounds {
+  cube = i128(@cube_size) * @cube_size * @cube_size
+  inside = @count(:interior)
+  VolumeBounds { lower: inside * cube, upper: (inside + @count(:surface) + @doubtful()) * cube }
+}
+
+// The empty cubes of the unbalanced columns, from the model's lowest cube to its highest.
+fn Voxels.doubtful(self) -> i128 {
+  if @unbalanced.is_empty() { return 0 }
+  unbalanced = Set.of(@unbalanced)
+  var bottom = Int.max_value(), top = Int.min_value(), marked = i128(0)
+  for run in @runs {
+    bottom = min(bottom, run.bottom)
+    top = max(top, run.top)
+    if unbalanced.has(Column { x: run.x, y: run.y }) { marked += run.length() }
+  }
+
+  i128(top - bottom + 1) * @unbalanced.size - marked
 }
 
 fn Mesh.triangles(self) -> List<Triangle> fails Problem {

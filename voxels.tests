@@ -1,4 +1,6 @@
-import ./shapes { at, box, cube, inside_out, joined }
+import random
+import ./model
+import ./shapes { at, box, cube, fat_corners, inside_out, joined, tetrahedron }
 
 // A column as text, from z = -1 up to z = 9: # is surface, o is interior and . is empty.
 fn Voxels.drawn(self, x: Int, y: Int) -> Text {
@@ -76,9 +78,36 @@ test "a tower of the greatest height has three runs down its middle" {
     == [(-0x8000_0001, -0x8000_0000), (-0x7fff_ffff, 0x7fff_fffd), (0x7fff_fffe, 0x7fff_ffff)]
 }
 
+test "a box's volume is between that of its interior and that of all its cubes" {
+  voxels = voxelize(cube(5, 45), 10)
+  expect voxels.count(:interior) == 27 and voxels.count(:surface) == 98
+  expect voxels.volume() == VolumeBounds { lower: 27_000, upper: 125_000 }
+}
+
+test "a box with no lid has no lower bound, and keeps its upper one" {
+  var mesh = cube(5, 45)
+  mesh.faces.truncate(10)
+  expect voxelize(mesh, 10).volume() == VolumeBounds { lower: 0, upper: 125_000 }
+}
+
+test "the volume of all of space is exact" {
+  volume = voxelize(cube(-0x8000_0000, 0x7fff_ffff), 0x7fff_ffff).volume()
+  width = i128(4 * 0x7fff_ffff)
+  expect volume.upper == width * width * width
+}
+
+test "a tetrahedron's true volume is within the bounds, at any scale" (seed: u64) {
+  var rng = random.new(seed)
+  size = [1, 2, 7, 0x0800_0000][rng.below(4)]
+  [a, b, c, d] = fat_corners(edit rng, 12 * size)
+  volume = voxelize(tetrahedron([a, b, c, d]), size).volume()
+  expect 0 < 6 * volume.lower <= model.six_volumes(a, b, c, d).abs() <= 6 * volume.upper
+}
+
 test "a mesh with no faces has no cubes" {
   voxels = voxelize(Mesh { vertices: [at(1, 2, 3)], faces: [] }, 1)
   expect voxels.runs.is_empty() and voxels.unbalanced.is_empty()
+  expect voxels.volume() == VolumeBounds { lower: 0, upper: 0 }
 }
 
 test "a cube size that's out of range is refused" {
