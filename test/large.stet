@@ -1,0 +1,66 @@
+// Runs large meshes through the package, checks what comes back, and prints how long each took.
+import math { pi, tau }
+import voxels { Mesh, Point }
+
+const radius = 1_000_000_000
+
+data Wrong { name: Text }
+
+fn coordinate(fraction: F64) -> i32 {
+  i32((fraction * F64(radius)).round().to_int() else panic("a fraction is from -1 to 1"))
+}
+
+// A globe of 4 * rings * rings faces. Those at the poles have no area.
+fn globe(rings: Int) -> Mesh {
+  var mesh = Mesh { vertices: [], faces: [] }
+  sectors = 2 * rings
+  for ring in 0..=rings {
+    down = pi * F64(ring) / F64(rings)
+    for sector in 0..sectors {
+      around = tau * F64(sector) / F64(sectors)
+      mesh.vertices.push(Point {
+        x: coordinate(down.sin() * around.cos()),
+        y: coordinate(down.sin() * around.sin()),
+        z: coordinate(down.cos()),
+      })
+
+      if ring < rings {
+        (a, b) = (ring * sectors + sector, ring * sectors + (sector + 1) % sectors)
+        mesh.faces.extend([[a, a + sectors, b + sectors], [a, b + sectors, b]])
+      }
+    }
+  }
+
+  mesh
+}
+
+// Six times the volume that a closed mesh encloses.
+fn six_volumes(mesh: Mesh) -> i128 {
+  mesh.faces.sum(face => {
+    (a, b, c) = (mesh.vertices[face[0]], mesh.vertices[face[1]], mesh.vertices[face[2]])
+    i128(a.x) * (Int(b.y) * c.z - Int(b.z) * c.y)
+      + i128(a.y) * (Int(b.z) * c.x - Int(b.x) * c.z)
+      + i128(a.z) * (Int(b.x) * c.y - Int(b.y) * c.x)
+  })
+}
+
+fn check(rings: Int, across: Int) {
+  mesh = globe(rings)
+  name = "{mesh.faces.size.with_commas()} faces, {across} cubes across"
+  start = Clock.monotonic()
+  solid = voxels.voxelize(mesh, 2 * radius / across)
+  Console.print("{name}: {solid.runs.size.with_commas()} runs in {Clock.monotonic() - start}")
+
+  // A globe's shell is about 9 / across of its volume, so the bounds have to be close as well.
+  volume = solid.volume()
+  exact = six_volumes(mesh)
+  is_bounded = 6 * volume.lower <= exact <= 6 * volume.upper
+  is_close = 6 * (volume.upper - volume.lower) * across <= 10 * exact
+  if not (solid.unbalanced.is_empty() and is_bounded and is_close) { fail Wrong { name } }
+}
+
+fn main() {
+  check(500, 128)
+  check(500, 1024)
+  check(8, 2048)
+}
