@@ -18,6 +18,14 @@ pub fn Ray.new(x: Index, y: Index, size: CubeSize) -> Ray {
 
 // A triangle faces the side from which its corners go counterclockwise, and the solid is behind it.
 pub fn Ray.crossing(self, triangle: Triangle) -> Sign {
+  claim never panics
+
+  // A ray that's clear of the edges crosses the triangle exactly when it's inside them.
+  claim if is_left_of_all(self, triangle.a, triangle.b, triangle.c) { result == 1 }
+  claim if is_left_of_all(self, triangle.a, triangle.c, triangle.b) { result == -1 }
+  claim if result == 1 { is_right_of_none(self, triangle.a, triangle.b, triangle.c) }
+  claim if result == -1 { is_right_of_none(self, triangle.a, triangle.c, triangle.b) }
+
   Triangle { a, b, c } = triangle
   @turn(a, b) + @turn(b, c) + @turn(c, a)
 }
@@ -33,4 +41,64 @@ fn Ray.is_passed_by(self, left: Point, right: Point) -> Bool {
   width = i128(right.x) - left.x
   rise = i128(right.y) - left.y
   width * (i128(@y) - 2 * i128(left.y)) >= rise * (i128(@x) - 2 * i128(left.x))
+}
+
+// It's positive if the ray is to the left of the line from p through q, as they're seen from above.
+spec fn side(ray: Ray, p: Point, q: Point) -> Int {
+  (q.x - p.x) * (ray.y - 2 * p.y) - (q.y - p.y) * (ray.x - 2 * p.x)
+}
+
+spec fn is_left_of_all(ray: Ray, a: Point, b: Point, c: Point) -> Bool {
+  side(ray, a, b) > 0 and side(ray, b, c) > 0 and side(ray, c, a) > 0
+}
+
+spec fn is_right_of_none(ray: Ray, a: Point, b: Point, c: Point) -> Bool {
+  side(ray, a, b) >= 0 and side(ray, b, c) >= 0 and side(ray, c, a) >= 0
+}
+
+// Cutting a triangle into three around any point changes no count, even for a ray that goes through
+// that point or along a cut. So a shared edge or vertex is counted just as the inside of a face is.
+pub proof fn a_shared_vertex_counts_once(ray: Ray, a: Point, b: Point, c: Point, hub: Point) {
+  claim ray.crossing(Triangle { a, b, c })
+    == ray.crossing(Triangle { a, b, c: hub })
+      + ray.crossing(Triangle { a: b, b: c, c: hub })
+      + ray.crossing(Triangle { a: c, b: a, c: hub })
+}
+
+// Two triangles that share an edge count the same as the two that share the other diagonal.
+pub proof fn a_shared_edge_counts_once(ray: Ray, a: Point, b: Point, c: Point, d: Point) {
+  claim ray.crossing(Triangle { a, b, c }) + ray.crossing(Triangle { a, b: c, c: d })
+    == ray.crossing(Triangle { a, b, c: d }) + ray.crossing(Triangle { a: b, b: c, c: d })
+}
+
+// A mesh is closed if each edge is walked as often one way as the other.
+pub spec fn is_closed(triangles: [Triangle]) -> Bool {
+  is_permutation(edges(triangles), reversed(edges(triangles)))
+}
+
+spec fn reversed(walks: [(Point, Point)]) -> [(Point, Point)] {
+  walks.map(edge => (edge.1, edge.0))
+}
+
+spec fn edges(triangles: [Triangle]) -> [(Point, Point)] {
+  triangles.flat_map(t => [(t.a, t.b), (t.b, t.c), (t.c, t.a)])
+}
+
+pub proof fn a_closed_mesh_balances(ray: Ray, triangles: [Triangle]) {
+  require is_closed(triangles)
+  claim triangles.sum(triangle => ray.crossing(triangle)) == 0
+
+  crossings_are_turns(ray, triangles)
+  reversing_negates(ray, edges(triangles))
+  permutation_sum(edges(triangles), reversed(edges(triangles)), edge => ray.turn(edge.0, edge.1))
+}
+
+proof fn crossings_are_turns(ray: Ray, triangles: [Triangle]) {
+  claim triangles.sum(triangle => ray.crossing(triangle))
+    == edges(triangles).sum(edge => ray.turn(edge.0, edge.1))
+}
+
+proof fn reversing_negates(ray: Ray, walks: [(Point, Point)]) {
+  claim reversed(walks).sum(edge => ray.turn(edge.0, edge.1))
+    == -walks.sum(edge => ray.turn(edge.0, edge.1))
 }

@@ -35,6 +35,11 @@ pub fn rows(triangle: Triangle, size: CubeSize) -> Span {
 }
 
 pub fn Outline.new(triangle: Triangle, size: CubeSize) -> Outline {
+  claim every x: Index, y: Index, z: Index {
+    (result.has_column(x, y) and result.has_cube(x, y, z))
+      == not is_separated(triangle, size, x, y, z)
+  }
+
   Triangle { a, b, c } = triangle
   edges = [edge(a, b), edge(b, c), edge(c, a)]
   Outline {
@@ -60,6 +65,8 @@ pub fn Outline.each_column(self, x: Index, visit: fn(Index, Span)) {
 
 // The columns at this x that no level axis separates from the triangle.
 fn Outline.columns_at(self, x: Index) -> Span? {
+  claim every y: Index { holds(result, y) == @has_column(x, y) }
+
   if not @xs.first <= x <= @xs.last { return none }
   var ys = @ys
   for slab in @along_z {
@@ -71,6 +78,8 @@ fn Outline.columns_at(self, x: Index) -> Span? {
 
 // The cubes of one of those columns that no other axis separates from it.
 fn Outline.cubes_at(self, x: Index, y: Index) -> Span? {
+  claim every z: Index { holds(result, z) == @has_cube(x, y, z) }
+
   // The plane goes first, since it usually leaves the edges nothing to cut.
   var zs = try @plane.narrow_column(@zs, x, y, @size)
   for slab in @along_x { zs = try slab.narrow_column(zs, x, y, @size) }
@@ -80,6 +89,10 @@ fn Outline.cubes_at(self, x: Index, y: Index) -> Span? {
 
 // The cubes along one axis that touch the stretch from the least of three numbers to the greatest.
 fn cubes_touching(a: i32, b: i32, c: i32, size: CubeSize) -> Span {
+  claim every n: Index {
+    holds(result, n) == not are_apart(a, b, c, n * size, (n + 1) * size)
+  }
+
   Span {
     first: (Int(min(a, min(b, c))) - 1).floor_div(size),
     last: Int(max(a, max(b, c))).floor_div(size),
@@ -87,6 +100,11 @@ fn cubes_touching(a: i32, b: i32, c: i32, size: CubeSize) -> Span {
 }
 
 fn Slab.new(axis: Axis, triangle: Triangle, size: CubeSize) -> Slab {
+  claim result.axis == axis
+  claim every x: Index, y: Index, z: Index {
+    result.has(x, y, z, size) == not separates(axis.x, axis.y, axis.z, triangle, size, x, y, z)
+  }
+
   a = dot(axis, triangle.a)
   b = dot(axis, triangle.b)
   c = dot(axis, triangle.c)
@@ -98,11 +116,17 @@ fn Slab.new(axis: Axis, triangle: Triangle, size: CubeSize) -> Slab {
 }
 
 fn Slab.narrow_column(self, zs: Span, x: Index, y: Index, size: CubeSize) -> Span? {
+  claim every z: Index { holds(result, z) == (holds(zs, z) and @has(x, y, z, size)) }
+
   @narrow(zs, @axis.x * (x * size) + @axis.y * (y * size), @axis.z * size)
 }
 
 // Keeps each n of the span for which start + step * n is in the slab.
 fn Slab.narrow(self, span: Span, start: i128, step: i128) -> Span? {
+  claim every n: Index {
+    holds(result, n) == (holds(span, n) and @low <= start + step * n <= @high)
+  }
+
   if step >= 0 {
     multiples_between(span, step, @low - start, @high - start)
   } else {
@@ -113,6 +137,9 @@ fn Slab.narrow(self, span: Span, start: i128, step: i128) -> Span? {
 // Keeps each n of the span for which step * n is from low to high. It only divides to move an end.
 fn multiples_between(span: Span, step: i128, low: i128, high: i128) -> Span? {
   require step >= 0
+  claim every n: Index {
+    holds(result, n) == (holds(span, n) and low <= step * n <= high)
+  }
 
   least = step * span.first
   most = step * span.last
@@ -131,3 +158,64 @@ fn cross(u: Axis, v: Axis) -> Axis {
 }
 
 fn dot(axis: Axis, point: Point) -> i128 { axis.x * point.x + axis.y * point.y + axis.z * point.z }
+
+// The claims above are written in terms of these definitions.
+
+spec fn holds(span: Span?, n: Int) -> Bool { span is some(s) and s.first <= n <= s.last }
+
+spec fn Slab.has(self, x: Int, y: Int, z: Int, size: Int) -> Bool {
+  @low <= (@axis.x * x + @axis.y * y + @axis.z * z) * size <= @high
+}
+
+spec fn Outline.has_column(self, x: Int, y: Int) -> Bool {
+  holds(@xs, x) and holds(@ys, y) and every slab in @along_z { slab.has(x, y, 0, @size) }
+}
+
+spec fn Outline.has_cube(self, x: Int, y: Int, z: Int) -> Bool {
+  holds(@zs, z)
+    and @plane.has(x, y, z, @size)
+    and (every slab in @along_x { slab.has(x, y, z, @size) })
+    and every slab in @along_y { slab.has(x, y, z, @size) }
+}
+
+spec fn are_apart(a: Int, b: Int, c: Int, low: Int, high: Int) -> Bool {
+  (a < low and b < low and c < low) or (a > high and b > high and c > high)
+}
+
+// Whether the shadows of a triangle and cube (x, y, z) on the axis (u, v, w) lie apart.
+spec fn separates(u: Int, v: Int, w: Int, t: Triangle, size: Int, x: Int, y: Int, z: Int) -> Bool {
+  are_apart(
+    u * t.a.x + v * t.a.y + w * t.a.z,
+    u * t.b.x + v * t.b.y + w * t.b.z,
+    u * t.c.x + v * t.c.y + w * t.c.z,
+    (u * x + v * y + w * z + min(u, 0) + min(v, 0) + min(w, 0)) * size,
+    (u * x + v * y + w * z + max(u, 0) + max(v, 0) + max(w, 0)) * size,
+  )
+}
+
+spec fn edge_separates(p: Point, q: Point, t: Triangle, size: Int, x: Int, y: Int, z: Int) -> Bool {
+  separates(0, q.z - p.z, p.y - q.y, t, size, x, y, z)
+    or separates(p.z - q.z, 0, q.x - p.x, t, size, x, y, z)
+    or separates(q.y - p.y, p.x - q.x, 0, t, size, x, y, z)
+}
+
+// Whether any of the 13 axes separates a triangle from cube (x, y, z).
+pub spec fn is_separated(t: Triangle, size: Int, x: Int, y: Int, z: Int) -> Bool {
+  Triangle { a, b, c } = t
+  separates(1, 0, 0, t, size, x, y, z)
+    or separates(0, 1, 0, t, size, x, y, z)
+    or separates(0, 0, 1, t, size, x, y, z)
+    or separates(
+      (b.y - a.y) * (c.z - b.z) - (b.z - a.z) * (c.y - b.y),
+      (b.z - a.z) * (c.x - b.x) - (b.x - a.x) * (c.z - b.z),
+      (b.x - a.x) * (c.y - b.y) - (b.y - a.y) * (c.x - b.x),
+      t,
+      size,
+      x,
+      y,
+      z,
+    )
+    or edge_separates(a, b, t, size, x, y, z)
+    or edge_separates(b, c, t, size, x, y, z)
+    or edge_separates(c, a, t, size, x, y, z)
+}
