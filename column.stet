@@ -22,14 +22,40 @@ pub fn balances(hits: [Hit]) -> Bool { hits.sum(hit => hit.sign) == 0 }
 
 // Adds a column's runs from the bottom up. Its hits have to be in the order of their lowest cubes.
 pub fn add_runs(edit runs: List<Run>, x: Index, y: Index, hits: [Hit]) {
+  proved require is_rising(hits)
+  spec start = old runs.size
+  claim runs.size >= start and runs[..start] == old runs
+  claim every run in runs[start..] { run.x == x and run.y == y }
+  claim is_compact(runs[start..])
+  claim every z: Index { has(runs[start..], z, :surface) == is_hit(hits, z) }
+  claim every z: Index { has(runs[start..], z, :interior) == is_enclosed(hits, z) }
+
   lowest = hits.first() else return
   is_filled = balances(hits)
   var bottom = lowest.zs.first, top = lowest.zs.last
 
   // The sum of the crossings that are above the hits passed so far, if the column balances.
   var winding = 0
-  for hit in hits {
+  proof winding_is_of_the_rest(hits, 0)
+  for at, hit in hits {
+    invariant winding == -hits[..at].sum(each => each.sign)
+    invariant every each in hits[..at] { each.zs.last <= top }
+    invariant every each in hits[at..] { bottom <= each.zs.first }
+    invariant every run in runs[start..] { run.top < bottom }
+    invariant every z: Index {
+      if bottom <= z <= top { is_hit(hits, z) }
+    }
+
+    invariant every z: Index {
+      has(runs[start..], z, :surface) == (z < bottom and is_hit(hits, z))
+    }
+
+    invariant every z: Index {
+      has(runs[start..], z, :interior) == (z < bottom and is_enclosed(hits, z))
+    }
+
     if hit.zs.first > top + 1 {
+      proof winding_is_of_the_rest(hits, at)
       runs.push(Run { x, y, bottom, top, kind: :surface })
       if is_filled and winding != 0 {
         runs.push(Run { x, y, bottom: top + 1, top: hit.zs.first - 1, kind: :interior })
@@ -42,5 +68,47 @@ pub fn add_runs(edit runs: List<Run>, x: Index, y: Index, hits: [Hit]) {
     winding -= hit.sign
   }
 
+  proof winding_is_of_the_rest(hits, hits.size)
   runs.push(Run { x, y, bottom, top, kind: :surface })
+}
+
+// The claims above are written in terms of these definitions.
+
+pub spec fn is_rising(hits: [Hit]) -> Bool {
+  every j in 0..hits.size {
+    every i in 0..j { hits[i].zs.first <= hits[j].zs.first }
+  }
+}
+
+spec fn is_hit(hits: [Hit], z: Int) -> Bool {
+  any hit in hits { hit.zs.first <= z <= hit.zs.last }
+}
+
+// The sum of the crossings that the ray makes on its way down to a cube that isn't hit.
+spec fn winding_at(hits: [Hit], z: Int) -> Int {
+  hits.sum(hit => if hit.zs.first > z { hit.sign } else { 0 })
+}
+
+spec fn is_enclosed(hits: [Hit], z: Int) -> Bool {
+  not is_hit(hits, z) and hits.sum(hit => hit.sign) == 0 and winding_at(hits, z) != 0
+}
+
+spec fn has(runs: [Run], z: Int, kind: Kind) -> Bool {
+  any run in runs { run.kind == kind and run.bottom <= z <= run.top }
+}
+
+// Each run is above the one before it, and there's a gap between them if they're of one kind.
+spec fn is_compact(runs: [Run]) -> Bool {
+  every i in 1..runs.size {
+    runs[i - 1].top + Int(runs[i - 1].kind == runs[i].kind) < runs[i].bottom
+  }
+}
+
+proof fn winding_is_of_the_rest(hits: [Hit], at: Int) {
+  require 0 <= at <= hits.size, is_rising(hits)
+  claim every z: Index {
+    if (at == 0 or hits[at - 1].zs.first <= z) and (at == hits.size or z < hits[at].zs.first) {
+      winding_at(hits, z) == hits.sum(hit => hit.sign) - hits[..at].sum(hit => hit.sign)
+    }
+  }
 }
