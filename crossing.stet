@@ -44,7 +44,7 @@ fn Ray.is_passed_by(self, left: Point, right: Point) -> Bool {
 }
 
 // It's positive if the ray is to the left of the line from p through q, as they're seen from above.
-spec fn side(ray: Ray, p: Point, q: Point) -> Int {
+pub spec fn side(ray: Ray, p: Point, q: Point) -> Int {
   (q.x - p.x) * (ray.y - 2 * p.y) - (q.y - p.y) * (ray.x - 2 * p.x)
 }
 
