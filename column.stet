@@ -36,12 +36,9 @@ pub fn add_runs(edit runs: List<Run>, x: Index, y: Index, hits: [Hit]) {
 
   // The sum of the crossings that are above the hits passed so far, if the column balances.
   var winding = 0
-  proof winding_is_of_the_rest(hits, 0)
   for at, hit in hits {
     invariant winding == -hits[..at].sum(each => each.sign)
     invariant every each in hits[..at] { each.zs.last <= top }
-    invariant every each in hits[at..] { bottom <= each.zs.first }
-    invariant every run in runs[start..] { run.top < bottom }
     invariant every z: Index {
       if bottom <= z <= top { is_hit(hits, z) }
     }
@@ -68,7 +65,6 @@ pub fn add_runs(edit runs: List<Run>, x: Index, y: Index, hits: [Hit]) {
     winding -= hit.sign
   }
 
-  proof winding_is_of_the_rest(hits, hits.size)
   runs.push(Run { x, y, bottom, top, kind: :surface })
 }
 

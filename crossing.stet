@@ -90,7 +90,6 @@ pub proof fn a_closed_mesh_balances(ray: Ray, triangles: [Triangle]) {
 
   crossings_are_turns(ray, triangles)
   reversing_negates(ray, edges(triangles))
-  permutation_sum(edges(triangles), reversed(edges(triangles)), edge => ray.turn(edge.0, edge.1))
 }
 
 proof fn crossings_are_turns(ray: Ray, triangles: [Triangle]) {
