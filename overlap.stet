@@ -6,7 +6,6 @@
 //
 // Along a line of cubes, those that one axis doesn't separate are consecutive. So rather than try
 // each cube, this solves for the ends of that span, and a tall wall costs no more than a low one.
-import arrays
 import ./geometry { CubeSize, Index, Point, Span, Triangle }
 
 // A triangle that's ready to be tested against cubes of one size.
@@ -41,16 +40,16 @@ pub fn Outline.new(triangle: Triangle, size: CubeSize) -> Outline {
   }
 
   Triangle { a, b, c } = triangle
-  edges = [edge(a, b), edge(b, c), edge(c, a)]
+  (ab, bc, ca) = (edge(a, b), edge(b, c), edge(c, a))
   Outline {
     size,
     xs: rows(triangle, size),
     ys: cubes_touching(a.y, b.y, c.y, size),
     zs: cubes_touching(a.z, b.z, c.z, size),
-    plane: Slab(cross(edges[0], edges[1]), triangle, size),
-    along_x: arrays.map(edges, e => Slab(Axis { x: 0, y: e.z, z: -e.y }, triangle, size)),
-    along_y: arrays.map(edges, e => Slab(Axis { x: -e.z, y: 0, z: e.x }, triangle, size)),
-    along_z: arrays.map(edges, e => Slab(Axis { x: e.y, y: -e.x, z: 0 }, triangle, size)),
+    plane: Slab(cross(ab, bc), triangle, size),
+    along_x: slabs([cross_x(ab), cross_x(bc), cross_x(ca)], triangle, size),
+    along_y: slabs([cross_y(ab), cross_y(bc), cross_y(ca)], triangle, size),
+    along_z: slabs([cross_z(ab), cross_z(bc), cross_z(ca)], triangle, size),
   }
 }
 
@@ -97,6 +96,10 @@ fn cubes_touching(a: i32, b: i32, c: i32, size: CubeSize) -> Span {
     first: (Int(min(a, min(b, c))) - 1).floor_div(size),
     last: Int(max(a, max(b, c))).floor_div(size),
   }
+}
+
+fn slabs(axes: [Axis; 3], triangle: Triangle, size: CubeSize) -> [Slab; 3] {
+  [Slab(axes[0], triangle, size), Slab(axes[1], triangle, size), Slab(axes[2], triangle, size)]
 }
 
 fn Slab.new(axis: Axis, triangle: Triangle, size: CubeSize) -> Slab {
@@ -156,6 +159,11 @@ fn edge(from: Point, to: Point) -> Axis {
 fn cross(u: Axis, v: Axis) -> Axis {
   Axis { x: u.y * v.z - u.z * v.y, y: u.z * v.x - u.x * v.z, z: u.x * v.y - u.y * v.x }
 }
+
+// These cross an edge with each of the grid's axes.
+fn cross_x(u: Axis) -> Axis { Axis { x: 0, y: u.z, z: -u.y } }
+fn cross_y(u: Axis) -> Axis { Axis { x: -u.z, y: 0, z: u.x } }
+fn cross_z(u: Axis) -> Axis { Axis { x: u.y, y: -u.x, z: 0 } }
 
 fn dot(axis: Axis, point: Point) -> i128 { axis.x * point.x + axis.y * point.y + axis.z * point.z }
 

@@ -1,5 +1,4 @@
 // Compares whole meshes with the model, cube by cube.
-import arrays
 import random
 import ./column { Kind }
 import ./geometry { Point }
@@ -101,6 +100,7 @@ test "a closed mesh balances however flat or aligned it is" (
   corners: [SmallPoint; 4],
   size: SmallSize,
 ) {
-  mesh = tetrahedron(arrays.map(corners, corner => corner.point()))
+  [a, b, c, d] = corners
+  mesh = tetrahedron([a.point(), b.point(), c.point(), d.point()])
   expect sweep(triangles_of(mesh), size).unbalanced.is_empty()
 }
