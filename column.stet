@@ -23,6 +23,8 @@ pub fn balances(hits: [Hit]) -> Bool { hits.sum(hit => hit.sign) == 0 }
 // Adds a column's runs from the bottom up. Its hits have to be in the order of their lowest cubes.
 pub fn add_runs(edit runs: List<Run>, x: Index, y: Index, hits: [Hit]) {
   proved require is_rising(hits)
+
+  // The new runs are exactly the column's surface and interior, and the earlier ones are kept.
   spec start = old runs.size
   claim runs.size >= start and runs[..start] == old runs
   claim every run in runs[start..] { run.x == x and run.y == y }

@@ -34,6 +34,7 @@ pub fn rows(triangle: Triangle, size: CubeSize) -> Span {
 }
 
 pub fn Outline.new(triangle: Triangle, size: CubeSize) -> Outline {
+  // The spans that it gives hold exactly the cubes that no axis separates from the triangle.
   claim every x: Index, y: Index, z: Index {
     (result.has_column(x, y) and result.has_cube(x, y, z))
       == not is_separated(triangle, size, x, y, z)
@@ -253,6 +254,7 @@ pub proof fn no_touched_cube_is_missed(p: Weights, t: Triangle, size: Int, x: In
   claim not is_separated(t, size, x, y, z)
 }
 
+// Along any axis at all, the point's shadow is in both the triangle's and the cube's.
 proof fn no_axis_separates(
   u: Int,
   v: Int,

@@ -42,6 +42,12 @@ test "a segment touches only the cubes along it" {
   expect touched(segment, 10) == [(0, 0, 0), (1, 0, 0), (1, 1, 0), (2, 1, 0)]
 }
 
+test "a row or a column that the triangle misses has no cubes" {
+  outline = Outline(triangle(at(1, 1, 1), at(38, 1, 38), at(1, 38, 5)), 10)
+  outline.each_column(each(-1, 4), (_, _) => { expect false })
+  expect outline.cubes_at(9, 0) is none
+}
+
 test "a wall of the greatest height is one span" {
   wall = triangle(at(0, 0, -0x8000_0000), at(0, 0, 0x7fff_ffff), at(1, 0, 0))
   expect Outline(wall, 1).cubes_at(0, 0) == Span { first: -0x8000_0001, last: 0x7fff_ffff }

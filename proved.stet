@@ -14,6 +14,7 @@ pub proof fn no_crossing_is_lost(t: Triangle, size: CubeSize, x: Index, y: Index
   spec point = meeting(ray, t)
   spec z = layer_of(point, t, size)
   claim is_in_cube(point, t, size, x, y, z) and not is_separated(t, size, x, y, z)
+  claim -0x8000_0001 <= z <= 0x7fff_ffff  // It's an Index, as the overlap test's claims need.
 
   spec total = point.a + point.b + point.c
   prove point.a >= 0 and point.b >= 0 and point.c >= 0 and total > 0
