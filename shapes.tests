@@ -70,3 +70,18 @@ pub fn fat_corners(edit rng: random.Rng, reach: Int) -> [Point; 4] {
 
   corners
 }
+
+// Boxes and tetrahedra within 48 of the origin, of which a few are inside out. They form two
+// crowds, with nothing from x = -7 to 7.
+pub fn scattered(edit rng: random.Rng, parts: Size) -> Mesh {
+  joined(List.filled_by(parts, _ => {
+    reach = 2 + rng.below(9)
+    corners = fat_corners(edit rng, reach)
+    low = at(corners[2].x, corners[1].y, corners[1].z)
+    var part = if rng.below(2) == 0 { tetrahedron(corners) } else { box(low, corners[0]) }
+    x = [-1, 1][rng.below(2)] * (18 + rng.below(21))
+    (y, z) = (rng.below(77) - 38, rng.below(41) - 20)
+    for edit p in part.vertices { p = at(i32(p.x + x), i32(p.y + y), i32(p.z + z)) }
+    if rng.below(5) == 0 { inside_out(part) } else { part }
+  }))
+}

@@ -1,31 +1,43 @@
-// Compares whole meshes with the model, cube by cube.
+// Compares what voxelize returns for whole meshes with the model, cube by cube.
 import random
 import ./column { Kind }
 import ./geometry { Point }
 import ./model
-import ./shapes { SmallPoint, SmallSize, at, fat_corners, joined, tetrahedron, triangle }
-import ./voxels { Mesh }
+import ./shapes { SmallPoint, SmallSize, at, fat_corners, joined, scattered, tetrahedron, triangle }
+import ./voxels { Mesh, voxelize }
 
 fn triangles_of(mesh: Mesh) -> List<Triangle> {
   mesh.faces.map(([a, b, c]) => triangle(mesh.vertices[a], mesh.vertices[b], mesh.vertices[c]))
 }
 
+// The triangles that aren't wholly to one side of a column.
+fn near_column(triangles: [Triangle], size: Int, x: Int, y: Int) -> List<Triangle> {
+  triangles.filter(t => {
+    min(t.a.x, min(t.b.x, t.c.x)) <= (x + 1) * size
+      and max(t.a.x, max(t.b.x, t.c.x)) >= x * size
+      and min(t.a.y, min(t.b.y, t.c.y)) <= (y + 1) * size
+      and max(t.a.y, max(t.b.y, t.c.y)) >= y * size
+  })
+}
+
 // The runs of the cubes that are at most `reach` cubes from the origin, asking about each in turn.
+// is_inside is given the triangles that are near the cube's column.
 fn plain_runs(
   triangles: [Triangle],
   size: Int,
   reach: Int,
-  is_inside: fn(Int, Int, Int) -> Bool,
+  is_inside: fn([Triangle], Int, Int, Int) -> Bool,
 ) -> List<Run> {
   var runs = List<Run>()
   for x in -reach - 1..=reach {
     for y in -reach - 1..=reach {
+      near = near_column(triangles, size, x, y)
       var below: Kind? = none
       for z in -reach - 1..=reach {
-        is_touched = triangles.any(each => model.touches(each, size, x, y, z))
+        is_touched = near.any(each => model.touches(each, size, x, y, z))
         here: Kind? = if is_touched {
           :surface
-        } else if is_inside(x, y, z) {
+        } else if is_inside(near, x, y, z) {
           :interior
         } else {
           none
@@ -47,49 +59,105 @@ fn plain_runs(
   runs
 }
 
-fn expect_model(triangles: [Triangle], size: Int, reach: Int) {
-  var unbalanced = List<Column>()
+// A way to magnify a mesh along with its grid, and then move it by x, y and z whole cubes. The
+// model only takes small coordinates, but its answer holds for the moved mesh once it's moved too.
+data Move { scale: Int = 1, x: Int = 0, y: Int = 0, z: Int = 0 }
+
+// Often this takes the mesh as far as it can go, to a face, an edge or a corner of space.
+fn random_move(edit rng: random.Rng, mesh: Mesh, size: Int) -> Move {
+  coordinates = mesh.vertices.flat_map(p => [Int(p.x).abs(), Int(p.y).abs(), Int(p.z).abs()])
+  extent = max(coordinates.max() else 0, size)
+  largest = 0x7fff_ffff / extent
+  scale = [1, 1 + rng.below(1000), 1 + rng.below(largest), largest][rng.below(4)]
+  room = (0x7fff_ffff - extent * scale) / (size * scale)
+  by = List.filled_by(3, _ => [-room, room, rng.below(2 * room + 1) - room][rng.below(3)])
+  Move { scale, x: by[0], y: by[1], z: by[2] }
+}
+
+fn Move.mesh(self, mesh: Mesh, size: Int) -> Mesh {
+  vertices = mesh.vertices.map(
+    p => at(
+      i32((p.x + @x * size) * @scale),
+      i32((p.y + @y * size) * @scale),
+      i32((p.z + @z * size) * @scale),
+    )
+  )
+
+  Mesh { vertices, faces: mesh.faces }
+}
+
+fn Move.run(self, run: Run) -> Run {
+  Run { x: run.x + @x, y: run.y + @y, bottom: run.bottom + @z, top: run.top + @z, kind: run.kind }
+}
+
+fn Move.column(self, place: Column) -> Column { Column { x: place.x + @x, y: place.y + @y } }
+
+// Compares a mesh with the model where it is, and again at some other place and scale.
+fn expect_model(edit rng: random.Rng, mesh: Mesh, size: Int, reach: Int) {
+  triangles = triangles_of(mesh)
+  var unbalanced = Set<Column>()
   for x in -reach - 1..=reach {
     for y in -reach - 1..=reach {
-      if triangles.sum(each => model.crossing(each, size, x, y)) != 0 {
-        unbalanced.push(Column { x, y })
+      if near_column(triangles, size, x, y).sum(each => model.crossing(each, size, x, y)) != 0 {
+        unbalanced.add(Column { x, y })
       }
     }
   }
 
-  found = sweep(triangles, size)
-  expect found.unbalanced == unbalanced
-  expect found.runs == plain_runs(triangles, size, reach, (x, y, z) => {
-    not unbalanced.has(Column { x, y }) and model.winding(triangles, size, x, y, z) != 0
+  runs = plain_runs(triangles, size, reach, (near, x, y, z) => {
+    model.winding(near, size, x, y, z) != 0 and not unbalanced.has(Column { x, y })
   })
+
+  for move in [Move {}, random_move(edit rng, mesh, size)] {
+    found = voxelize(move.mesh(mesh, size), size * move.scale)
+    expect found.unbalanced == unbalanced.map(place => move.column(place))
+    expect found.runs == runs.map(run => move.run(run))
+  }
+}
+
+// Removes some faces, and puts about half of them back the wrong way round.
+fn damage(edit rng: random.Rng, edit mesh: Mesh, faces: Int) {
+  for _ in 0..faces {
+    [a, b, c] = mesh.faces.swap_remove(rng.below(mesh.faces.size))
+    if rng.below(2) == 0 { mesh.faces.push([a, c, b]) }
+  }
 }
 
 type Soup = List<[SmallPoint; 3]> where it.size <= 6
 
-test "loose triangles give the model's runs and reports" (soup: Soup, size: SmallSize) {
-  expect_model(soup.map(([a, b, c]) => triangle(a.point(), b.point(), c.point())), size, 5 / size)
+test "loose triangles give the model's runs and reports" (soup: Soup, size: SmallSize, seed: u64) {
+  var rng = random.new(seed)
+  parts = soup.map(corners => Mesh { vertices: corners.map(p => p.point()), faces: [[0, 1, 2]] })
+  expect_model(edit rng, joined(parts), size, 5 / size)
 }
 
 test "solids with holes and flipped faces give the model's runs and reports" (seed: u64) {
   var rng = random.new(seed)
   var mesh = joined(List.filled_by(2, _ => tetrahedron(fat_corners(edit rng, 9))))
-  for _ in 0..rng.below(3) {
-    [a, b, c] = mesh.faces.swap_remove(rng.below(mesh.faces.size))
-    if rng.below(2) == 0 { mesh.faces.push([a, c, b]) }
-  }
+  faces = rng.below(3)
+  damage(edit rng, edit mesh, faces)
+  expect_model(edit rng, mesh, 2, 4)
+}
 
-  expect_model(triangles_of(mesh), 2, 4)
+test "hundreds of faces, in any order, give the model's runs and reports" {
+  var rng = random.new(u64(each(0..16)))
+  var mesh = scattered(edit rng, 40)
+  faces = rng.below(12)
+  damage(edit rng, edit mesh, faces)
+  rng.shuffle(edit mesh.faces)
+  size = 3 + rng.below(2)
+  expect_model(edit rng, mesh, size, 48 / size)
 }
 
 test "overlapping solids of any scale balance, and fill as their union" (seed: u64) {
   var rng = random.new(seed)
   size = [2, 3, 10, 0x1999_9999][rng.below(4)]
   solids = List.filled_by(1 + rng.below(3), _ => fat_corners(edit rng, 5 * size - 1))
-  var triangles = triangles_of(joined(solids.map(tetrahedron)))
-  rng.shuffle(edit triangles)
-  found = sweep(triangles, size)
+  var mesh = joined(solids.map(tetrahedron))
+  rng.shuffle(edit mesh.faces)
+  found = voxelize(mesh, size)
   expect found.unbalanced.is_empty()
-  expect found.runs == plain_runs(triangles, size, 4, (x, y, z) => {
+  expect found.runs == plain_runs(triangles_of(mesh), size, 4, (_, x, y, z) => {
     // An untouched cube is all on one side of each solid's surface, so any point of it will do.
     corner = at(i32(x * size), i32(y * size), i32(z * size))
     solids.any(solid => model.holds(solid, corner))
@@ -102,5 +170,5 @@ test "a closed mesh balances however flat or aligned it is" (
 ) {
   [a, b, c, d] = corners
   mesh = tetrahedron([a.point(), b.point(), c.point(), d.point()])
-  expect sweep(triangles_of(mesh), size).unbalanced.is_empty()
+  expect voxelize(mesh, size).unbalanced.is_empty()
 }
