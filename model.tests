@@ -91,3 +91,29 @@ pub fn winding(triangles: [Triangle], size: Int, x: Int, y: Int, z: Int) -> Int 
 }
 
 fn doubled(point: Point) -> Point { Point { x: 2 * point.x, y: 2 * point.y, z: 2 * point.z } }
+
+// A box, by its lowest and highest corners.
+pub data Block { low: Point, high: Point }
+
+// The volume of the space that's in at least one of the blocks. The planes of their faces cut space
+// into cells, and each cell is wholly inside or outside each block.
+pub fn union_volume(blocks: [Block]) -> i128 {
+  var volume = i128(0)
+  for (x, width) in gaps(blocks.flat_map(b => [b.low.x, b.high.x])) {
+    across = blocks.filter(b => b.low.x <= x < b.high.x)
+    for (y, depth) in gaps(across.flat_map(b => [b.low.y, b.high.y])) {
+      around = across.filter(b => b.low.y <= y < b.high.y)
+      for (z, height) in gaps(around.flat_map(b => [b.low.z, b.high.z])) {
+        if around.any(b => b.low.z <= z < b.high.z) { volume += i128(width) * depth * height }
+      }
+    }
+  }
+
+  volume
+}
+
+// The start and the length of each stretch between two neighboring cuts.
+fn gaps(cuts: [i32]) -> List<(Int, Int)> {
+  rising = cuts.sorted()
+  List.filled_by(max(cuts.size - 1, 0), i => (Int(rising[i]), Int(rising[i + 1]) - rising[i]))
+}

@@ -4,7 +4,7 @@ import ./column { Kind }
 import ./geometry { Point }
 import ./model
 import ./shapes { SmallPoint, SmallSize, at, fat_corners, joined, scattered, tetrahedron, triangle }
-import ./voxels { Mesh, voxelize }
+import ./voxels { Mesh, Voxels, voxelize }
 
 fn triangles_of(mesh: Mesh) -> List<Triangle> {
   mesh.faces.map(([a, b, c]) => triangle(mesh.vertices[a], mesh.vertices[b], mesh.vertices[c]))
@@ -112,7 +112,42 @@ fn expect_model(edit rng: random.Rng, mesh: Mesh, size: Int, reach: Int) {
     found = voxelize(move.mesh(mesh, size), size * move.scale)
     expect found.unbalanced == unbalanced.map(place => move.column(place))
     expect found.runs == runs.map(run => move.run(run))
+    expect_readings(found, size * move.scale)
   }
+}
+
+// Compares kind_at, count and volume with a plain table that has an entry for each cube.
+fn expect_readings(found: Voxels, size: Int) {
+  var cubes = Map<(Int, Int, Int), Kind>()
+  for run in found.runs {
+    for z in run.bottom..=run.top { expect cubes.put((run.x, run.y, z), run.kind) is none }
+  }
+
+  for (x, y, z), kind in cubes {
+    expect found.kind_at(x, y, z) == kind
+    for step in [-1, 1] {
+      for next in [(x + step, y, z), (x, y + step, z), (x, y, z + step)] {
+        expect found.kind_at(next.0, next.1, next.2) == cubes.get(next)
+      }
+    }
+  }
+
+  for kind in Kind.all {
+    expect found.count(kind) == cubes.count((_, each) => each == kind)
+  }
+
+  var possible = Set.of(cubes.keys())
+  heights = cubes.keys().map(cube => cube.2)
+  if heights.min() is some(bottom) and heights.max() is some(top) {
+    for place in found.unbalanced {
+      for z in bottom..=top { possible.add((place.x, place.y, z)) }
+    }
+  }
+
+  cube = i128(size) * size * size
+  expect found.cube_size == size
+  expect found.volume().lower == cube * cubes.count((_, kind) => kind == :interior)
+  expect found.volume().upper == cube * possible.size
 }
 
 // Removes some faces, and puts about half of them back the wrong way round.
