@@ -14,3 +14,8 @@ pub type Index = Int where -0x8000_0001 <= it <= 0x7fff_ffff
 
 // The cubes from first to last along one axis, including both.
 pub data Span { first: Index, last: Index } where first <= last
+
+// Whether a Point can touch cube n, when cubes are this large.
+pub spec fn is_in_space(n: Int, size: Int) -> Bool {
+  -0x8000_0000 - size <= n * size <= 0x7fff_ffff
+}

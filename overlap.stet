@@ -6,7 +6,10 @@
 //
 // Along a line of cubes, those that one axis doesn't separate are consecutive. So rather than try
 // each cube, this solves for the ends of that span, and a tall wall costs no more than a low one.
-import ./geometry { CubeSize, Index, Point, Span, Triangle }
+
+must not panic
+
+import ./geometry { CubeSize, Index, Point, Span, Triangle, is_in_space }
 
 // A triangle that's ready to be tested against cubes of one size.
 pub type Outline {
@@ -21,12 +24,28 @@ pub type Outline {
   along_y: [Slab; 3],
   along_z: [Slab; 3],
 }
+  claim is_in_space(@xs.first, @size) and is_in_space(@xs.last, @size)
+  claim is_in_space(@ys.first, @size) and is_in_space(@ys.last, @size)
 
-data Axis { x: i128, y: i128, z: i128 }
+// These ranges show that nothing overflows. An edge is the difference of two points, an axis is at
+// most a product of two edges, and a shadow is the product of an axis and a point.
+type Difference = Int where -0xffff_ffff <= it <= 0xffff_ffff
+type Component = i128 where -max_component <= it <= max_component
+type Shadow = i128 where -max_shadow <= it <= max_shadow
+
+// How far a shadow moves from one cube to the next. Its product with an Index only just fits.
+type Step = i128 where -max_step <= it <= max_step
+
+const max_component: i128 = 1 << 65
+const max_shadow: i128 = 1 << 100
+const max_step: i128 = max_component * 0x7fff_ffff
+
+data Edge { x: Difference, y: Difference, z: Difference }
+data Axis { x: Component, y: Component, z: Component }
 
 // The axis fails to separate a cube from the triangle exactly when its dot product with the cube's
 // lowest corner is from low to high.
-data Slab { axis: Axis, low: i128, high: i128 }
+data Slab { axis: Axis, low: Shadow, high: Shadow }
 
 // The values of x at which a triangle touches any cubes.
 pub fn rows(triangle: Triangle, size: CubeSize) -> Span {
@@ -78,6 +97,7 @@ fn Outline.columns_at(self, x: Index) -> Span? {
 
 // The cubes of one of those columns that no other axis separates from it.
 fn Outline.cubes_at(self, x: Index, y: Index) -> Span? {
+  proved require is_in_space(x, @size) and is_in_space(y, @size)
   claim every z: Index { holds(result, z) == @has_cube(x, y, z) }
 
   // The plane goes first, since it usually leaves the edges nothing to cut.
@@ -120,13 +140,17 @@ fn Slab.new(axis: Axis, triangle: Triangle, size: CubeSize) -> Slab {
 }
 
 fn Slab.narrow_column(self, zs: Span, x: Index, y: Index, size: CubeSize) -> Span? {
+  proved require is_in_space(x, size) and is_in_space(y, size)
   claim every z: Index { holds(result, z) == (holds(zs, z) and @has(x, y, z, size)) }
 
+  prove -(1 << 32) <= x * size <= 1 << 32 and -(1 << 32) <= y * size <= 1 << 32
+  prove -(1 << 97) <= @axis.x * (x * size) <= 1 << 97
+  prove -(1 << 97) <= @axis.y * (y * size) <= 1 << 97
   @narrow(zs, @axis.x * (x * size) + @axis.y * (y * size), @axis.z * size)
 }
 
 // Keeps each n of the span for which start + step * n is in the slab.
-fn Slab.narrow(self, span: Span, start: i128, step: i128) -> Span? {
+fn Slab.narrow(self, span: Span, start: Shadow, step: Step) -> Span? {
   claim every n: Index {
     holds(result, n) == (holds(span, n) and @low <= start + step * n <= @high)
   }
@@ -139,7 +163,7 @@ fn Slab.narrow(self, span: Span, start: i128, step: i128) -> Span? {
 }
 
 // Keeps each n of the span for which step * n is from low to high. It only divides to move an end.
-fn multiples_between(span: Span, step: i128, low: i128, high: i128) -> Span? {
+fn multiples_between(span: Span, step: Step, low: i128, high: i128) -> Span? {
   require step >= 0
   claim every n: Index {
     holds(result, n) == (holds(span, n) and low <= step * n <= high)
@@ -153,18 +177,18 @@ fn multiples_between(span: Span, step: i128, low: i128, high: i128) -> Span? {
   if first <= last { Span { first, last } } else { none }
 }
 
-fn edge(from: Point, to: Point) -> Axis {
-  Axis { x: Int(to.x) - from.x, y: Int(to.y) - from.y, z: Int(to.z) - from.z }
+fn edge(from: Point, to: Point) -> Edge {
+  Edge { x: Int(to.x) - from.x, y: Int(to.y) - from.y, z: Int(to.z) - from.z }
 }
 
-fn cross(u: Axis, v: Axis) -> Axis {
+fn cross(u: Edge, v: Edge) -> Axis {
   Axis { x: u.y * v.z - u.z * v.y, y: u.z * v.x - u.x * v.z, z: u.x * v.y - u.y * v.x }
 }
 
 // These cross an edge with each of the grid's axes.
-fn cross_x(u: Axis) -> Axis { Axis { x: 0, y: u.z, z: -u.y } }
-fn cross_y(u: Axis) -> Axis { Axis { x: -u.z, y: 0, z: u.x } }
-fn cross_z(u: Axis) -> Axis { Axis { x: u.y, y: -u.x, z: 0 } }
+fn cross_x(u: Edge) -> Axis { Axis { x: 0, y: u.z, z: -u.y } }
+fn cross_y(u: Edge) -> Axis { Axis { x: -u.z, y: 0, z: u.x } }
+fn cross_z(u: Edge) -> Axis { Axis { x: u.y, y: -u.x, z: 0 } }
 
 fn dot(axis: Axis, point: Point) -> i128 { axis.x * point.x + axis.y * point.y + axis.z * point.z }
 
