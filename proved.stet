@@ -1,7 +1,8 @@
 // This file is only here for its proofs, which tie the crossings to the overlap test.
 import ./crossing { Ray, side }
 import ./geometry { CubeSize, Index, Triangle }
-import ./overlap { Weights, is_in_cube, is_separated, no_touched_cube_is_missed }
+import ./overlap { is_separated, no_touched_cube_is_missed }
+import ./rules { Weights, is_in_cube }
 
 // The sweep only tries a ray in the columns that a triangle touches, and takes a crossing to be
 // among the cubes that it touches there. This shows that the point where the ray meets the triangle
