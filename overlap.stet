@@ -12,7 +12,10 @@ must not panic
 part proofs/overlap
 
 import ./geometry { CubeSize, Index, Point, Span, Triangle, is_in_space }
-import ./rules { Weights, is_in_cube, is_in_layer }
+import ./proofs/octant {
+  Face, Layer, edge_excludes, face_excludes, may_all_meet, normal, plane_excludes, sum_excludes,
+}
+import ./rules { Weights, is_in_cube, is_in_layer, touches }
 
 // A triangle that's ready to be tested against cubes of one size.
 pub type Outline {
@@ -56,10 +59,11 @@ pub fn rows(triangle: Triangle, size: CubeSize) -> Span {
 }
 
 pub fn Outline.new(triangle: Triangle, size: CubeSize) -> Outline {
-  // The spans that it gives hold exactly the cubes that no axis separates from the triangle.
+  // The spans that it gives hold exactly the cubes that the triangle touches.
   claim every x: Index, y: Index, z: Index {
-    (result.has_column(x, y) and result.has_cube(x, y, z))
-      == not is_separated(triangle, size, x, y, z)
+    (result.has_column(x, y) and result.has_cube(x, y, z)) == touches(triangle, size, x, y, z)
+  } by {
+    the_axes_decide(triangle, size, x, y, z)
   }
 
   Triangle { a, b, c } = triangle
@@ -236,7 +240,7 @@ spec fn edge_separates(p: Point, q: Point, t: Triangle, size: Int, x: Int, y: In
 }
 
 // Whether any of the 13 axes separates a triangle from cube (x, y, z).
-pub spec fn is_separated(t: Triangle, size: Int, x: Int, y: Int, z: Int) -> Bool {
+spec fn is_separated(t: Triangle, size: Int, x: Int, y: Int, z: Int) -> Bool {
   Triangle { a, b, c } = t
   separates(1, 0, 0, t, size, x, y, z)
     or separates(0, 1, 0, t, size, x, y, z)

@@ -1,7 +1,6 @@
 // This file is only here for its proofs, which tie the crossings to the overlap test.
 import ./crossing { Ray, side }
 import ./geometry { CubeSize, Index, Triangle }
-import ./overlap { is_separated, no_touched_cube_is_missed }
 import ./rules { Weights, is_in_cube }
 
 // The sweep only tries a ray in the columns that a triangle touches, and takes a crossing to be
@@ -14,14 +13,13 @@ pub proof fn no_crossing_is_lost(t: Triangle, size: CubeSize, x: Index, y: Index
 
   spec point = meeting(ray, t)
   spec z = layer_of(point, t, size)
-  claim is_in_cube(point, t, size, x, y, z) and not is_separated(t, size, x, y, z)
+  claim is_in_cube(point, t, size, x, y, z)
   claim -0x8000_0001 <= z <= 0x7fff_ffff  // It's an Index, as the overlap test's claims need.
 
   spec total = point.a + point.b + point.c
   prove point.a >= 0 and point.b >= 0 and point.c >= 0 and total > 0
   prove 2 * (point.a * t.a.x + point.b * t.b.x + point.c * t.c.x) == ray.x * total
   prove 2 * (point.a * t.a.y + point.b * t.b.y + point.c * t.c.y) == ray.y * total
-  no_touched_cube_is_missed(point, t, size, x, y, z)
 }
 
 // The point where a ray meets a triangle that it crosses.

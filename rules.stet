@@ -20,3 +20,9 @@ pub spec fn is_in_cube(p: Weights, t: Triangle, size: Int, x: Int, y: Int, z: In
 pub spec fn is_in_layer(p: Weights, a: Int, b: Int, c: Int, size: Int, n: Int) -> Bool {
   n * size * p.total() <= p.a * a + p.b * b + p.c * c <= (n + 1) * size * p.total()
 }
+
+// Whether some point of a triangle is in cube (x, y, z).
+pub spec fn touches(t: Triangle, size: Int, x: Int, y: Int, z: Int) -> Bool {
+  opaque
+  any p: Weights { is_in_cube(p, t, size, x, y, z) }
+}
