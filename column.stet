@@ -40,6 +40,8 @@ pub fn add_runs(edit runs: List<Run>, x: Index, y: Index, hits: [Hit]) {
   var winding = 0
   for at, hit in hits {
     invariant winding == -hits[..at].sum(each => each.sign)
+    invariant is_compact(runs[start..])
+    invariant every run in runs[start..] { run.top + Int(run.kind == :surface) < bottom }
     invariant every each in hits[..at] { each.zs.last <= top }
     invariant every z: Index {
       if bottom <= z <= top { is_hit(hits, z) }
@@ -95,11 +97,15 @@ spec fn has(runs: [Run], z: Int, kind: Kind) -> Bool {
   any run in runs { run.kind == kind and run.bottom <= z <= run.top }
 }
 
-// Each run is above the one before it, and there's a gap between them if they're of one kind.
-spec fn is_compact(runs: [Run]) -> Bool {
-  every i in 1..runs.size {
-    runs[i - 1].top + Int(runs[i - 1].kind == runs[i].kind) < runs[i].bottom
+// The runs are in order of x, y and z. No two share a cube, and no two could be joined.
+pub spec fn is_compact(runs: [Run]) -> Bool {
+  every j in 0..runs.size {
+    every i in 0..j { runs[i].is_before(runs[j]) }
   }
+}
+
+pub spec fn Run.is_before(self, next: Run) -> Bool {
+  (@x, @y, @top + Int(@kind == next.kind)) < (next.x, next.y, next.bottom)
 }
 
 proof fn winding_is_of_the_rest(hits: [Hit], at: Int) {
