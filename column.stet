@@ -80,12 +80,12 @@ pub spec fn is_rising(hits: [Hit]) -> Bool {
   }
 }
 
-spec fn is_hit(hits: [Hit], z: Int) -> Bool {
+pub spec fn is_hit(hits: [Hit], z: Int) -> Bool {
   any hit in hits { hit.zs.first <= z <= hit.zs.last }
 }
 
 // The sum of the crossings that the ray makes on its way down to a cube that isn't hit.
-spec fn winding_at(hits: [Hit], z: Int) -> Int {
+pub spec fn winding_at(hits: [Hit], z: Int) -> Int {
   hits.sum(hit => if hit.zs.first > z { hit.sign } else { 0 })
 }
 

@@ -80,17 +80,8 @@ pub fn Outline.new(triangle: Triangle, size: CubeSize) -> Outline {
   }
 }
 
-// Calls visit with the y of each column at this x that the triangle touches, and with the cubes
-// that it touches there.
-pub fn Outline.each_column(self, x: Index, visit: fn(Index, Span)) {
-  ys = @columns_at(x) else return
-  for y in ys.first..=ys.last {
-    if @cubes_at(x, y) is some(zs) { visit(y, zs) }
-  }
-}
-
 // The columns at this x that no level axis separates from the triangle.
-fn Outline.columns_at(self, x: Index) -> Span? {
+pub fn Outline.columns_at(self, x: Index) -> Span? {
   claim every y: Index { holds(result, y) == @has_column(x, y) }
 
   if not @xs.first <= x <= @xs.last { return none }
@@ -103,7 +94,7 @@ fn Outline.columns_at(self, x: Index) -> Span? {
 }
 
 // The cubes of one of those columns that no other axis separates from it.
-fn Outline.cubes_at(self, x: Index, y: Index) -> Span? {
+pub fn Outline.cubes_at(self, x: Index, y: Index) -> Span? {
   proved require is_in_space(x, @size) and is_in_space(y, @size)
   claim every z: Index { holds(result, z) == @has_cube(x, y, z) }
 
@@ -207,15 +198,22 @@ spec fn Slab.has(self, x: Int, y: Int, z: Int, size: Int) -> Bool {
   @low <= (@axis.x * x + @axis.y * y + @axis.z * z) * size <= @high
 }
 
-spec fn Outline.has_column(self, x: Int, y: Int) -> Bool {
+pub spec fn Outline.has_column(self, x: Int, y: Int) -> Bool {
   holds(@xs, x) and holds(@ys, y) and every slab in @along_z { slab.has(x, y, 0, @size) }
 }
 
-spec fn Outline.has_cube(self, x: Int, y: Int, z: Int) -> Bool {
+pub spec fn Outline.has_cube(self, x: Int, y: Int, z: Int) -> Bool {
   holds(@zs, z)
     and @plane.has(x, y, z, @size)
     and (every slab in @along_x { slab.has(x, y, z, @size) })
     and every slab in @along_y { slab.has(x, y, z, @size) }
+}
+
+// Whether its spans hold exactly the cubes that this triangle touches.
+pub spec fn Outline.is_of(self, triangle: Triangle, size: Int) -> Bool {
+  every x: Index, y: Index, z: Index {
+    (@has_column(x, y) and @has_cube(x, y, z)) == touches(triangle, size, x, y, z)
+  }
 }
 
 spec fn are_apart(a: Int, b: Int, c: Int, low: Int, high: Int) -> Bool {

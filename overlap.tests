@@ -1,6 +1,15 @@
 import ./model
 import ./shapes { SmallPoint, SmallSize, at, triangle }
 
+// Calls visit with the y of each column at this x that the triangle touches, and with the cubes
+// that it touches there.
+fn Outline.each_column(self, x: Index, visit: fn(Index, Span)) {
+  ys = @columns_at(x) else return
+  for y in ys.first..=ys.last {
+    if @cubes_at(x, y) is some(zs) { visit(y, zs) }
+  }
+}
+
 fn touched(shape: Triangle, size: CubeSize) -> List<(Int, Int, Int)> {
   outline = Outline(shape, size)
   var cubes = List<(Int, Int, Int)>()

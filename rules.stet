@@ -1,5 +1,6 @@
 // What the claims mean by the spec's words. Nothing here is built, or knows of axes, rows or runs.
-import ./geometry { Triangle }
+import ./crossing { Ray, side }
+import ./geometry { CubeSize, Index, Triangle }
 
 // A point of a triangle, as the weighted mean of its corners.
 pub spec data Weights { a: Int, b: Int, c: Int }
@@ -25,4 +26,48 @@ pub spec fn is_in_layer(p: Weights, a: Int, b: Int, c: Int, size: Int, n: Int) -
 pub spec fn touches(t: Triangle, size: Int, x: Int, y: Int, z: Int) -> Bool {
   opaque
   any p: Weights { is_in_cube(p, t, size, x, y, z) }
+}
+
+pub spec fn is_surface(triangles: [Triangle], size: Int, x: Int, y: Int, z: Int) -> Bool {
+  any t in triangles { touches(t, size, x, y, z) }
+}
+
+// The ray that's halfway between a column's walls. A Ray is measured in half units.
+pub spec fn ray_down(size: CubeSize, x: Index, y: Index) -> Ray {
+  Ray { x: x * size + (x + 1) * size, y: y * size + (y + 1) * size }
+}
+
+// The sign with which that ray crosses a triangle. crossing.stet has the claims about it.
+pub spec fn sign_of(t: Triangle, size: CubeSize, x: Index, y: Index) -> Int {
+  opaque
+  ray_down(size, x, y).crossing(t)
+}
+
+// The point where a ray meets a triangle that it crosses.
+pub spec fn meeting(ray: Ray, t: Triangle) -> Weights {
+  opaque
+
+  claim if ray.crossing(t) != 0 { result.is_valid() }
+  claim 2 * (result.a * t.a.x + result.b * t.b.x + result.c * t.c.x) == ray.x * result.total()
+  claim 2 * (result.a * t.a.y + result.b * t.b.y + result.c * t.c.y) == ray.y * result.total()
+
+  (a, b, c) = (side(ray, t.b, t.c), side(ray, t.c, t.a), side(ray, t.a, t.b))
+  if a + b + c > 0 { Weights { a, b, c } } else { Weights { a: -a, b: -b, c: -c } }
+}
+
+// Whether that point is above cube (x, y, z).
+pub spec fn meets_above(t: Triangle, size: CubeSize, x: Index, y: Index, z: Int) -> Bool {
+  opaque
+  p = meeting(ray_down(size, x, y), t)
+  p.a * t.a.z + p.b * t.b.z + p.c * t.c.z > (z + 1) * size * p.total()
+}
+
+// The sum of all the crossings down a column. It balances if this is zero.
+pub spec fn balance(triangles: [Triangle], size: CubeSize, x: Index, y: Index) -> Int {
+  triangles.sum(t => sign_of(t, size, x, y))
+}
+
+// The sum of the crossings that the ray makes on its way down to a cube.
+pub spec fn winding(triangles: [Triangle], size: CubeSize, x: Index, y: Index, z: Int) -> Int {
+  triangles.sum(t => if meets_above(t, size, x, y, z) { sign_of(t, size, x, y) } else { 0 })
 }

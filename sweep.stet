@@ -4,10 +4,11 @@ must not panic
 
 part proofs/sweep
 
-import ./column { Hit, Run, is_compact, is_rising }
+import ./column { Hit, Run, is_compact, is_hit, is_rising, winding_at }
 import ./crossing { Ray }
-import ./geometry { CubeSize, Index, Triangle }
+import ./geometry { CubeSize, Index, Span, Triangle }
 import ./overlap { Outline }
+import ./rules { balance, is_surface, meets_above, sign_of, touches, winding }
 
 // All the cubes that have this x and y.
 pub data Column { x: Index, y: Index }
@@ -52,9 +53,27 @@ pub fn sweep(take triangles: List<Triangle>, size: CubeSize) -> Found {
 
 // A ray can only cross a triangle in a column that the triangle touches, so no other is tried.
 fn Active.add_hits(self, edit hits: List<Hit>, x: Index, size: CubeSize) {
-  @outline.each_column(x, (y, zs) => {
-    hits.push(Hit { y, zs, sign: Ray(x, y, size).crossing(@triangle) })
-  })
+  proved require @outline.is_of(@triangle, size)
+  spec start = old hits.size
+  claim hits.size >= start and hits[..start] == old hits
+  claim every y: Index {
+    is_hit_of(in_column(hits[start..], y), @triangle, size, x, y)
+  }
+
+  ys = @outline.columns_at(x) else return
+  for y in ys.first..ys.last + 1 {
+    invariant hits.size >= start and hits[..start] == old hits
+    invariant every hit in hits[start..] { hit.y < y }
+    invariant every done: Index {
+      if done < y {
+        is_hit_of(in_column(hits[start..], done), @triangle, size, x, done)
+      }
+    }
+
+    if @outline.cubes_at(x, y) is some(zs) {
+      hits.push(Hit { y, zs, sign: Ray(x, y, size).crossing(@triangle) })
+    }
+  }
 }
 
 fn Found.add_row(edit self, x: Index, edit hits: [Hit]) {
@@ -64,11 +83,11 @@ fn Found.add_row(edit self, x: Index, edit hits: [Hit]) {
   hits.sort_by(hit => (hit.y, hit.zs.first))
   columns = hits.chunks_by(hit => hit.y)
   proof chunks_are_columns(hits)
-  for at, in_column in columns {
+  for at, chunk in columns {
     invariant @is_in_order()
     invariant if at == 0 { @ends_by(x - 1, 0x7fff_ffff) } else { @ends_by(x, columns[at - 1][0].y) }
 
-    @add_column(x, in_column[0].y, in_column)
+    @add_column(x, chunk[0].y, chunk)
   }
 }
 
@@ -94,4 +113,22 @@ pub spec fn Found.is_in_order(self) -> Bool { is_compact(@runs) and are_in_order
 spec fn Found.ends_by(self, x: Int, y: Int) -> Bool {
   (every run in @runs { (run.x, run.y) <= (x, y) })
     and every place in @unbalanced { (place.x, place.y) <= (x, y) }
+}
+
+spec fn in_column(hits: [Hit], y: Int) -> [Hit] { hits.filter(hit => hit.y == y) }
+
+// Whether these are what a triangle does in a column: one hit if it touches it, and otherwise none.
+spec fn is_hit_of(hits: [Hit], t: Triangle, size: CubeSize, x: Index, y: Index) -> Bool {
+  hits.size <= 1
+    and (every hit in hits { hit.sign == sign_of(t, size, x, y) })
+    and every z: Index { is_hit(hits, z) == touches(t, size, x, y, z) }
+}
+
+// Whether a column's hits give the same surface and the same counts as these triangles.
+spec fn stand_for(hits: [Hit], triangles: [Triangle], size: CubeSize, x: Index, y: Index) -> Bool {
+  opaque
+  hits.sum(hit => hit.sign) == balance(triangles, size, x, y) and every z: Index {
+    is_hit(hits, z) == is_surface(triangles, size, x, y, z)
+      and (is_hit(hits, z) or winding_at(hits, z) == winding(triangles, size, x, y, z))
+  }
 }
