@@ -93,6 +93,18 @@ spec fn is_enclosed(hits: [Hit], z: Int) -> Bool {
   not is_hit(hits, z) and hits.sum(hit => hit.sign) == 0 and winding_at(hits, z) != 0
 }
 
+pub spec fn gives(hits: [Hit], z: Int, kind: Kind) -> Bool {
+  opaque
+  if kind is :surface { is_hit(hits, z) } else { is_enclosed(hits, z) }
+}
+
+// Whether a run of this kind has cube (x, y, z).
+pub spec fn covers(runs: [Run], x: Int, y: Int, z: Int, kind: Kind) -> Bool {
+  any run in runs {
+    run.x == x and run.y == y and run.bottom <= z <= run.top and run.kind == kind
+  }
+}
+
 spec fn has(runs: [Run], z: Int, kind: Kind) -> Bool {
   any run in runs { run.kind == kind and run.bottom <= z <= run.top }
 }

@@ -10,7 +10,10 @@ pub type CubeSize = Int where 1 <= it <= 0x7fff_ffff
 
 // A cube's place along one axis. Cube n reaches from n * size to (n + 1) * size, and includes both.
 // The range covers every cube that a Point can touch.
-pub type Index = Int where -0x8000_0001 <= it <= 0x7fff_ffff
+pub type Index = Int where first_index <= it <= last_index
+
+pub const first_index = -0x8000_0001
+pub const last_index = 0x7fff_ffff
 
 // The cubes from first to last along one axis, including both.
 pub data Span { first: Index, last: Index } where first <= last

@@ -66,6 +66,8 @@ pub fn Outline.new(triangle: Triangle, size: CubeSize) -> Outline {
     the_axes_decide(triangle, size, x, y, z)
   }
 
+  claim result.xs == rows(triangle, size)
+
   Triangle { a, b, c } = triangle
   (ab, bc, ca) = (edge(a, b), edge(b, c), edge(c, a))
   Outline {
@@ -211,6 +213,7 @@ pub spec fn Outline.has_cube(self, x: Int, y: Int, z: Int) -> Bool {
 
 // Whether its spans hold exactly the cubes that this triangle touches.
 pub spec fn Outline.is_of(self, triangle: Triangle, size: Int) -> Bool {
+  opaque
   every x: Index, y: Index, z: Index {
     (@has_column(x, y) and @has_cube(x, y, z)) == touches(triangle, size, x, y, z)
   }

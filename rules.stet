@@ -1,4 +1,5 @@
 // What the claims mean by the spec's words. Nothing here is built, or knows of axes, rows or runs.
+import ./column { Kind }
 import ./crossing { Ray, side }
 import ./geometry { CubeSize, Index, Triangle }
 
@@ -70,4 +71,12 @@ pub spec fn balance(triangles: [Triangle], size: CubeSize, x: Index, y: Index) -
 // The sum of the crossings that the ray makes on its way down to a cube.
 pub spec fn winding(triangles: [Triangle], size: CubeSize, x: Index, y: Index, z: Int) -> Int {
   triangles.sum(t => if meets_above(t, size, x, y, z) { sign_of(t, size, x, y) } else { 0 })
+}
+
+// What a cube should be, or none if it should be empty.
+pub spec fn kind_of(triangles: [Triangle], size: CubeSize, x: Index, y: Index, z: Index) -> Kind? {
+  opaque
+  if is_surface(triangles, size, x, y, z) { return :surface }
+  if balance(triangles, size, x, y) != 0 { return none }
+  if winding(triangles, size, x, y, z) != 0 { :interior } else { none }
 }

@@ -4,11 +4,11 @@ must not panic
 
 part proofs/sweep
 
-import ./column { Hit, Run, is_compact, is_hit, is_rising, winding_at }
+import ./column { Hit, Kind, Run, covers, gives, is_compact, is_hit, is_rising, winding_at }
 import ./crossing { Ray }
-import ./geometry { CubeSize, Index, Span, Triangle }
+import ./geometry { CubeSize, Index, Span, Triangle, first_index, last_index }
 import ./overlap { Outline }
-import ./rules { balance, is_surface, meets_above, sign_of, touches, winding }
+import ./rules { balance, is_surface, kind_of, meets_above, sign_of, touches, winding }
 
 // All the cubes that have this x and y.
 pub data Column { x: Index, y: Index }
@@ -21,7 +21,7 @@ data Active { triangle: Triangle, outline: Outline }
 
 pub fn sweep(take triangles: List<Triangle>, size: CubeSize) -> Found {
   claim terminates
-  claim result.is_in_order()
+  claim result.is_in_order() and result.is_right(triangles, size, last_index)
 
   // A triangle's first row never comes before that of one which starts further left.
   triangles.sort_by_int(t => min(t.a.x, min(t.b.x, t.c.x)))
@@ -29,26 +29,67 @@ pub fn sweep(take triangles: List<Triangle>, size: CubeSize) -> Found {
   var found = Found {}, active = List<Active>(), hits = List<Hit>(), next = 0
   var x = Int.min_value()
   while next < triangles.size or not active.is_empty() {
-    invariant 0 <= next <= triangles.size and x <= 0x7fff_ffff
+    invariant 0 <= next <= triangles.size and x <= last_index
     invariant every t in triangles[next..] { first_row(t, size) > x }
-    invariant every each in active { each.outline.xs.last > x }
-    invariant found.is_in_order() and found.ends_by(x, 0x7fff_ffff)
-    decreases 0x7fff_ffff - x
+    invariant are_active(active, triangles[..next], size, x + 1)
+    invariant found.is_in_order() and found.ends_by(x, last_index)
+    invariant found.is_right(triangles, size, x)
+    decreases last_index - x
 
     // The rows between parts are skipped, since there may be billions of them.
+    spec done = x
     x = if active.is_empty() { overlap.rows(triangles[next], size).first } else { x + 1 }
+    proof if active.is_empty() {
+      empty_rows_are_skipped(found, triangles, next, size, done, x - 1)
+    }
+
     while triangles.get(next) is some(triangle) and overlap.rows(triangle, size).first <= x {
+      invariant 0 <= next <= triangles.size
+      invariant every t in triangles[next..] { first_row(t, size) >= x }
+      invariant are_active(active, triangles[..next], size, x)
+
       active.push(Active { triangle, outline: Outline(triangle, size) })
       next += 1
     }
 
-    hits.clear()
-    for each in active { each.add_hits(edit hits, x, size) }
+    gather(edit hits, active, x, size)
+    spec (before, gathered) = (found, hits)
     found.add_row(x, edit hits)
+    proof no_triangle_is_missed(gathered, active, triangles, next, size, x)
+    proof the_row_is_right(before, found, gathered, triangles, size, x)
+    proof finished_triangles_leave(active, triangles[..next], size, x)
     active.retain(each => each.outline.xs.last > x)
   }
 
+  proof empty_rows_are_skipped(found, triangles, next, size, x, last_index)
+  proof any_order_is_right(found, triangles, old triangles, size)
   found
+}
+
+// Replaces the hits with those of row x.
+fn gather(edit hits: List<Hit>, active: [Active], x: Index, size: CubeSize) {
+  proved require every each in active { each.outline.is_of(each.triangle, size) }
+  claim every y: Index {
+    stand_for(in_column(hits, y), triangles_in(active), size, x, y)
+  }
+
+  hits.clear()
+  for at, each in active {
+    invariant every y: Index {
+      stand_for(in_column(hits, y), triangles_in(active[..at]), size, x, y)
+    }
+
+    spec before = hits
+    each.add_hits(edit hits, x, size)
+    proof hits_add_up(
+      before,
+      hits[before.size..],
+      triangles_in(active[..at]),
+      each.triangle,
+      size,
+      x,
+    )
+  }
 }
 
 // A ray can only cross a triangle in a column that the triangle touches, so no other is tried.
@@ -77,23 +118,51 @@ fn Active.add_hits(self, edit hits: List<Hit>, x: Index, size: CubeSize) {
 }
 
 fn Found.add_row(edit self, x: Index, edit hits: [Hit]) {
-  proved require @is_in_order() and @ends_by(x - 1, 0x7fff_ffff)
-  claim @is_in_order() and @ends_by(x, 0x7fff_ffff)
+  proved require @is_in_order() and @ends_by(x - 1, last_index)
+  claim @is_in_order() and @ends_by(x, last_index)
+  claim @adds_row(old self, x, last_index, old hits)
 
   hits.sort_by(hit => (hit.y, hit.zs.first))
   columns = hits.chunks_by(hit => hit.y)
   proof chunks_are_columns(hits)
+  spec var done = first_index - 1
   for at, chunk in columns {
-    invariant @is_in_order()
-    invariant if at == 0 { @ends_by(x - 1, 0x7fff_ffff) } else { @ends_by(x, columns[at - 1][0].y) }
+    invariant done == if at == 0 { first_index - 1 } else { columns[at - 1][0].y }
+    invariant @is_in_order() and @ends_by(x, done)
+    invariant @adds_row(old self, x, done, hits)
+
+    prove every y: Index {
+      if done < y < chunk[0].y { in_column(hits, y).is_empty() }
+    } by {
+      no_column_is_skipped(hits, at, y)
+    }
 
     @add_column(x, chunk[0].y, chunk)
+    spec done = chunk[0].y
   }
+
+  prove every y: Index {
+    if done < y { in_column(hits, y).is_empty() }
+  } by {
+    no_column_is_skipped(hits, columns.size, y)
+  }
+
+  prove @adds_row(old self, x, last_index, hits)
+  proof order_is_ignored(hits, old hits)
 }
 
 fn Found.add_column(edit self, x: Index, y: Index, hits: [Hit]) {
   proved require is_rising(hits) and @is_in_order() and @ends_by(x, y - 1)
   claim @is_in_order() and @ends_by(x, y)
+  claim every i: Index, j: Index, z: Index, kind: Kind {
+    covers(@runs, i, j, z, kind)
+      == (covers(old @runs, i, j, z, kind) or (i == x and j == y and gives(hits, z, kind)))
+  }
+
+  claim every place: Column {
+    @unbalanced.has(place)
+      == ((old @unbalanced).has(place) or (place.x == x and place.y == y and leaks(hits)))
+  }
 
   column.add_runs(edit @runs, x, y, hits)
   if not column.balances(hits) { @unbalanced.push(Column { x, y }) }
@@ -109,10 +178,44 @@ pub spec fn are_in_order(columns: [Column]) -> Bool {
 
 pub spec fn Found.is_in_order(self) -> Bool { is_compact(@runs) and are_in_order(@unbalanced) }
 
+// Whether it has just the cubes and the reports that it should in the rows up to `last`, and no
+// more.
+pub spec fn Found.is_right(self, triangles: [Triangle], size: CubeSize, last: Int) -> Bool {
+  opaque
+  cubes = every x: Index, y: Index, z: Index, kind: Kind {
+    covers(@runs, x, y, z, kind) == (x <= last and kind_of(triangles, size, x, y, z) == kind)
+  }
+
+  reports = every place: Column {
+    @unbalanced.has(place) == (place.x <= last and balance(triangles, size, place.x, place.y) != 0)
+  }
+
+  cubes and reports
+}
+
 // Whether nothing has been found past the column at x and y.
 spec fn Found.ends_by(self, x: Int, y: Int) -> Bool {
   (every run in @runs { (run.x, run.y) <= (x, y) })
     and every place in @unbalanced { (place.x, place.y) <= (x, y) }
+}
+
+// Whether it has what was found before, and what the hits of row x give as far as column y.
+spec fn Found.adds_row(self, before: Found, x: Int, y: Int, hits: [Hit]) -> Bool {
+  (every i: Index, j: Index, z: Index, kind: Kind {
+    covers(@runs, i, j, z, kind)
+      == (covers(before.runs, i, j, z, kind)
+        or (i == x and j <= y and gives(in_column(hits, j), z, kind)))
+  })
+    and every place: Column {
+      @unbalanced.has(place)
+        == (before.unbalanced.has(place)
+          or (place.x == x and place.y <= y and leaks(in_column(hits, place.y))))
+    }
+}
+
+spec fn leaks(hits: [Hit]) -> Bool {
+  opaque
+  hits.sum(hit => hit.sign) != 0
 }
 
 spec fn in_column(hits: [Hit], y: Int) -> [Hit] { hits.filter(hit => hit.y == y) }

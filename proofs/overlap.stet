@@ -15,6 +15,13 @@ proof fn the_axes_decide(t: Triangle, size: Int, x: Int, y: Int, z: Int) {
   }
 }
 
+pub proof fn only_its_rows_are_touched(t: Triangle, size: CubeSize, x: Index, y: Index, z: Index) {
+  require x < rows(t, size).first or rows(t, size).last < x
+  claim not touches(t, size, x, y, z)
+
+  the_axes_decide(t, size, x, y, z)
+}
+
 // The surface has no gaps: a cube that holds any point of a triangle is never ruled out.
 proof fn no_touched_cube_is_missed(p: Weights, t: Triangle, size: Int, x: Int, y: Int, z: Int) {
   require is_in_cube(p, t, size, x, y, z)

@@ -37,11 +37,55 @@ proof fn chunks_are_columns(hits: [Hit]) {
 
   spec chunks = hits.chunks_by(hit => hit.y)
   claim every chunk in chunks { is_rising(chunk) and chunk[0].y >= hits[0].y }
-  claim every i in 1..chunks.size { chunks[i - 1][0].y < chunks[i][0].y }
+  claim every j in 0..chunks.size {
+    every i in 0..j { chunks[i][0].y < chunks[j][0].y }
+  }
+
+  claim every chunk in chunks { chunk == in_column(hits, chunk[0].y) }
+  claim every hit in hits {
+    any chunk in chunks { chunk[0].y == hit.y }
+  }
 
   if hits.size > 0 {
     first_chunk(hits)
-    chunks_are_columns(hits[chunks[0].size..])
+    (first, rest) = (hits[..chunks[0].size], hits[chunks[0].size..])
+    chunks_are_columns(rest)
+    prove every y: Index {
+      in_column(hits, y) == if y == hits[0].y { first } else { in_column(rest, y) }
+    } by {
+      column_comes_first(first, rest, hits[0].y, y)
+    }
+  }
+}
+
+proof fn column_comes_first(first: [Hit], rest: [Hit], first_y: Int, y: Int) {
+  require every hit in first { hit.y == first_y }
+  require every hit in rest { hit.y != first_y }
+  claim in_column(first + rest, y) == if y == first_y { first } else { in_column(rest, y) }
+}
+
+proof fn no_column_is_skipped(hits: [Hit], at: Int, y: Int) {
+  spec chunks = hits.chunks_by(hit => hit.y)
+
+  require is_sorted(hits), 0 <= at <= chunks.size
+  require at == 0 or chunks[at - 1][0].y < y, at == chunks.size or y < chunks[at][0].y
+
+  claim in_column(hits, y).is_empty()
+
+  chunks_are_columns(hits)
+  prove every hit in hits { hit.y != y }
+}
+
+proof fn order_is_ignored(a: [Hit], b: [Hit]) {
+  require is_permutation(a, b)
+  claim every y: Index { leaks(in_column(a, y)) == leaks(in_column(b, y)) } by {
+    permutation_filter(a, b, hit => hit.y == y)
+  }
+
+  claim every y: Index, z: Index, kind: Kind {
+    gives(in_column(a, y), z, kind) == gives(in_column(b, y), z, kind)
+  } by {
+    permutation_filter(a, b, hit => hit.y == y)
   }
 }
 
@@ -89,4 +133,191 @@ proof fn no_crossing_is_lost(hits: [Hit], t: Triangle, size: CubeSize, x: Index,
   claim stand_for(hits, [t], size, x, y)
 
   if sign_of(t, size, x, y) != 0 { prove is_hit(hits, crossed_cube(t, size, x, y)) }
+}
+
+proof fn hits_add_up(
+  before: [Hit],
+  added: [Hit],
+  triangles: [Triangle],
+  t: Triangle,
+  size: CubeSize,
+  x: Index,
+) {
+  require every y: Index { stand_for(in_column(before, y), triangles, size, x, y) }
+  require every y: Index { is_hit_of(in_column(added, y), t, size, x, y) }
+  claim every y: Index {
+    stand_for(in_column(before + added, y), triangles + [t], size, x, y)
+  } by {
+    no_crossing_is_lost(in_column(added, y), t, size, x, y)
+    columns_add_up(in_column(before, y), in_column(added, y), triangles, [t], size, x, y)
+  }
+}
+
+proof fn columns_add_up(
+  a: [Hit],
+  b: [Hit],
+  of_a: [Triangle],
+  of_b: [Triangle],
+  size: CubeSize,
+  x: Index,
+  y: Index,
+) {
+  require stand_for(a, of_a, size, x, y), stand_for(b, of_b, size, x, y)
+  claim stand_for(a + b, of_a + of_b, size, x, y)
+}
+
+spec fn last_row(t: Triangle, size: CubeSize) -> Int { overlap.rows(t, size).last }
+
+spec fn triangles_in(active: [Active]) -> [Triangle] { active.map(each => each.triangle) }
+
+spec fn reaching(triangles: [Triangle], size: CubeSize, x: Int) -> [Triangle] {
+  triangles.filter(t => last_row(t, size) >= x)
+}
+
+// Whether these are just the triangles that have begun, and don't end before row x.
+spec fn are_active(active: [Active], begun: [Triangle], size: CubeSize, x: Int) -> Bool {
+  triangles_in(active) == reaching(begun, size, x) and every each in active {
+    each.outline.is_of(each.triangle, size)
+      and each.outline.xs.last == last_row(each.triangle, size)
+      and each.outline.xs.last >= x
+  }
+}
+
+proof fn finished_triangles_leave(active: [Active], begun: [Triangle], size: CubeSize, x: Int) {
+  require are_active(active, begun, size, x)
+  claim are_active(active.filter(each => each.outline.xs.last > x), begun, size, x + 1)
+
+  outlines_end_with_triangles(active, size, x)
+  reaching_further(begun, size, x, x + 1)
+}
+
+proof fn outlines_end_with_triangles(active: [Active], size: CubeSize, x: Int) {
+  require every each in active { each.outline.xs.last == last_row(each.triangle, size) }
+  claim triangles_in(active.filter(each => each.outline.xs.last > x))
+    == reaching(triangles_in(active), size, x + 1)
+}
+
+proof fn reaching_further(triangles: [Triangle], size: CubeSize, near: Int, far: Int) {
+  require near <= far
+  claim reaching(reaching(triangles, size, near), size, far) == reaching(triangles, size, far)
+}
+
+// Whether a triangle neither touches nor crosses any column of row x.
+spec fn misses_row(t: Triangle, size: CubeSize, x: Index) -> Bool {
+  opaque
+  every y: Index {
+    sign_of(t, size, x, y) == 0 and every z: Index { not touches(t, size, x, y, z) }
+  }
+}
+
+proof fn other_rows_are_missed(t: Triangle, size: CubeSize, x: Index) {
+  require x < first_row(t, size) or last_row(t, size) < x
+  claim misses_row(t, size, x)
+
+  prove every y: Index, z: Index { not touches(t, size, x, y, z) } by {
+    overlap.only_its_rows_are_touched(t, size, x, y, z)
+  }
+
+  prove every y: Index { sign_of(t, size, x, y) == 0 } by {
+    prove touches(t, size, x, y, crossed_cube(t, size, x, y))
+  }
+}
+
+proof fn empty_rows_are_skipped(
+  found: Found,
+  triangles: [Triangle],
+  next: Int,
+  size: CubeSize,
+  done: Int,
+  last: Int,
+) {
+  require 0 <= next <= triangles.size, done <= last, found.is_right(triangles, size, done)
+  require reaching(triangles[..next], size, done + 1).is_empty()
+  require every t in triangles[next..] { first_row(t, size) > last }
+  claim found.is_right(triangles, size, last)
+  claim reaching(triangles[..next], size, last + 1).is_empty()
+
+  prove every t in triangles { last_row(t, size) <= done or first_row(t, size) > last }
+  prove every x: Index {
+    if done < x <= last { is_empty_row(triangles, size, x) }
+  } by {
+    nothing_is_in_row(triangles, size, x)
+  }
+}
+
+spec fn is_empty_row(triangles: [Triangle], size: CubeSize, x: Index) -> Bool {
+  (every y: Index { balance(triangles, size, x, y) == 0 }) and every y: Index, z: Index {
+    not is_surface(triangles, size, x, y, z) and winding(triangles, size, x, y, z) == 0
+  }
+}
+
+proof fn nothing_is_in_row(triangles: [Triangle], size: CubeSize, x: Index) {
+  require every t in triangles { x < first_row(t, size) or last_row(t, size) < x }
+  claim is_empty_row(triangles, size, x)
+
+  prove every t in triangles { misses_row(t, size, x) } by { other_rows_are_missed(t, size, x) }
+}
+
+// The hits of the active triangles are those of the whole mesh.
+proof fn no_triangle_is_missed(
+  hits: [Hit],
+  active: [Active],
+  triangles: [Triangle],
+  next: Int,
+  size: CubeSize,
+  x: Index,
+) {
+  require 0 <= next <= triangles.size, are_active(active, triangles[..next], size, x)
+  require every t in triangles[next..] { first_row(t, size) > x }
+  require every y: Index {
+    stand_for(in_column(hits, y), triangles_in(active), size, x, y)
+  }
+
+  claim every y: Index { stand_for(in_column(hits, y), triangles, size, x, y) }
+
+  others = triangles[..next].filter(t => last_row(t, size) < x) + triangles[next..]
+  nothing_is_in_row(others, size, x)
+  permutation_partition(triangles[..next], t => last_row(t, size) >= x, t => last_row(t, size) < x)
+  prove is_permutation(triangles_in(active) + others, triangles)
+  prove every y: Index { stand_for(in_column(hits, y), triangles, size, x, y) } by {
+    columns_add_up(in_column(hits, y), [], triangles_in(active), others, size, x, y)
+    order_of_triangles_is_ignored(triangles_in(active) + others, triangles, size)
+  }
+}
+
+proof fn order_of_triangles_is_ignored(a: [Triangle], b: [Triangle], size: CubeSize) {
+  require is_permutation(a, b)
+  claim every x: Index, y: Index { balance(a, size, x, y) == balance(b, size, x, y) }
+  claim every x: Index, y: Index, z: Index {
+    is_surface(a, size, x, y, z) == is_surface(b, size, x, y, z)
+      and winding(a, size, x, y, z) == winding(b, size, x, y, z)
+  }
+}
+
+proof fn the_row_is_right(
+  before: Found,
+  after: Found,
+  hits: [Hit],
+  triangles: [Triangle],
+  size: CubeSize,
+  x: Index,
+) {
+  require before.is_right(triangles, size, x - 1), after.adds_row(before, x, last_index, hits)
+  require every y: Index { stand_for(in_column(hits, y), triangles, size, x, y) }
+  claim after.is_right(triangles, size, x)
+
+  prove every y: Index {
+    leaks(in_column(hits, y)) == (balance(triangles, size, x, y) != 0)
+  }
+
+  prove every y: Index, z: Index, kind: Kind {
+    gives(in_column(hits, y), z, kind) == (kind_of(triangles, size, x, y, z) == kind)
+  }
+}
+
+proof fn any_order_is_right(found: Found, a: [Triangle], b: [Triangle], size: CubeSize) {
+  require is_permutation(a, b), found.is_right(a, size, last_index)
+  claim found.is_right(b, size, last_index)
+
+  order_of_triangles_is_ignored(a, b, size)
 }
