@@ -6,9 +6,12 @@
 
 pub module
 
-import ./column
-import ./geometry { CubeSize, Triangle }
-import ./sweep
+import ./column { covers, is_compact }
+import ./geometry { CubeSize }
+import ./rules { balance, kind_of }
+import ./sweep { are_in_order }
+
+pub type Triangle = geometry.Triangle
 
 pub type Index = geometry.Index
 
@@ -40,6 +43,8 @@ pub type Voxels {
   // They pass through a hole or a flipped face. They have their surface cubes, but no interior.
   pub readonly unbalanced: List<Column>,
 }
+  // No cube or column is listed twice, and no two runs could be joined.
+  claim is_compact(@runs) and are_in_order(@unbalanced)
 
 // These are in the mesh's units, cubed.
 pub data VolumeBounds { lower: i128, upper: i128 }
@@ -47,6 +52,28 @@ pub data VolumeBounds { lower: i128, upper: i128 }
 // Finds a mesh's surface and interior cubes. The time and memory that it takes grow with the number
 // of columns that each triangle touches, and not with their height.
 pub fn voxelize(mesh: Mesh, cube_size: Int) -> Voxels fails Problem {
+  // Only bad input is refused, and the problem names what's bad.
+  spec is_good_size = 1 <= cube_size <= 0x7fff_ffff
+  claim succeeds == (is_good_size and mesh.is_valid())
+  claim if fails :bad_cube_size(bad) { bad == cube_size and not is_good_size }
+  claim if fails :no_such_vertex(face, vertex) {
+    mesh.faces.get(face) is some(corners) and corners.has(vertex) and not mesh.has_vertex(vertex)
+  }
+
+  // Every cube is what rules.stet says, and just the columns that don't balance are reported.
+  claim if succeeds { result.cube_size == cube_size }
+  claim if succeeds {
+    every x: Index, y: Index, z: Index {
+      result.kind_at(x, y, z) == kind_of(mesh.shape(), cube_size, x, y, z)
+    }
+  }
+
+  claim if succeeds {
+    every place: Column {
+      result.unbalanced.has(place) == (balance(mesh.shape(), cube_size, place.x, place.y) != 0)
+    }
+  }
+
   size = CubeSize.of(cube_size) else fail :bad_cube_size(cube_size)
   found = sweep.sweep(mesh.triangles(), size)
   Voxels { cube_size, runs: found.runs, unbalanced: found.unbalanced }
@@ -54,6 +81,9 @@ pub fn voxelize(mesh: Mesh, cube_size: Int) -> Voxels fails Problem {
 
 // Says what cube (x, y, z) is, or returns none if it's empty. This is a binary search.
 pub fn Voxels.kind_at(self, x: Int, y: Int, z: Int) -> Kind? {
+  claim (result == :surface) == covers(@runs, x, y, z, :surface)
+  claim (result == :interior) == covers(@runs, x, y, z, :interior)
+
   run = try @runs.get(@runs.partition_point(run => (run.x, run.y, run.top) < (x, y, z)))
   if run.x == x and run.y == y and run.bottom <= z { run.kind } else { none }
 }
@@ -87,6 +117,9 @@ fn Voxels.doubtful(self) -> i128 {
 }
 
 fn Mesh.triangles(self) -> List<Triangle> fails Problem {
+  claim succeeds == @is_valid()
+  claim if succeeds { result == @shape() }
+
   var triangles = List<Triangle>()
   for face, [a, b, c] in @faces {
     triangles.push(Triangle { a: @corner(face, a), b: @corner(face, b), c: @corner(face, c) })
@@ -97,4 +130,25 @@ fn Mesh.triangles(self) -> List<Triangle> fails Problem {
 
 fn Mesh.corner(self, face: Int, vertex: Int) -> Point fails Problem {
   @vertices.get(vertex) else fail :no_such_vertex(face, vertex)
+}
+
+// The claims above are written in terms of these definitions, and those in rules.stet.
+
+spec fn Mesh.has_vertex(self, vertex: Int) -> Bool { 0 <= vertex < @vertices.size }
+
+pub spec fn Mesh.is_valid(self) -> Bool {
+  every face in @faces {
+    @has_vertex(face[0]) and @has_vertex(face[1]) and @has_vertex(face[2])
+  }
+}
+
+// The triangle that each face stands for.
+pub spec fn Mesh.shape(self) -> [Triangle] {
+  require @is_valid()
+
+  @faces.map(face => Triangle {
+    a: @vertices[face[0]],
+    b: @vertices[face[1]],
+    c: @vertices[face[2]],
+  })
 }
