@@ -7,8 +7,6 @@
 // Along a line of cubes, those that one axis doesn't separate are consecutive. So rather than try
 // each cube, this solves for the ends of that span, and a tall wall costs no more than a low one.
 
-must not panic
-
 part proofs/overlap
 
 import ./geometry { CubeSize, Index, Point, Span, Triangle, is_in_space }

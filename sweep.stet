@@ -1,7 +1,5 @@
 // Works through the grid one x at a time, so that only one row's hits are in memory.
 
-must not panic
-
 part proofs/sweep
 
 import ./column { Hit, Kind, Run, covers, gives, is_compact, is_hit, is_rising, winding_at }

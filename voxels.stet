@@ -6,12 +6,16 @@
 
 pub module
 
-import ./column { covers, is_compact }
-import ./geometry { CubeSize }
-import ./rules { balance, kind_of }
-import ./sweep { are_in_order }
+must not panic
+must terminate
 
-pub type Triangle = geometry.Triangle
+part proofs/voxels
+
+import ./column { covers, is_compact }
+import ./geometry { CubeSize, Triangle, first_index, is_in_space, last_index }
+import ./overlap
+import ./rules { balance, is_surface, kind_of, meets_above, sign_of, touches }
+import ./sweep { are_in_order, crossed_cube }
 
 pub type Index = geometry.Index
 
@@ -45,6 +49,12 @@ pub type Voxels {
 }
   // No cube or column is listed twice, and no two runs could be joined.
   claim is_compact(@runs) and are_in_order(@unbalanced)
+  // These keep the volume from overflowing.
+  claim 1 <= @cube_size <= 0x7fff_ffff
+  claim every run in @runs { is_run_in_space(run, @cube_size) }
+  claim every place in @unbalanced {
+    any run in @runs { column_of(run) == place }
+  }
 
 // These are in the mesh's units, cubed.
 pub data VolumeBounds { lower: i128, upper: i128 }
@@ -76,6 +86,7 @@ pub fn voxelize(mesh: Mesh, cube_size: Int) -> Voxels fails Problem {
 
   size = CubeSize.of(cube_size) else fail :bad_cube_size(cube_size)
   found = sweep.sweep(mesh.triangles(), size)
+  proof all_is_in_space(found, mesh.shape(), size)
   Voxels { cube_size, runs: found.runs, unbalanced: found.unbalanced }
 }
 
@@ -90,13 +101,23 @@ pub fn Voxels.kind_at(self, x: Int, y: Int, z: Int) -> Kind? {
 
 // The number of cubes of one kind.
 pub fn Voxels.count(self, kind: Kind) -> i128 {
-  @runs.sum(run => if run.kind == kind { run.length() } else { 0 })
+  claim result == cubes_of(@runs, kind)
+
+  var total = i128(0)
+  for at, run in @runs {
+    invariant total == cubes_of(@runs[..at], kind) and 0 <= total <= at << 33
+
+    if run.kind == kind { total += run.length() }
+  }
+
+  total
 }
 
 // Bounds the volume that a closed mesh encloses. The lower bound is that of the interior cubes, and
 // the upper adds the surface cubes. Nothing says where the solid ends in a column that doesn't
 // balance, so the upper bound counts such a column at the whole height of the model.
 pub fn Voxels.volume(self) -> VolumeBounds {
+  proof the_volume_fits(self)
   cube = i128(@cube_size) * @cube_size * @cube_size
   inside = @count(:interior)
   VolumeBounds { lower: inside * cube, upper: (inside + @count(:surface) + @doubtful()) * cube }
@@ -104,10 +125,15 @@ pub fn Voxels.volume(self) -> VolumeBounds {
 
 // The empty cubes of the unbalanced columns, from the model's lowest cube to its highest.
 fn Voxels.doubtful(self) -> i128 {
+  claim result == @height() * @unbalanced.size - marked_in(@runs, @unbalanced)
+
   if @unbalanced.is_empty() { return 0 }
   unbalanced = Set.of(@unbalanced)
-  var bottom = Int.max_value(), top = Int.min_value(), marked = i128(0)
-  for run in @runs {
+  var bottom: Index = last_index, top: Index = first_index, marked = i128(0)
+  for at, run in @runs {
+    invariant bottom == lowest(@runs[..at]) and top == highest(@runs[..at])
+    invariant marked == marked_in(@runs[..at], @unbalanced) and 0 <= marked <= at << 33
+
     bottom = min(bottom, run.bottom)
     top = max(top, run.top)
     if unbalanced.has(Column { x: run.x, y: run.y }) { marked += run.length() }
@@ -136,14 +162,14 @@ fn Mesh.corner(self, face: Int, vertex: Int) -> Point fails Problem {
 
 spec fn Mesh.has_vertex(self, vertex: Int) -> Bool { 0 <= vertex < @vertices.size }
 
-pub spec fn Mesh.is_valid(self) -> Bool {
+internal spec fn Mesh.is_valid(self) -> Bool {
   every face in @faces {
     @has_vertex(face[0]) and @has_vertex(face[1]) and @has_vertex(face[2])
   }
 }
 
 // The triangle that each face stands for.
-pub spec fn Mesh.shape(self) -> [Triangle] {
+internal spec fn Mesh.shape(self) -> [Triangle] {
   require @is_valid()
 
   @faces.map(face => Triangle {
@@ -151,4 +177,34 @@ pub spec fn Mesh.shape(self) -> [Triangle] {
     b: @vertices[face[1]],
     c: @vertices[face[2]],
   })
+}
+
+spec fn column_of(run: Run) -> Column { Column { x: run.x, y: run.y } }
+
+spec fn cubes_of(runs: [Run], kind: Kind) -> Int {
+  runs.sum(run => if run.kind == kind { run.top - run.bottom + 1 } else { 0 })
+}
+
+// The number of cubes that the runs have in these columns.
+spec fn marked_in(runs: [Run], columns: [Column]) -> Int {
+  runs.sum(run => if columns.has(column_of(run)) { run.top - run.bottom + 1 } else { 0 })
+}
+
+// The number of layers from its lowest cube to its highest.
+spec fn Voxels.height(self) -> Int { max(highest(@runs) - lowest(@runs) + 1, 0) }
+
+spec fn lowest(runs: [Run]) -> Index {
+  claim every run in runs { result <= run.bottom }
+  claim runs.is_empty() or any run in runs { result == run.bottom }
+
+  last = runs.last() else return last_index
+  min(lowest(runs[..runs.size - 1]), last.bottom)
+}
+
+spec fn highest(runs: [Run]) -> Index {
+  claim every run in runs { run.top <= result }
+  claim runs.is_empty() or any run in runs { result == run.top }
+
+  last = runs.last() else return first_index
+  max(highest(runs[..runs.size - 1]), last.top)
 }

@@ -22,6 +22,13 @@ pub proof fn only_its_rows_are_touched(t: Triangle, size: CubeSize, x: Index, y:
   the_axes_decide(t, size, x, y, z)
 }
 
+pub proof fn touched_cubes_are_in_space(t: Triangle, size: CubeSize, x: Index, y: Index, z: Index) {
+  require touches(t, size, x, y, z)
+  claim is_in_space(x, size) and is_in_space(y, size) and is_in_space(z, size)
+
+  the_axes_decide(t, size, x, y, z)
+}
+
 // The surface has no gaps: a cube that holds any point of a triangle is never ruled out.
 proof fn no_touched_cube_is_missed(p: Weights, t: Triangle, size: Int, x: Int, y: Int, z: Int) {
   require is_in_cube(p, t, size, x, y, z)

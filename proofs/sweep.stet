@@ -101,7 +101,7 @@ proof fn first_chunk(hits: [Hit]) {
 
 // The sweep only tries a ray in the columns that a triangle touches, and takes a crossing to be
 // among the cubes that it touches there. This is the cube where the ray meets the triangle.
-spec fn crossed_cube(t: Triangle, size: CubeSize, x: Index, y: Index) -> Index {
+pub spec fn crossed_cube(t: Triangle, size: CubeSize, x: Index, y: Index) -> Index {
   opaque
 
   require sign_of(t, size, x, y) != 0
