@@ -102,6 +102,7 @@ pub fn Voxels.kind_at(self, x: Int, y: Int, z: Int) -> Kind? {
 // The number of cubes of one kind.
 pub fn Voxels.count(self, kind: Kind) -> i128 {
   claim result == cubes_of(@runs, kind)
+  claim result == @cubes(kind).size
 
   var total = i128(0)
   for at, run in @runs {
@@ -117,6 +118,15 @@ pub fn Voxels.count(self, kind: Kind) -> i128 {
 // the upper adds the surface cubes. Nothing says where the solid ends in a column that doesn't
 // balance, so the upper bound counts such a column at the whole height of the model.
 pub fn Voxels.volume(self) -> VolumeBounds {
+  spec one_cube = @cube_size * @cube_size * @cube_size
+  spec marked = @cubes(:interior).size + @cubes(:surface).size
+  spec in_balanced = marked - marked_in(@runs, @unbalanced)
+  claim result.lower == @cubes(:interior).size * one_cube
+  claim result.upper == (in_balanced + @height() * @unbalanced.size) * one_cube
+
+  // The bounds never cross, and a hole never takes a marked cube out of the upper one.
+  claim 0 <= result.lower <= marked * one_cube <= result.upper
+
   proof the_volume_fits(self)
   cube = i128(@cube_size) * @cube_size * @cube_size
   inside = @count(:interior)
@@ -177,6 +187,16 @@ internal spec fn Mesh.shape(self) -> [Triangle] {
     b: @vertices[face[1]],
     c: @vertices[face[2]],
   })
+}
+
+// Each cube of this kind, once.
+spec fn Voxels.cubes(self, kind: Kind) -> [(Int, Int, Int)] {
+  opaque
+
+  claim result.size == cubes_of(@runs, kind) and result.all_distinct(cube => cube)
+  claim every x: Int, y: Int, z: Int { result.has((x, y, z)) == covers(@runs, x, y, z, kind) }
+
+  spread(@runs, kind)
 }
 
 spec fn column_of(run: Run) -> Column { Column { x: run.x, y: run.y } }

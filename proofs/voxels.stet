@@ -1,4 +1,5 @@
-// Why a volume fits in 128 bits: each cube is listed once, and is within a Point's reach.
+// The lemmas behind count and volume. Each cube is listed once, and is within a Point's reach, so a
+// volume fits in 128 bits.
 
 part of voxels
 
@@ -234,4 +235,30 @@ proof fn space_fits(cubes: Int, half: Int, size: Int) {
   mul_monotonic(cubes, 16 * half * half * half, size * size * size)
   product_grows(half * size, half * size, 1 << 32, 1 << 32)
   product_grows(half * size * half * size, half * size, 1 << 64, 1 << 32)
+}
+
+// The cubes of the runs of one kind, one at a time.
+spec fn spread(runs: [Run], kind: Kind) -> [(Int, Int, Int)] {
+  require is_compact(runs)
+  claim result.size == cubes_of(runs, kind) and result.all_distinct(cube => cube)
+  claim every cube in result { covers(runs, cube.0, cube.1, cube.2, kind) }
+  claim every x: Int, y: Int, z: Int {
+    if covers(runs, x, y, z, kind) { result.has((x, y, z)) }
+  }
+
+  last = runs.last() else return []
+  before = spread(runs[..runs.size - 1], kind)
+  if last.kind == kind { before + spread_run(last) } else { before }
+}
+
+spec fn spread_run(run: Run) -> [(Int, Int, Int)] {
+  opaque
+
+  claim result.size == run.top - run.bottom + 1
+  claim every i in 0..result.size { result[i] == (run.x, run.y, run.bottom + i) }
+  claim every z in run.bottom..run.top + 1 { result.has((run.x, run.y, z)) } by {
+    prove result[z - run.bottom] == (run.x, run.y, z)
+  }
+
+  range_list(run.bottom, run.top + 1).map(z => (run.x, run.y, z))
 }
