@@ -285,7 +285,7 @@ proof fn no_triangle_is_missed(
   }
 }
 
-proof fn order_of_triangles_is_ignored(a: [Triangle], b: [Triangle], size: CubeSize) {
+pub proof fn order_of_triangles_is_ignored(a: [Triangle], b: [Triangle], size: CubeSize) {
   require is_permutation(a, b)
   claim every x: Index, y: Index { balance(a, size, x, y) == balance(b, size, x, y) }
   claim every x: Index, y: Index, z: Index {

@@ -1,0 +1,107 @@
+// The rules that a user relies on, as claims about what voxelize returns.
+import ./crossing { a_closed_mesh_balances, is_closed }
+import ./geometry { CubeSize, Index, Triangle }
+import ./rules { Weights, balance, is_in_cube, kind_of, ray_down, winding }
+import ./sweep { order_of_triangles_is_ignored }
+import ./voxels { Mesh, the_interior_is_covered, voxelize }
+
+// A cube is surface exactly when it holds some point of a triangle.
+pub proof fn the_surface_is_what_is_touched(
+  mesh: Mesh,
+  size: CubeSize,
+  x: Index,
+  y: Index,
+  z: Index,
+) {
+  claim if voxelize(mesh, size) returns solid {
+    (solid.kind_at(x, y, z) == :surface) == any t in mesh.shape() {
+      any p: Weights { is_in_cube(p, t, size, x, y, z) }
+    }
+  }
+}
+
+// A closed mesh has no unbalanced column, whatever edges and vertices the rays go through.
+pub proof fn a_closed_mesh_is_never_reported(mesh: Mesh, size: CubeSize) {
+  require mesh.is_valid() and is_closed(mesh.shape())
+  claim if voxelize(mesh, size) returns solid { solid.unbalanced.is_empty() }
+
+  every_column_balances(mesh, size)
+}
+
+// A column that's reported has no interior cube.
+pub proof fn a_reported_column_is_not_filled(mesh: Mesh, size: CubeSize, z: Int) {
+  claim if voxelize(mesh, size) returns solid {
+    every place in solid.unbalanced { solid.kind_at(place.x, place.y, z) != :interior }
+  }
+}
+
+// Even in a mesh with holes, an interior cube has a surface cube somewhere above it, and one below.
+pub proof fn the_fill_is_between_surfaces(
+  mesh: Mesh,
+  size: CubeSize,
+  x: Index,
+  y: Index,
+  z: Index,
+) {
+  claim if voxelize(mesh, size) returns solid and solid.kind_at(x, y, z) == :interior {
+    (any roof: Index { z < roof and solid.kind_at(x, y, roof) == :surface })
+      and any floor: Index { floor < z and solid.kind_at(x, y, floor) == :surface }
+  } by {
+    the_interior_is_covered(mesh.shape(), size, x, y, z)
+  }
+}
+
+// If a mesh has the faces of two closed parts, in any order, its cubes are those that either part
+// has alone. This leaves out a cube where one part's count is positive and the other's is negative,
+// as in a cavity.
+pub proof fn closed_parts_fill_as_their_union(
+  a: Mesh,
+  b: Mesh,
+  both: Mesh,
+  size: CubeSize,
+  x: Index,
+  y: Index,
+  z: Index,
+) {
+  require a.is_valid(), b.is_valid(), both.is_valid(), is_closed(a.shape()), is_closed(b.shape())
+  require is_permutation(both.shape(), a.shape() + b.shape())
+  require winding(a.shape(), size, x, y, z) * winding(b.shape(), size, x, y, z) >= 0
+  claim if voxelize(a, size) returns first
+      and voxelize(b, size) returns second
+      and voxelize(both, size) returns whole {
+    (one, other) = (first.kind_at(x, y, z), second.kind_at(x, y, z))
+    whole.kind_at(x, y, z) == if one == :surface or other is none { one } else { other }
+  }
+
+  every_column_balances(a, size)
+  every_column_balances(b, size)
+  counts_add_up(a.shape(), b.shape(), both.shape(), size, x, y, z)
+}
+
+proof fn counts_add_up(
+  a: [Triangle],
+  b: [Triangle],
+  both: [Triangle],
+  size: CubeSize,
+  x: Index,
+  y: Index,
+  z: Index,
+) {
+  require is_permutation(both, a + b), balance(a, size, x, y) == 0, balance(b, size, x, y) == 0
+  require winding(a, size, x, y, z) * winding(b, size, x, y, z) >= 0
+
+  spec one = kind_of(a, size, x, y, z)
+  spec other = kind_of(b, size, x, y, z)
+  claim kind_of(both, size, x, y, z) == if one == :surface or other is none { one } else { other }
+
+  order_of_triangles_is_ignored(both, a + b, size)
+  prove balance(both, size, x, y) == 0
+  prove winding(both, size, x, y, z) == winding(a, size, x, y, z) + winding(b, size, x, y, z)
+}
+
+proof fn every_column_balances(mesh: Mesh, size: CubeSize) {
+  require mesh.is_valid() and is_closed(mesh.shape())
+  claim every x: Index, y: Index { balance(mesh.shape(), size, x, y) == 0 } by {
+    a_closed_mesh_balances(ray_down(size, x, y), mesh.shape())
+  }
+}
