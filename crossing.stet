@@ -31,7 +31,7 @@ pub fn Ray.crossing(self, triangle: Triangle) -> Sign {
 }
 
 // It's 1 for an edge that passes the ray's -y side toward +x, and -1 for one that comes back there.
-fn Ray.turn(self, from: Point, to: Point) -> Sign {
+pub fn Ray.turn(self, from: Point, to: Point) -> Sign {
   Int(@is_passed_by(from, to)) - Int(@is_passed_by(to, from))
 }
 
@@ -88,16 +88,31 @@ pub proof fn a_closed_mesh_balances(ray: Ray, triangles: [Triangle]) {
   require is_closed(triangles)
   claim triangles.sum(triangle => ray.crossing(triangle)) == 0
 
-  crossings_are_turns(ray, triangles)
-  reversing_negates(ray, edges(triangles))
+  shared_edges_cancel(triangles, (from, to) => ray.turn(from, to))
 }
 
-proof fn crossings_are_turns(ray: Ray, triangles: [Triangle]) {
-  claim triangles.sum(triangle => ray.crossing(triangle))
-    == edges(triangles).sum(edge => ray.turn(edge.0, edge.1))
+// If a count is negated by walking an edge the other way, its total over a closed mesh is zero.
+pub proof fn shared_edges_cancel(triangles: [Triangle], count: fn(Point, Point) -> Int) {
+  require is_closed(triangles), every p: Point, q: Point { count(p, q) == -count(q, p) }
+  claim triangles.sum(t => count(t.a, t.b) + count(t.b, t.c) + count(t.c, t.a)) == 0
+
+  triangles_are_their_edges(triangles, count)
+  reversing_negates(edges(triangles), count)
 }
 
-proof fn reversing_negates(ray: Ray, walks: [(Point, Point)]) {
-  claim reversed(walks).sum(edge => ray.turn(edge.0, edge.1))
-    == -walks.sum(edge => ray.turn(edge.0, edge.1))
+proof fn triangles_are_their_edges(triangles: [Triangle], count: fn(Point, Point) -> Int) {
+  claim triangles.sum(t => count(t.a, t.b) + count(t.b, t.c) + count(t.c, t.a))
+    == edges(triangles).sum(edge => count(edge.0, edge.1))
+
+  if triangles.last() is some(t) {
+    rest = triangles[..triangles.size - 1]
+    triangles_are_their_edges(rest, count)
+    prove edges(triangles) == edges(rest) + [(t.a, t.b), (t.b, t.c), (t.c, t.a)]
+  }
+}
+
+proof fn reversing_negates(walks: [(Point, Point)], count: fn(Point, Point) -> Int) {
+  require every p: Point, q: Point { count(p, q) == -count(q, p) }
+  claim reversed(walks).sum(edge => count(edge.0, edge.1))
+    == -walks.sum(edge => count(edge.0, edge.1))
 }

@@ -1,6 +1,7 @@
 // The rules that a user relies on, as claims about what voxelize returns.
 import ./crossing { a_closed_mesh_balances, is_closed }
 import ./geometry { CubeSize, Index, Triangle }
+import ./proofs/watertight { neighbors_count_the_same }
 import ./rules { Weights, balance, is_in_cube, kind_of, ray_down, winding }
 import ./sweep { order_of_triangles_is_ignored }
 import ./voxels { Mesh, the_interior_is_covered, voxelize }
@@ -49,6 +50,19 @@ pub proof fn the_fill_is_between_surfaces(
   } by {
     the_interior_is_covered(mesh.shape(), size, x, y, z)
   }
+}
+
+// The fill of a closed mesh is sealed: an interior cube never shares a face with an empty one. So a
+// ray that miscounted a tie, and left a streak or a shaft, would break this.
+pub proof fn a_closed_mesh_is_sealed(mesh: Mesh, size: CubeSize, a: [Index; 3], b: [Index; 3]) {
+  require mesh.is_valid() and is_closed(mesh.shape())
+  require (a[0] - b[0]).abs() + (a[1] - b[1]).abs() + (a[2] - b[2]).abs() == 1
+  claim if voxelize(mesh, size) returns solid and solid.kind_at(a[0], a[1], a[2]) == :interior {
+    solid.kind_at(b[0], b[1], b[2]) is not none
+  }
+
+  every_column_balances(mesh, size)
+  neighbors_count_the_same(mesh.shape(), size, a, b)
 }
 
 // If a mesh has the faces of two closed parts, in any order, its cubes are those that either part

@@ -206,7 +206,7 @@ pub spec fn Layer.half(self, face: Face) -> Half {
 pub spec fn Layer.has(self, p: Weights) -> Bool { @half(:low).has(p) and @half(:high).has(p) }
 
 // A point in the layer, between one that isn't below it and one that isn't above it.
-spec fn Layer.between(self, p: Weights, q: Weights) -> Weights {
+pub spec fn Layer.between(self, p: Weights, q: Weights) -> Weights {
   opaque
 
   require @low <= @high, @half(:low).has(p), @half(:high).has(q)
