@@ -1,5 +1,8 @@
 // Works through the grid one x at a time, so that only one row's hits are in memory.
 
+// The line in voxels.stet covers this file too, but `stet add` only believes one that's here.
+must not panic
+
 part proofs/sweep
 
 import ./column { Hit, Kind, Run, covers, gives, is_compact, is_hit, is_rising, winding_at }
@@ -32,7 +35,7 @@ pub fn sweep(take triangles: List<Triangle>, size: CubeSize) -> Found {
     invariant are_active(active, triangles[..next], size, x + 1)
     invariant found.is_in_order() and found.ends_by(x, last_index)
     invariant found.is_right(triangles, size, x)
-    decreases last_index - x
+    decreases (triangles.size - next, last_index - x)
 
     // The rows between parts are skipped, since there may be billions of them.
     spec done = x
