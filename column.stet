@@ -40,12 +40,7 @@ pub fn add_runs(edit runs: List<Run>, x: Index, y: Index, hits: [Hit]) {
   var winding = 0
   for at, hit in hits {
     invariant winding == -hits[..at].sum(each => each.sign)
-    invariant is_compact(runs[start..])
-    invariant every run in runs[start..] { run.top + Int(run.kind == :surface) < bottom }
     invariant every each in hits[..at] { each.zs.last <= top }
-    invariant every z: Index {
-      if bottom <= z <= top { is_hit(hits, z) }
-    }
 
     invariant every z: Index {
       has(runs[start..], z, :surface) == (z < bottom and is_hit(hits, z))

@@ -108,7 +108,6 @@ proof fn counts_add_up(
   spec other = kind_of(b, size, x, y, z)
   claim kind_of(both, size, x, y, z) == if one == :surface or other is none { one } else { other }
 
-  order_of_triangles_is_ignored(both, a + b, size)
   prove balance(both, size, x, y) == 0
   prove winding(both, size, x, y, z) == winding(a, size, x, y, z) + winding(b, size, x, y, z)
 }

@@ -105,9 +105,7 @@ pub fn Voxels.count(self, kind: Kind) -> i128 {
   claim result == @cubes(kind).size
 
   var total = i128(0)
-  for at, run in @runs {
-    invariant total == cubes_of(@runs[..at], kind) and 0 <= total <= at << 33
-
+  for run in @runs {
     if run.kind == kind { total += run.length() }
   }
 

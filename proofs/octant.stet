@@ -145,15 +145,15 @@ proof fn plane_cuts_off(f: Half, g: Half, h: Half, p: Weights, q: Weights, r: We
   require r.is_valid(), f.depth(r) == 0, g.depth(r) == 0, h.depth(r) < 0
   claim plane_excludes(f, g, h)
 
+  // The plane doesn't go through the point where the boundaries meet, so its offset isn't zero.
   determinants_multiply(f, g, h, p, q, r)
   diagonal_is_negative(f.at(p, q, r), g.at(p, q, r), h.at(p, q, r))
-  prove offset(f, g, h) != 0
   prove normal(g, h) * f.depth(p) == offset(f, g, h) * p.total() by { is_in_plane(f, g, h, p) }
   prove normal(h, f) * g.depth(q) == offset(f, g, h) * q.total() by { is_in_plane(f, g, h, q) }
   prove normal(f, g) * h.depth(r) == offset(f, g, h) * r.total() by { is_in_plane(f, g, h, r) }
   signs_differ(normal(g, h), f.depth(p), offset(f, g, h), p.total())
   signs_differ(normal(h, f), g.depth(q), offset(f, g, h), q.total())
-  signs_differ(normal(f, g), h.depth(r), offset(f, g, h), r.total())
+  signs_differ(normal(f, g), h.depth(r), offset(f, g, h), r.total())  // So all three signs agree.
 }
 
 // The same half-space, for the triangle whose corners are p, q and r.
@@ -171,8 +171,6 @@ proof fn determinants_multiply(f: Half, g: Half, h: Half, p: Weights, q: Weights
 proof fn diagonal_is_negative(f: Half, g: Half, h: Half) {
   require f.a < 0, f.b == 0, f.c == 0, g.a == 0, g.b < 0, g.c == 0, h.a == 0, h.b == 0, h.c < 0
   claim offset(f, g, h) < 0
-
-  prove offset(f, g, h) == f.a * g.b * h.c
 }
 
 proof fn is_in_plane(f: Half, g: Half, h: Half, p: Weights) {

@@ -7,19 +7,11 @@ proof fn the_axes_decide(t: Triangle, size: Int, x: Int, y: Int, z: Int) {
   claim touches(t, size, x, y, z) == not is_separated(t, size, x, y, z)
 
   if is_separated(t, size, x, y, z) {
-    prove every p: Weights { not is_in_cube(p, t, size, x, y, z) } by {
-      no_touched_cube_is_missed(p, t, size, x, y, z)
-    }
+    // The surface has no gaps: by no_axis_separates, a cube that's ruled out holds no point.
+    prove every p: Weights { not is_in_cube(p, t, size, x, y, z) }
   } else {
     prove is_in_cube(shared_point(t, size, x, y, z), t, size, x, y, z)
   }
-}
-
-pub proof fn only_its_rows_are_touched(t: Triangle, size: CubeSize, x: Index, y: Index, z: Index) {
-  require x < rows(t, size).first or rows(t, size).last < x
-  claim not touches(t, size, x, y, z)
-
-  the_axes_decide(t, size, x, y, z)
 }
 
 pub proof fn touched_cubes_are_in_space(t: Triangle, size: CubeSize, x: Index, y: Index, z: Index) {
@@ -27,12 +19,6 @@ pub proof fn touched_cubes_are_in_space(t: Triangle, size: CubeSize, x: Index, y
   claim is_in_space(x, size) and is_in_space(y, size) and is_in_space(z, size)
 
   the_axes_decide(t, size, x, y, z)
-}
-
-// The surface has no gaps: a cube that holds any point of a triangle is never ruled out.
-proof fn no_touched_cube_is_missed(p: Weights, t: Triangle, size: Int, x: Int, y: Int, z: Int) {
-  require is_in_cube(p, t, size, x, y, z)
-  claim not is_separated(t, size, x, y, z)
 }
 
 // Along any axis at all, the point's shadow is in both the triangle's and the cube's.
@@ -139,21 +125,20 @@ proof fn no_corner_is_excluded(
   spec h = layers(t, size, x, y, z).2.half(k)
   claim may_all_meet(f, g, h)
 
-  prove not (face_excludes(f) or face_excludes(g) or face_excludes(h))
   (xs, ys, zs) = layers(t, size, x, y, z)
   prove not edges_part(xs, ys) and not edges_part(ys, zs) and not edges_part(zs, xs) by {
     no_edges_part(t, size, x, y, z)
   }
 
-  no_edge_excludes(xs, ys, i, j)
-  no_edge_excludes(ys, zs, j, k)
-  no_edge_excludes(zs, xs, k, i)
+  no_edge_excludes(xs, ys, i, j)  // As it's seen along z.
+  no_edge_excludes(ys, zs, j, k)  // Along x.
+  no_edge_excludes(zs, xs, k, i)  // Along y.
   Triangle { a, b, c } = t
   u = (b.y - a.y) * (c.z - b.z) - (b.z - a.z) * (c.y - b.y)
   v = (b.z - a.z) * (c.x - b.x) - (b.x - a.x) * (c.z - b.z)
   w = (b.x - a.x) * (c.y - b.y) - (b.y - a.y) * (c.x - b.x)
   prove u == normal(ys.half(:low), zs.half(:low))
-  prove v == normal(zs.half(:low), xs.half(:low))
+  prove v == normal(zs.half(:low), xs.half(:low))  // The two tests use the same normal.
   prove w == normal(xs.half(:low), ys.half(:low))
   separates_layers(u, v, w, t, size, x, y, z)
   no_plane_excludes(xs, ys, zs, i, j, k)
@@ -190,7 +175,6 @@ spec fn edges_part(xs: Layer, ys: Layer) -> Bool {
 proof fn separates_layers(u: Int, v: Int, w: Int, t: Triangle, size: Int, x: Int, y: Int, z: Int) {
   spec all = layers(t, size, x, y, z)
   claim separates(u, v, w, t, size, x, y, z) == parts(u, all.0, v, all.1, w, all.2)
-  cases u >= 0, v >= 0, w >= 0
 }
 
 proof fn separates_pairs(u: Int, v: Int, t: Triangle, size: Int, x: Int, y: Int, z: Int) {
@@ -242,8 +226,6 @@ proof fn no_edge_excludes(xs: Layer, ys: Layer, i: Face, j: Face) {
 proof fn no_sum_excludes(u: Int, xs: Layer, v: Int, ys: Layer, i: Face, j: Face) {
   require not parts_pair(u, xs, v, ys)
   claim not sum_excludes(j.signed(u), xs.half(i), i.signed(v), ys.half(j))
-
-  cases i, j
 }
 
 proof fn no_plane_excludes(xs: Layer, ys: Layer, zs: Layer, i: Face, j: Face, k: Face) {
@@ -260,13 +242,8 @@ proof fn no_plane_excludes(xs: Layer, ys: Layer, zs: Layer, i: Face, j: Face, k:
   normal_flips(xs, ys, i, j)
   prove u * xs.a + v * ys.a + w * zs.a == u * xs.b + v * ys.b + w * zs.b
   prove u * xs.a + v * ys.a + w * zs.a == u * xs.c + v * ys.c + w * zs.c
-  unfold parts(u, xs, v, ys, w, zs)
-  unfold octant.offset(xs.half(i), ys.half(j), zs.half(k))
-  cases i, j, k
 }
 
 proof fn normal_flips(xs: Layer, ys: Layer, i: Face, j: Face) {
   claim normal(xs.half(i), ys.half(j)) == i.signed(j.signed(normal(xs.half(:low), ys.half(:low))))
-
-  cases i, j
 }

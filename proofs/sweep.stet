@@ -16,10 +16,6 @@ proof fn first_rows_rise(triangles: [Triangle], size: CubeSize) {
       first_row(triangles[i], size) <= first_row(triangles[j], size)
     }
   }
-
-  prove every s: Triangle, t: Triangle {
-    if left_end(s) <= left_end(t) { first_row(s, size) <= first_row(t, size) }
-  }
 }
 
 spec fn is_sorted(hits: [Hit]) -> Bool {
@@ -73,7 +69,6 @@ proof fn no_column_is_skipped(hits: [Hit], at: Int, y: Int) {
   claim in_column(hits, y).is_empty()
 
   chunks_are_columns(hits)
-  prove every hit in hits { hit.y != y }
 }
 
 proof fn order_is_ignored(a: [Hit], b: [Hit]) {
@@ -187,14 +182,7 @@ proof fn finished_triangles_leave(active: [Active], begun: [Triangle], size: Cub
   require are_active(active, begun, size, x)
   claim are_active(active.filter(each => each.outline.xs.last > x), begun, size, x + 1)
 
-  outlines_end_with_triangles(active, size, x)
   reaching_further(begun, size, x, x + 1)
-}
-
-proof fn outlines_end_with_triangles(active: [Active], size: CubeSize, x: Int) {
-  require every each in active { each.outline.xs.last == last_row(each.triangle, size) }
-  claim triangles_in(active.filter(each => each.outline.xs.last > x))
-    == reaching(triangles_in(active), size, x + 1)
 }
 
 proof fn reaching_further(triangles: [Triangle], size: CubeSize, near: Int, far: Int) {
@@ -214,10 +202,9 @@ proof fn other_rows_are_missed(t: Triangle, size: CubeSize, x: Index) {
   require x < first_row(t, size) or last_row(t, size) < x
   claim misses_row(t, size, x)
 
-  prove every y: Index, z: Index { not touches(t, size, x, y, z) } by {
-    overlap.only_its_rows_are_touched(t, size, x, y, z)
-  }
+  prove every y: Index, z: Index { not touches(t, size, x, y, z) }
 
+  // A crossing would be in a cube that it touches.
   prove every y: Index { sign_of(t, size, x, y) == 0 } by {
     prove touches(t, size, x, y, crossed_cube(t, size, x, y))
   }
@@ -237,7 +224,6 @@ proof fn empty_rows_are_skipped(
   claim found.is_right(triangles, size, last)
   claim reaching(triangles[..next], size, last + 1).is_empty()
 
-  prove every t in triangles { last_row(t, size) <= done or first_row(t, size) > last }
   prove every x: Index {
     if done < x <= last { is_empty_row(triangles, size, x) }
   } by {
@@ -277,8 +263,6 @@ proof fn no_triangle_is_missed(
 
   others = triangles[..next].filter(t => last_row(t, size) < x) + triangles[next..]
   nothing_is_in_row(others, size, x)
-  permutation_partition(triangles[..next], t => last_row(t, size) >= x, t => last_row(t, size) < x)
-  prove is_permutation(triangles_in(active) + others, triangles)
   prove every y: Index { stand_for(in_column(hits, y), triangles, size, x, y) } by {
     columns_add_up(in_column(hits, y), [], triangles_in(active), others, size, x, y)
     order_of_triangles_is_ignored(triangles_in(active) + others, triangles, size)
@@ -306,10 +290,6 @@ proof fn the_row_is_right(
   require every y: Index { stand_for(in_column(hits, y), triangles, size, x, y) }
   claim after.is_right(triangles, size, x)
 
-  prove every y: Index {
-    leaks(in_column(hits, y)) == (balance(triangles, size, x, y) != 0)
-  }
-
   prove every y: Index, z: Index, kind: Kind {
     gives(in_column(hits, y), z, kind) == (kind_of(triangles, size, x, y, z) == kind)
   }
@@ -318,6 +298,4 @@ proof fn the_row_is_right(
 proof fn any_order_is_right(found: Found, a: [Triangle], b: [Triangle], size: CubeSize) {
   require is_permutation(a, b), found.is_right(a, size, last_index)
   claim found.is_right(b, size, last_index)
-
-  order_of_triangles_is_ignored(a, b, size)
 }

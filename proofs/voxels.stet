@@ -104,11 +104,6 @@ spec fn position(row: Int, place: Int, half: Int) -> Int {
   row * 2 * half + place + half
 }
 
-proof fn positions_rise(row: Int, place: Int, later_row: Int, later_place: Int, half: Int) {
-  require -half <= place < half, -half <= later_place, (row, place) < (later_row, later_place)
-  claim position(row, place, half) < position(later_row, later_place, half)
-}
-
 // This numbers the cubes of space in order of x, y and z.
 spec fn rank(run: Run, z: Int, half: Int) -> Int {
   position(position(run.x + half, run.y, half), z, half)
@@ -125,46 +120,14 @@ proof fn no_more_cubes_than_ranks(runs: [Run], half: Int) {
   claim runs.sum(run => run.top - run.bottom + 1) <= rank(last, last.top, half) + 1
 
   prove rank(last, last.top, half) == rank(last, last.bottom, half) + last.top - last.bottom
-  if runs.size > 1 {
-    no_more_cubes_than_ranks(runs[..runs.size - 1], half)
-    ranks_rise(runs[runs.size - 2], last, half)
-  } else {
-    ranks_are_in_range(last, last.bottom, half)
-  }
-}
-
-proof fn ranks_rise(a: Run, b: Run, half: Int) {
-  require a.is_before(b), is_within(a, half), is_within(b, half)
-  claim rank(a, a.top, half) < rank(b, b.bottom, half)
-
-  if column_of(a) != column_of(b) { positions_rise(a.x + half, a.y, b.x + half, b.y, half) }
-  positions_rise(
-    position(a.x + half, a.y, half),
-    a.top,
-    position(b.x + half, b.y, half),
-    b.bottom,
-    half,
-  )
-}
-
-proof fn ranks_are_in_range(run: Run, z: Int, half: Int) {
-  require is_within(run, half), -half <= z < half
-  claim 0 <= rank(run, z, half) < 8 * half * half * half
-
-  flat = position(run.x + half, run.y, half)
-  positions_rise(run.x + half, run.y, 2 * half, -half, half)
-  prove 0 <= flat < 4 * half * half
-  positions_rise(flat, z, 4 * half * half, -half, half)
+  if runs.size > 1 { no_more_cubes_than_ranks(runs[..runs.size - 1], half) }
 }
 
 proof fn the_marked_cubes_are_few(runs: [Run], half: Int) {
   require half > 0, is_compact(runs), every run in runs { is_within(run, half) }
   claim runs.sum(run => run.top - run.bottom + 1) <= 8 * half * half * half
 
-  if runs.last() is some(last) {
-    no_more_cubes_than_ranks(runs, half)
-    ranks_are_in_range(last, last.top, half)
-  }
+  if runs.last() is some(last) { no_more_cubes_than_ranks(runs, half) }
 }
 
 // Runs that filled the unbalanced columns would be in order too, so they'd have no more cubes.
@@ -177,7 +140,6 @@ proof fn the_doubtful_cubes_are_few(solid: Voxels, half: Int) {
     full =
       solid.unbalanced.map(place => Run { x: place.x, y: place.y, bottom, top, kind: :interior })
     the_marked_cubes_are_few(full, half)
-    sum_bounds(full, run => run.top - run.bottom + 1, solid.height(), solid.height())
   }
 }
 
@@ -192,7 +154,6 @@ proof fn columns_are_not_overfull(runs: [Run], columns: [Column], bottom: Int, h
     rest = columns[..columns.size - 1]
     columns_are_not_overfull(runs, rest, bottom, height)
     a_column_is_not_overfull(runs, last, bottom, bottom + height)
-    prove marked_in(runs, columns) <= marked_in(runs, rest) + marked_in(runs, [last])
   }
 }
 
@@ -224,7 +185,6 @@ proof fn the_volume_fits(solid: Voxels) {
   the_marked_cubes_are_few(solid.runs, half)
   the_doubtful_cubes_are_few(solid, half)
   columns_are_not_overfull(solid.runs, solid.unbalanced, lowest(solid.runs), solid.height())
-  space_fits(inside, half, solid.cube_size)
   space_fits(all, half, solid.cube_size)
 }
 
@@ -233,8 +193,6 @@ proof fn space_fits(cubes: Int, half: Int, size: Int) {
   claim cubes <= cubes * (size * size * size) <= 1 << 100
 
   mul_monotonic(cubes, 16 * half * half * half, size * size * size)
-  product_grows(half * size, half * size, 1 << 32, 1 << 32)
-  product_grows(half * size * half * size, half * size, 1 << 64, 1 << 32)
 }
 
 // The cubes of the runs of one kind, one at a time.

@@ -197,16 +197,12 @@ proof fn a_passed_edge_is_met(start: Ray, end: Ray, from: Point, to: Point) {
   claim weight(start, end, from) + weight(start, end, to) > 0
   claim passed_spot(start, end, from, to).is_between(start, end)
 
-  unfold passing(start, end, from, to)
-  spot = passed_spot(start, end, from, to)
   if start.x == end.x {
     (left, right) = if from.x < to.x { (from, to) } else { (to, from) }
-    prove spot == passed_spot(start, end, left, right)
     met_going_along_y(start, end, left, right)
   } else {
     (near, far) = if from.y < to.y { (from, to) } else { (to, from) }
     prove (2 * from.y <= start.y) != (2 * to.y <= start.y)
-    prove spot == passed_spot(start, end, near, far)
     met_going_along_x(start, end, near, far)
   }
 }
@@ -219,10 +215,6 @@ proof fn met_going_along_y(start: Ray, end: Ray, left: Point, right: Point) {
   claim spot.is_between(start, end)
 
   prove spot.w == 2 * (right.x - left.x)
-  prove spot.x == start.x * (right.x - left.x)
-  prove spot.y == (2 * right.x - start.x) * left.y + (start.x - 2 * left.x) * right.y
-  prove start.y * spot.w - 2 * spot.y == 2 * side(start, left, right)
-  prove end.y * spot.w - 2 * spot.y == 2 * side(end, left, right)
 }
 
 proof fn met_going_along_x(start: Ray, end: Ray, near: Point, far: Point) {
@@ -234,9 +226,6 @@ proof fn met_going_along_x(start: Ray, end: Ray, near: Point, far: Point) {
 
   prove spot.w == 2 * (far.y - near.y)
   prove spot.y == start.y * (far.y - near.y)
-  prove spot.x == (2 * far.y - start.y) * near.x + (start.y - 2 * near.y) * far.x
-  prove 2 * spot.x - start.x * spot.w == 2 * side(start, near, far)
-  prove 2 * spot.x - end.x * spot.w == 2 * side(end, near, far)
 }
 
 // What passing an edge does to the count above the cubes.
@@ -293,8 +282,8 @@ proof fn counts_change_at_edges(pair: Pair, t: Triangle) {
   an_edge_is_with_its_triangle(pair, t, t.a, t.b, Weights { a: b, b: a, c: 0 })
   an_edge_is_with_its_triangle(pair, t, t.b, t.c, Weights { a: 0, b: c, c: b })
   an_edge_is_with_its_triangle(pair, t, t.c, t.a, Weights { a: c, b: 0, c: a })
-  a_crossing_is_with_its_triangle(pair, t, pair.x, pair.y)
-  a_crossing_is_with_its_triangle(pair, t, pair.next_x, pair.next_y)
+  a_crossing_is_with_its_triangle(pair, t, pair.x, pair.y)            // Before the slide.
+  a_crossing_is_with_its_triangle(pair, t, pair.next_x, pair.next_y)  // After it.
   signs_change_at_edges(start, end, t)
 }
 
