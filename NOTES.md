@@ -20,6 +20,8 @@
 4. A column that doesn't balance is reported and left unfilled.
 5. The volume of a closed mesh is never outside the bounds that I'm given.
 6. No cube is listed twice, and no two runs could be joined into one.
+7. An interior cube of a closed mesh never shares a face with an empty one.
+8. No mesh makes a call overflow, panic or run forever.
 
 ## Other rules
 - A triangle with no area is a segment or a point. It marks the cubes that it touches, and no ray

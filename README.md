@@ -70,23 +70,43 @@ comes from a stranger. A run takes 40 bytes. These are times for a globe, on one
 | 16,000,000 | 4,096 | 40,000,000 | 60 s |
 
 ## What's proved
-- The cubes that are worked out for a triangle, in any column, are exactly those that none of the 13
-  axes separates from it. A cube that holds a point of the triangle is always among them.
+These hold for every mesh and cube size. The claims are in voxels.stet, proved.stet and
+crossing.stet, and rules.stet defines their words. A *closed* mesh is one whose faces walk each edge
+as often one way as the other.
+
+- `voxelize` fails just when the size is out of range or a face uses a missing vertex, and its
+  problem names one that's bad.
+- A cube is surface exactly when it holds a point of some triangle.
+- Any other cube is interior exactly when its column balances and the crossings above it don't add up
+  to zero. It then has a surface cube somewhere above it, and one below.
+- A column is reported exactly when its crossings don't add up to zero, and then it has no interior.
+- Runs and reported columns are in order. No cube or column is listed twice, and no two runs could be
+  joined.
 - A ray that's inside a triangle crosses it once, with the sign of the way that it faces, and one
   that's outside doesn't. Cutting a triangle into three around a point, or cutting a quadrilateral
-  along its other diagonal, changes no count, even for a ray through the shared vertex or edge. The
-  crossings of a closed mesh add up to zero.
-- A crossing is always in one of the cubes that are worked out for its triangle.
-- Given the cubes and crossings of a column's triangles, its surface runs are exactly those cubes.
-  Its interior runs are exactly the other cubes whose count isn't zero, and there are none if it
-  doesn't balance. Its runs are in order, don't overlap, and can't be joined.
+  along its other diagonal, changes no count, even for a ray through the shared vertex or edge.
+- A closed mesh has no reported column, and none of its interior cubes shares a face with an empty
+  one.
+- Two closed parts in one mesh give just the cubes that either gives alone, whatever the order of
+  their faces. That leaves out a cube where one part's count is positive and the other's is negative,
+  as in a cavity.
+- `kind_at` gives the kind of the run that has the cube, or none if there isn't one, and `count`
+  counts each cube once. `volume` is worked out as the table above says, so its upper bound is never
+  less than the volume of all the marked cubes.
+- No call overflows, panics or runs forever, though one can run out of memory.
+
+Some of the proof that nothing panics rests on the other claims, so a program that adds the package
+proves those again. That takes some seconds the first time.
 
 ## What's only tested
-- That a triangle really touches each cube that no axis separates from it. This is compared with a
-  model that looks for a shared point, up to the largest coordinates.
-- The sweep that visits the rows and columns, gathers each one's triangles and reports those that
-  don't balance, and that overlapping parts fill as their union. Whole meshes are compared with a
-  model, cube by cube.
-- `kind_at`, `count`, the volume bounds and the refusal of bad input.
+- That a closed mesh's true volume is between the bounds, since no claim defines a true volume. It's
+  compared with exact volumes for tetrahedra, overlapping boxes, solids with cavities and large
+  globes.
+- That parts which are wound the same way have counts of the same sign, as the proof of their union
+  needs. Overlapping tetrahedra are compared with a model that uses no rays.
+- Which way a ray counts when it's exactly on the rim of a hole. The claims take that from the code.
+- The wording of a problem's message.
 
-Overflow is checked at run time. The 32-bit limits leave room for every product in 128 bits.
+`voxelize` is also compared with a model, cube by cube, on meshes of about 300 faces, at many
+scales and out to the corners of space. A mesh whose faces meet partway along an edge isn't closed in
+the sense above, so what's proved of closed meshes doesn't cover it.
