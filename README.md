@@ -77,19 +77,19 @@ as often one way as the other.
 - `voxelize` fails just when the size is out of range or a face uses a missing vertex, and its
   problem names one that's bad.
 - A cube is surface exactly when it holds a point of some triangle.
-- Any other cube is interior exactly when its column balances and the crossings above it don't add up
-  to zero. It then has a surface cube somewhere above it, and one below.
+- Any other cube is interior exactly when its column balances and the crossings above it don't add
+  up to zero. It then has a surface cube somewhere above it, and one below.
 - A column is reported exactly when its crossings don't add up to zero, and then it has no interior.
-- Runs and reported columns are in order. No cube or column is listed twice, and no two runs could be
-  joined.
+- Runs and reported columns are in order. No cube or column is listed twice, and no two runs could
+  be joined.
 - A ray that's inside a triangle crosses it once, with the sign of the way that it faces, and one
   that's outside doesn't. Cutting a triangle into three around a point, or cutting a quadrilateral
   along its other diagonal, changes no count, even for a ray through the shared vertex or edge.
 - A closed mesh has no reported column, and none of its interior cubes shares a face with an empty
   one.
 - Two closed parts in one mesh give just the cubes that either gives alone, whatever the order of
-  their faces. That leaves out a cube where one part's count is positive and the other's is negative,
-  as in a cavity.
+  their faces. That leaves out a cube where one part's count is positive and the other's is
+  negative, as in a cavity.
 - `kind_at` gives the kind of the run that has the cube, or none if there isn't one, and `count`
   counts each cube once. `volume` is worked out as the table above says, so its upper bound is never
   less than the volume of all the marked cubes.
@@ -107,6 +107,6 @@ proves those again. That takes some seconds the first time.
 - Which way a ray counts when it's exactly on the rim of a hole. The claims take that from the code.
 - The wording of a problem's message.
 
-`voxelize` is also compared with a model, cube by cube, on meshes of about 300 faces, at many
-scales and out to the corners of space. A mesh whose faces meet partway along an edge isn't closed in
-the sense above, so what's proved of closed meshes doesn't cover it.
+`voxelize` is also compared with a model, cube by cube, on meshes of about 300 faces, at many scales
+and out to the corners of space. A mesh whose faces meet partway along an edge isn't closed in the
+sense above, so what's proved of closed meshes doesn't cover it.
