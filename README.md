@@ -96,7 +96,9 @@ as often one way as the other.
 - No call overflows, panics or runs forever, though one can run out of memory.
 
 Some of the proof that nothing panics rests on the other claims, so a program that adds the package
-proves those again. That takes some seconds the first time.
+proves those again. That takes some seconds the first time. Your own function that calls the package
+can have `claim never panics` and `claim terminates`. But a program's `must not panic` doesn't use a
+package's claims, and refuses calls of `voxelize` and `volume`.
 
 ## What's only tested
 - That a closed mesh's true volume is between the bounds, since no claim defines a true volume. It's
