@@ -207,3 +207,38 @@ test "a closed mesh balances however flat or aligned it is" (
   mesh = tetrahedron([a.point(), b.point(), c.point(), d.point()])
   expect voxelize(mesh, size).unbalanced.is_empty()
 }
+
+// Cuts a face in two, at a point that's some quarters of the way along one of its edges. The face
+// across that edge is left whole.
+fn cut_face(edit mesh: Mesh, face: Int, edge: Int, quarters: Int) {
+  corners = mesh.faces[face]
+  (a, b, c) = (corners[edge], corners[(edge + 1) % 3], corners[(edge + 2) % 3])
+  (from, to) = (mesh.vertices[a], mesh.vertices[b])
+  cut = mesh.vertices.size
+  mesh.vertices.push(
+    at(
+      i32(from.x + quarters * (to.x - from.x) / 4),
+      i32(from.y + quarters * (to.y - from.y) / 4),
+      i32(from.z + quarters * (to.z - from.z) / 4),
+    )
+  )
+
+  mesh.faces[face] = [a, cut, c]
+  mesh.faces.push([cut, b, c])
+}
+
+test "faces that meet partway along an edge give the same cubes, and no report" (seed: u64) {
+  var rng = random.new(seed)
+
+  // With these multiples of four, each cut is exactly on its edge, and many rays are too.
+  whole = Move { scale: 4 }.mesh(scattered(edit rng, 3), 1)
+  size = [4, 8, 16][rng.below(3)]
+  var mesh = copy whole
+  for face in 0..whole.faces.size {
+    if rng.below(2) == 0 { cut_face(edit mesh, face, rng.below(3), 1 + rng.below(3)) }
+  }
+
+  found = voxelize(mesh, size)
+  expect found.unbalanced.is_empty()
+  expect found.runs == voxelize(whole, size).runs
+}
