@@ -52,10 +52,16 @@ demo/main.stet draws a slice through two overlapping parts, with and without a h
   likewise in y and z. It includes its boundary, so a face in a grid plane marks both sides.
 - A ray goes down the middle of each column, along z. An untouched cube is interior if the signed
   crossings above it don't add up to zero.
-- Wind the faces of every part the same way, and parts that overlap fill as their union. A part
-  that's wound the other way makes a cavity where it's inside another.
-- The volume bounds are for closed meshes. An empty `unbalanced` doesn't show that a mesh is closed,
-  since a hole can be in a vertical wall, between the rays, or right above another hole.
+- Wind the faces of every part the same way, and parts that overlap fill as their union. Mirroring a
+  part reverses its winding, so swap two corners of each of its faces afterward.
+- A part that's wound the other way cancels one part that it overlaps. That's how to make a cavity.
+  But a cavity is filled where it's inside two parts, overlaps another cavity or sticks out of the
+  solid. And a mesh that has every face in both windings has no interior.
+- The volume bounds are for closed meshes that are wound as above. Nothing reports a part that's
+  wound the wrong way, and the bounds then leave out whatever it cancels.
+- An empty `unbalanced` doesn't show that a mesh is closed, since a hole can be in a vertical wall,
+  between the rays, or right above another hole. So an upright tube with open ends isn't filled, and
+  the gap between an open cup and an open cap above it is.
 
 ## Cost
 Time and memory grow with the number of columns that each triangle touches, and not with their

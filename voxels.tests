@@ -46,6 +46,35 @@ test "a cavity that faces inward stays empty" {
   expect voxelize(joined([cube(5, 85), inside_out(cube(25, 65))]), 10).drawn(4, 4) == ".#o#...#o#."
 }
 
+// The next three tests record the answers that NOTES.md asks the owner about.
+
+test "parts that face opposite ways leave their overlap empty, until one is turned round" {
+  part = box(at(5, 5, 5), at(45, 45, 65))
+  mirrored = Mesh { vertices: part.vertices.map(p => at(p.x, p.y, 90 - p.z)), faces: part.faces }
+  voxels = voxelize(joined([part, mirrored]), 10)
+  expect voxels.drawn(2, 2) == ".#o#...#o#." and voxels.unbalanced.is_empty()
+  expect voxelize(joined([part, inside_out(mirrored)]), 10).drawn(2, 2) == ".#o#ooo#o#."
+}
+
+test "a cavity is filled where it's in a second cavity, in a second part or in no part" {
+  solid = cube(-25, 115)
+  cavity = inside_out(cube(5, 65))
+  expect voxelize(joined([solid, cavity, inside_out(cube(25, 85))]), 10).drawn(4, 4)
+    == "o#.#ooo#.#o"
+  expect voxelize(joined([solid, cube(-45, 135), cavity]), 10).drawn(4, 4) == "o#ooooo#ooo"
+  expect voxelize(joined([cube(-25, 35), cavity]), 10).drawn(1, 1) == "o#..#oo#..."
+}
+
+test "holes that are right above each other balance, and aren't reported" {
+  var tube = cube(5, 45), cup = cube(5, 35), cap = box(at(5, 5, 65), at(35, 35, 85))
+  tube.faces = copy tube.faces[2..10]
+  cup.faces.truncate(10)
+  cap.faces.remove_range(0, 2)
+  (mesh, drawing) = each((tube, "..........."), (joined([cup, cap]), ".#ooooooo#."))
+  voxels = voxelize(mesh, 10)
+  expect voxels.drawn(2, 2) == drawing and voxels.unbalanced.is_empty()
+}
+
 test "the columns under a hole are reported and left unfilled, and the rest are filled" {
   var mesh = cube(2, 48)
   _ = mesh.faces.pop()
