@@ -19,6 +19,8 @@
   and no report. The alternative is to report unmatched edges as well as columns.
 - **How large is an integer?** Here a coordinate and the cube size have 32 bits, so that every test
   is exact in 128.
+- **Should too much work be refused?** Here it isn't, so one huge triangle with a cube size of 1
+  uses up memory and ends the caller's program. The alternative is a limit that the caller passes.
 
 ## Rules that must always hold
 1. A cube is marked as surface exactly when a triangle touches it.

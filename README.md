@@ -65,8 +65,12 @@ demo/main.stet draws a slice through two overlapping parts, with and without a h
 
 ## Cost
 Time and memory grow with the number of columns that each triangle touches, and not with their
-height. There's no limit on that number, so choose the cube size from the mesh's width if the mesh
-comes from a stranger. A run takes 40 bytes. These are times for a globe, on one core:
+height. There's no limit on that number, and running out of memory ends the program. So if the mesh
+comes from a stranger, limit its number of faces times the square of its width in cubes. The width
+alone isn't enough: 200 faces that each span a model 1,024 cubes across take 30 s.
+
+A run takes 40 bytes, and each face that reaches the row of cubes being worked on takes about 1 KB.
+These are times for a globe, on one core:
 
 | Faces | Cubes across | Runs | Time |
 |-:|-:|-:|-:|
@@ -103,8 +107,9 @@ as often one way as the other.
 
 Some of the proof that nothing panics rests on the other claims, so a program that adds the package
 proves those again. That takes some seconds the first time. Your own function that calls the package
-can have `claim never panics` and `claim terminates`. But a program's `must not panic` doesn't use a
-package's claims, and refuses calls of `voxelize` and `volume`.
+can have `claim never panics` and `claim terminates`, and your program can have `must terminate` and
+`must only panic explicitly`. But its `must not panic` doesn't use a package's claims, and refuses
+calls of `voxelize` and `volume`.
 
 ## What's only tested
 - That a closed mesh's true volume is between the bounds, since no claim defines a true volume. It's
@@ -113,8 +118,9 @@ package's claims, and refuses calls of `voxelize` and `volume`.
 - That parts which are wound the same way have counts of the same sign, as the proof of their union
   needs. Overlapping tetrahedra are compared with a model that uses no rays.
 - Which way a ray counts when it's exactly on the rim of a hole. The claims take that from the code.
+- That a mesh whose faces meet exactly partway along an edge fills like a closed one. It isn't closed
+  in the sense above, so the proofs about closed meshes don't cover it.
 - The wording of a problem's message.
 
 `voxelize` is also compared with a model, cube by cube, on meshes of about 300 faces, at many scales
-and out to the corners of space. A mesh whose faces meet partway along an edge isn't closed in the
-sense above, so what's proved of closed meshes doesn't cover it.
+and out to the corners of space.
