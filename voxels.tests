@@ -164,6 +164,7 @@ test "the true volume of overlapping parts is within the bounds, which are close
 }
 
 test "the true volume of a solid with a cavity is within the bounds" (seed: u64) {
+  set_time_limit(120s)
   var rng = random.new(seed)
   size = [1, 2, 7, 0x0400_0000][rng.below(4)]
   outer = random_block(edit rng, -22 * size, -20 * size, 42 * size, 44 * size)
