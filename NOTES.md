@@ -4,13 +4,14 @@
 - **Do parts that face opposite ways fill as their union?** Signed crossings can't tell an
   inside-out part from the wall of a cavity. Here a cube is inside when its count isn't zero, so
   parts that face the same way fill as their union, and parts that face opposite ways cancel where
-  they overlap. That keeps a hollow model hollow, but it's an exception to rules 3 and 5, and nothing
-  reports it. A box that overlaps its mirror image has a volume of 1,590 million, and gets bounds of
-  1,137 to 1,240 million. The alternative is to split the mesh into connected parts and fill each
-  alone. A hollow model would then be solid, unless a part that's wholly inside another were exempt.
+  they overlap. That keeps a hollow model hollow, but it's an exception to rules 3 and 5, and
+  nothing reports it. A box that overlaps its mirror image has a volume of 1,590 million, and gets
+  bounds of 1,137 to 1,240 million. The alternative is to split the mesh into connected parts and
+  fill each alone. A hollow model would then be solid, unless a part that's wholly inside another
+  were exempt.
 - **Should cavities that overlap stay empty?** Here the count in their overlap is -1, so it's
-  filled, and the lower bound can be above the volume that was meant. The alternative is to fill only
-  where the count is positive, which would leave an inside-out part empty.
+  filled, and the lower bound can be above the volume that was meant. The alternative is to fill
+  only where the count is positive, which would leave an inside-out part empty.
 - **Does a triangle touch a cube that it only grazes?** Here it does: a cube includes its faces,
   edges and corners. So a face that lies in a grid plane marks the cubes on both sides of it.
 - **What bounds the volume of a mesh with holes?** It encloses no definite volume. Here a column

@@ -118,8 +118,8 @@ calls of `voxelize` and `volume`.
 - That parts which are wound the same way have counts of the same sign, as the proof of their union
   needs. Overlapping tetrahedra are compared with a model that uses no rays.
 - Which way a ray counts when it's exactly on the rim of a hole. The claims take that from the code.
-- That a mesh whose faces meet exactly partway along an edge fills like a closed one. It isn't closed
-  in the sense above, so the proofs about closed meshes don't cover it.
+- That a mesh whose faces meet exactly partway along an edge fills like a closed one. It isn't
+  closed in the sense above, so the proofs about closed meshes don't cover it.
 - The wording of a problem's message.
 
 `voxelize` is also compared with a model, cube by cube, on meshes of about 300 faces, at many scales
