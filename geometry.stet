@@ -5,6 +5,9 @@ pub data Point { x: i32, y: i32, z: i32 }
 
 pub data Triangle { a: Point, b: Point, c: Point }
 
+// An edge of a face, in the direction that the face walks it.
+pub data Edge { from: Point, to: Point }
+
 // The length of a cube's edge, in the mesh's units.
 pub type CubeSize = Int where 1 <= it <= 0x7fff_ffff
 

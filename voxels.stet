@@ -20,6 +20,7 @@ import ./sweep { are_in_order, crossed_cube }
 pub type Index = geometry.Index
 
 pub type Point = geometry.Point
+pub type Edge = geometry.Edge
 pub type Kind = column.Kind
 pub type Run = column.Run
 pub type Column = sweep.Column
@@ -46,6 +47,9 @@ pub type Voxels {
   // The columns whose ray didn't leave the mesh as often as it entered, in order of x and then y.
   // They pass through a hole or a flipped face. They have their surface cubes, but no interior.
   pub readonly unbalanced: List<Column>,
+  // The edges that the faces walk more often one way than the other. Each is listed once, in the
+  // direction that's walked more often. They're in order of `from` and then `to`, by x, y and z.
+  pub readonly open_edges: List<Edge>,
 }
   // No cube or column is listed twice, and no two runs could be joined.
   claim is_compact(@runs) and are_in_order(@unbalanced)
@@ -87,7 +91,7 @@ pub fn voxelize(mesh: Mesh, cube_size: Int) -> Voxels fails Problem {
   size = CubeSize.of(cube_size) else fail :bad_cube_size(cube_size)
   found = sweep.sweep(mesh.triangles(), size)
   proof all_is_in_space(found, mesh.shape(), size)
-  Voxels { cube_size, runs: found.runs, unbalanced: found.unbalanced }
+  Voxels { cube_size, runs: found.runs, unbalanced: found.unbalanced, open_edges: [] }
 }
 
 // Says what cube (x, y, z) is, or returns none if it's empty. This is a binary search.
