@@ -3,7 +3,7 @@
 // Seen from above, the ray is a point, and a triangle's count is how often its edges wind around
 // that point. Each edge is counted alone, and counts for the opposite when it's walked the other
 // way. So whatever one triangle gains on a shared edge its neighbor loses, even in a tie.
-import ./geometry { CubeSize, Index, Point, Triangle }
+import ./geometry { CubeSize, Edge, Index, Point, Triangle }
 
 // It's 1 where a ray going down enters a solid, -1 where it leaves, and 0 if there's no crossing.
 pub type Sign = Int where -1 <= it <= 1
@@ -74,6 +74,11 @@ pub proof fn a_shared_edge_counts_once(ray: Ray, a: Point, b: Point, c: Point, d
 // A mesh is closed if each edge is walked as often one way as the other.
 pub spec fn is_closed(triangles: [Triangle]) -> Bool {
   is_permutation(edges(triangles), reversed(edges(triangles)))
+}
+
+// Whether the faces walk an edge more often this way than the other.
+pub spec fn is_open(triangles: [Triangle], edge: Edge) -> Bool {
+  edges(triangles).count_of((edge.from, edge.to)) > edges(triangles).count_of((edge.to, edge.from))
 }
 
 spec fn reversed(walks: [(Point, Point)]) -> [(Point, Point)] {

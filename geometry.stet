@@ -8,6 +8,10 @@ pub data Triangle { a: Point, b: Point, c: Point }
 // An edge of a face, in the direction that the face walks it.
 pub data Edge { from: Point, to: Point }
 
+// Points are in order of x, y and z, and edges in order of their first point and then their second.
+pub Point is Ordered
+pub Edge is Ordered
+
 // The length of a cube's edge, in the mesh's units.
 pub type CubeSize = Int where 1 <= it <= 0x7fff_ffff
 

@@ -1,5 +1,5 @@
 // Slow, plain answers for the tests to compare with. They call none of the package's code.
-import ./geometry { Point, Triangle }
+import ./geometry { Edge, Point, Triangle }
 
 // The condition that u * self.u + v * self.v <= self.most.
 data Limit { u: i128, v: i128, most: i128 }
@@ -91,6 +91,19 @@ pub fn winding(triangles: [Triangle], size: Int, x: Int, y: Int, z: Int) -> Int 
 }
 
 fn doubled(point: Point) -> Point { Point { x: 2 * point.x, y: 2 * point.y, z: 2 * point.z } }
+
+fn walks(t: Triangle) -> List<Edge> {
+  [Edge { from: t.a, to: t.b }, Edge { from: t.b, to: t.c }, Edge { from: t.c, to: t.a }]
+}
+
+fn back(edge: Edge) -> Edge { Edge { from: edge.to, to: edge.from } }
+
+// The edges that are walked more often one way than the other, found by counting each in turn.
+pub fn open_edges(triangles: [Triangle]) -> List<Edge> {
+  all = triangles.flat_map(walks)
+  open = all.filter(edge => all.count(each => each == edge) > all.count(each => each == back(edge)))
+  Set.of(open).keys().sorted_by(e => (e.from.x, e.from.y, e.from.z, e.to.x, e.to.y, e.to.z))
+}
 
 // A box, by its lowest and highest corners.
 pub data Block { low: Point, high: Point }

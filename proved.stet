@@ -29,6 +29,15 @@ pub proof fn a_closed_mesh_is_never_reported(mesh: Mesh, size: CubeSize) {
   every_column_balances(mesh, size)
 }
 
+// A result that lists no open edge has no unbalanced column.
+pub proof fn a_leak_has_an_open_edge(mesh: Mesh, size: CubeSize) {
+  claim if voxelize(mesh, size) returns solid and solid.open_edges.is_empty() {
+    solid.unbalanced.is_empty()
+  } by {
+    every_column_balances(mesh, size)
+  }
+}
+
 // A column that's reported has no interior cube.
 pub proof fn a_reported_column_is_not_filled(mesh: Mesh, size: CubeSize, z: Int) {
   claim if voxelize(mesh, size) returns solid {

@@ -1,7 +1,7 @@
 // What the claims mean by the spec's words. Nothing here is built, or knows of axes, rows or runs.
 import ./column { Kind }
 import ./crossing { Ray, side }
-import ./geometry { CubeSize, Index, Triangle }
+import ./geometry { CubeSize, Edge, Index, Triangle }
 
 // A point of a triangle, as the weighted mean of its corners.
 pub spec data Weights { a: Int, b: Int, c: Int }
@@ -79,4 +79,11 @@ pub spec fn kind_of(triangles: [Triangle], size: CubeSize, x: Index, y: Index, z
   if is_surface(triangles, size, x, y, z) { return :surface }
   if balance(triangles, size, x, y) != 0 { return none }
   if winding(triangles, size, x, y, z) != 0 { :interior } else { none }
+}
+
+// Whether edges are in order, with none repeated.
+pub spec fn edges_rise(edges: [Edge]) -> Bool {
+  every j in 0..edges.size {
+    every i in 0..j { edges[i] < edges[j] }
+  }
 }

@@ -109,7 +109,9 @@ fn expect_model(edit rng: random.Rng, mesh: Mesh, size: Int, reach: Int) {
   })
 
   for move in [Move {}, random_move(edit rng, mesh, size)] {
-    found = voxelize(move.mesh(mesh, size), size * move.scale)
+    moved = move.mesh(mesh, size)
+    found = voxelize(moved, size * move.scale)
+    expect found.open_edges == model.open_edges(triangles_of(moved))
     expect found.unbalanced == unbalanced.map(place => move.column(place))
     expect found.runs == runs.map(run => move.run(run))
     expect_readings(found, size * move.scale)

@@ -12,9 +12,10 @@ must terminate
 part proofs/voxels
 
 import ./column { covers, is_compact }
+import ./crossing { is_closed, is_open }
 import ./geometry { CubeSize, Triangle, first_index, is_in_space, last_index }
 import ./overlap
-import ./rules { balance, is_surface, kind_of, meets_above, sign_of, touches }
+import ./rules { balance, edges_rise, is_surface, kind_of, meets_above, sign_of, touches }
 import ./sweep { are_in_order, crossed_cube }
 
 pub type Index = geometry.Index
@@ -87,6 +88,14 @@ pub fn voxelize(mesh: Mesh, cube_size: Int) -> Voxels fails Problem {
       result.unbalanced.has(place) == (balance(mesh.shape(), cube_size, place.x, place.y) != 0)
     }
   }
+
+  // Just the open edges are listed, each once and in order, and only a closed mesh has none.
+  claim if succeeds {
+    every edge: Edge { result.open_edges.has(edge) == is_open(mesh.shape(), edge) }
+  }
+
+  claim if succeeds { edges_rise(result.open_edges) }
+  claim if succeeds { result.open_edges.is_empty() == is_closed(mesh.shape()) }
 
   size = CubeSize.of(cube_size) else fail :bad_cube_size(cube_size)
   found = sweep.sweep(mesh.triangles(), size)
