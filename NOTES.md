@@ -16,8 +16,6 @@
   edges and corners. So a face that lies in a grid plane marks the cubes on both sides of it.
 - **What bounds the volume of a mesh with holes?** It encloses no definite volume. Here a column
   that doesn't balance adds nothing to the lower bound, and the model's whole height to the upper.
-  But holes that are right above each other balance, so an upright tube with open ends gets no fill
-  and no report. The alternative is to report unmatched edges as well as columns.
 - **How large is an integer?** Here a coordinate and the cube size have 32 bits, so that every test
   is exact in 128.
 - **Should too much work be refused?** Here it isn't, so one huge triangle with a cube size of 1
@@ -33,6 +31,7 @@
 6. No cube is listed twice, and no two runs could be joined into one.
 7. An interior cube of a closed mesh never shares a face with an empty one.
 8. No mesh makes a call overflow, panic or run forever.
+9. No open edge is listed exactly when the mesh is closed, and then no column is unbalanced.
 
 ## Other rules
 - A triangle with no area is a segment or a point. It marks the cubes that it touches, and no ray

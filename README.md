@@ -19,7 +19,9 @@ fn main() {
   }
 
   solid = voxels.voxelize(tetrahedron, 10)
-  for column in solid.unbalanced { Log.line("the mesh leaks at {column.x}, {column.y}") }
+  if not solid.open_edges.is_empty() {
+    Log.line("the mesh has {solid.open_edges.size} open edges, so don't rely on its volume")
+  }
 
   volume = solid.volume()
   Console.print("volume from {volume.lower} to {volume.upper}")
@@ -43,6 +45,7 @@ demo/main.stet draws a slice through two overlapping parts, with and without a h
 | `voxelize(mesh, cube_size)` | Returns the `Voxels`. It fails if the size isn't from 1 to 2^31 - 1, or a face uses a missing vertex. |
 | `runs` | Vertical runs of `:surface` or `:interior` cubes, from `bottom` to `top` including both, in order of x, y and z. |
 | `unbalanced` | The columns whose crossings didn't add up to zero. They keep their surface cubes, and aren't filled. |
+| `open_edges` | The edges that the faces walk more often one way than the other. Each is listed once, `from` one point `to` another in the direction that's walked more. They're in order of `from` and then `to`, by x, y and z. |
 | `kind_at(x, y, z)` | What one cube is, or none if it's empty. |
 | `count(kind)` | The number of cubes of one kind. |
 | `volume()` | `lower` is the interior's volume, and `upper` adds the surface's. `upper` counts an unbalanced column at the model's whole height. |
@@ -59,9 +62,12 @@ demo/main.stet draws a slice through two overlapping parts, with and without a h
   solid. And a mesh that has every face in both windings has no interior.
 - The volume bounds are for closed meshes that are wound as above. Nothing reports a part that's
   wound the wrong way, and the bounds then leave out whatever it cancels.
+- A mesh is closed exactly when `open_edges` is empty, and then no column is unbalanced. Vertices at
+  the same position are one point. The list doesn't depend on the cube size or the order of the
+  faces. Faces that meet partway along an edge do leave open edges, though nothing leaks there.
 - An empty `unbalanced` doesn't show that a mesh is closed, since a hole can be in a vertical wall,
-  between the rays, or right above another hole. So an upright tube with open ends isn't filled, and
-  the gap between an open cup and an open cap above it is.
+  between the rays, or right above another hole. An upright tube with open ends isn't filled, and
+  the gap between an open cup and an open cap above it is. So look at `open_edges`.
 
 ## Cost
 Time and memory grow with the number of columns that each triangle touches, and not with their
@@ -90,6 +96,8 @@ as often one way as the other.
 - Any other cube is interior exactly when its column balances and the crossings above it don't add
   up to zero. It then has a surface cube somewhere above it, and one below.
 - A column is reported exactly when its crossings don't add up to zero, and then it has no interior.
+- Just the open edges are listed, each once and in order. None is listed exactly when the mesh is
+  closed, and then no column is reported.
 - Runs and reported columns are in order. No cube or column is listed twice, and no two runs could
   be joined.
 - A ray that's inside a triangle crosses it once, with the sign of the way that it faces, and one

@@ -121,3 +121,65 @@ proof fn reversing_negates(walks: [(Point, Point)], count: fn(Point, Point) -> I
   claim reversed(walks).sum(edge => count(edge.0, edge.1))
     == -walks.sum(edge => count(edge.0, edge.1))
 }
+
+// It's 1 for a walk along this edge, -1 for one back along it, and otherwise 0.
+pub spec fn along(edge: Edge, from: Point, to: Point) -> Int {
+  Int(from == edge.from and to == edge.to) - Int(from == edge.to and to == edge.from)
+}
+
+// How many more times the faces walk an edge this way than the other.
+pub spec fn surplus(triangles: [Triangle], edge: Edge) -> Int {
+  triangles.sum(t => along(edge, t.a, t.b) + along(edge, t.b, t.c) + along(edge, t.c, t.a))
+}
+
+pub proof fn open_edges_have_a_surplus(triangles: [Triangle]) {
+  claim every edge: Edge {
+    is_open(triangles, edge) == (surplus(triangles, edge) > 0)
+      and is_open(triangles, edge)
+        == (surplus(triangles, Edge { from: edge.to, to: edge.from }) < 0)
+  } by {
+    surplus_is_counted(triangles, edge)
+    surplus_is_counted(triangles, Edge { from: edge.to, to: edge.from })
+  }
+}
+
+proof fn surplus_is_counted(triangles: [Triangle], edge: Edge) {
+  claim surplus(triangles, edge)
+    == edges(triangles).count_of((edge.from, edge.to))
+      - edges(triangles).count_of((edge.to, edge.from))
+
+  triangles_are_their_edges(triangles, (from, to) => along(edge, from, to))
+  walks_are_counted(edges(triangles), edge)
+}
+
+proof fn walks_are_counted(walks: [(Point, Point)], edge: Edge) {
+  claim walks.sum(walk => along(edge, walk.0, walk.1))
+    == walks.count_of((edge.from, edge.to)) - walks.count_of((edge.to, edge.from))
+}
+
+pub proof fn closed_is_never_open(triangles: [Triangle]) {
+  claim is_closed(triangles) == every edge: Edge { not is_open(triangles, edge) }
+
+  walks = edges(triangles)
+  prove every walk: (Point, Point) {
+    reversed(walks).count_of(walk) == walks.count_of((walk.1, walk.0))
+  } by {
+    reversing_swaps_counts(walks, walk.0, walk.1)
+  }
+
+  if is_closed(triangles) {
+    prove every edge: Edge { not is_open(triangles, edge) } by {
+      permutation_count_of(walks, reversed(walks), (edge.from, edge.to))
+    }
+  } else {
+    prove every walk in walks + reversed(walks) {
+      walks.count_of(walk) == reversed(walks).count_of(walk)
+        or is_open(triangles, Edge { from: walk.0, to: walk.1 })
+        or is_open(triangles, Edge { from: walk.1, to: walk.0 })
+    }
+  }
+}
+
+proof fn reversing_swaps_counts(walks: [(Point, Point)], p: Point, q: Point) {
+  claim reversed(walks).count_of((p, q)) == walks.count_of((q, p))
+}

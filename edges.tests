@@ -1,6 +1,8 @@
+import random
 import ./geometry { Edge }
-import ./shapes { at, cube }
-import ./voxels { VolumeBounds, voxelize }
+import ./model
+import ./shapes { SmallSize, at, cube, inside_out, joined, triangles_of, unshared }
+import ./voxels { Mesh, VolumeBounds, voxelize }
 
 test "a box with no lid or floor has its two rims listed, though every column balances" {
   var tube = cube(5, 105)
@@ -18,5 +20,35 @@ test "a box with no lid or floor has its two rims listed, though every column ba
     Edge { from: at(105, 5, 105), to: at(5, 5, 105) },
     Edge { from: at(105, 105, 5), to: at(5, 105, 5) },
     Edge { from: at(105, 105, 105), to: at(105, 5, 105) },
+  ]
+}
+
+// With eight places for a vertex, faces often share an edge, repeat or have no area.
+type Corner = Int where 0 <= it < 8
+type Faces = List<[Corner; 3]> where it.size <= 12
+
+test "open edges are the model's, whatever the cube size and the order of the faces" (
+  faces: Faces,
+  size: SmallSize,
+  seed: u64,
+) {
+  var rng = random.new(seed)
+  var mesh = Mesh { vertices: cube(-2, 3).vertices, faces: faces.map(([a, b, c]) => [a, b, c]) }
+  expected = model.open_edges(triangles_of(mesh))
+  rng.shuffle(edit mesh.faces)
+  expect voxelize(mesh, size).open_edges == expected
+  expect voxelize(unshared(mesh), size).open_edges == expected
+  expect voxelize(joined([mesh, inside_out(mesh)]), size).open_edges.is_empty()
+}
+
+test "faces that meet partway along an edge leave it open, and both of its pieces" {
+  var mesh = cube(0, 40)
+  mesh.vertices.push(at(0, 10, 0))
+  mesh.faces[0] = [0, 8, 3]
+  mesh.faces.push([8, 2, 3])
+  expect voxelize(mesh, 10).open_edges == [
+    Edge { from: at(0, 0, 0), to: at(0, 10, 0) },
+    Edge { from: at(0, 10, 0), to: at(0, 40, 0) },
+    Edge { from: at(0, 40, 0), to: at(0, 0, 0) },
   ]
 }

@@ -38,6 +38,15 @@ pub fn inside_out(mesh: Mesh) -> Mesh {
   Mesh { vertices: mesh.vertices, faces: mesh.faces.map(([a, b, c]) => [a, c, b]) }
 }
 
+pub fn triangles_of(mesh: Mesh) -> List<Triangle> {
+  mesh.faces.map(([a, b, c]) => triangle(mesh.vertices[a], mesh.vertices[b], mesh.vertices[c]))
+}
+
+// The same faces, each with three vertices of its own.
+pub fn unshared(mesh: Mesh) -> Mesh {
+  joined(triangles_of(mesh).map(t => Mesh { vertices: [t.a, t.b, t.c], faces: [[0, 1, 2]] }))
+}
+
 pub fn joined(parts: [Mesh]) -> Mesh {
   var mesh = Mesh { vertices: [], faces: [] }
   for part in parts {

@@ -3,12 +3,10 @@ import random
 import ./column { Kind }
 import ./geometry { Point }
 import ./model
-import ./shapes { SmallPoint, SmallSize, at, fat_corners, joined, scattered, tetrahedron, triangle }
-import ./voxels { Mesh, Voxels, voxelize }
-
-fn triangles_of(mesh: Mesh) -> List<Triangle> {
-  mesh.faces.map(([a, b, c]) => triangle(mesh.vertices[a], mesh.vertices[b], mesh.vertices[c]))
+import ./shapes {
+  SmallPoint, SmallSize, at, fat_corners, joined, scattered, tetrahedron, triangles_of,
 }
+import ./voxels { Mesh, Voxels, voxelize }
 
 // The triangles that aren't wholly to one side of a column.
 fn near_column(triangles: [Triangle], size: Int, x: Int, y: Int) -> List<Triangle> {
@@ -229,7 +227,7 @@ fn cut_face(edit mesh: Mesh, face: Int, edge: Int, quarters: Int) {
   mesh.faces.push([cut, b, c])
 }
 
-test "faces that meet partway along an edge give the same cubes, and no report" (seed: u64) {
+test "faces that meet partway along an edge give the same cubes, and balance" (seed: u64) {
   var rng = random.new(seed)
 
   // With these multiples of four, each cut is exactly on its edge, and many rays are too.

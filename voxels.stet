@@ -13,6 +13,7 @@ part proofs/voxels
 
 import ./column { covers, is_compact }
 import ./crossing { is_closed, is_open }
+import ./edges { Tally }
 import ./geometry { CubeSize, Triangle, first_index, is_in_space, last_index }
 import ./overlap
 import ./rules { balance, edges_rise, is_surface, kind_of, meets_above, sign_of, touches }
@@ -98,9 +99,12 @@ pub fn voxelize(mesh: Mesh, cube_size: Int) -> Voxels fails Problem {
   claim if succeeds { result.open_edges.is_empty() == is_closed(mesh.shape()) }
 
   size = CubeSize.of(cube_size) else fail :bad_cube_size(cube_size)
-  found = sweep.sweep(mesh.triangles(), size)
+  triangles = mesh.triangles()
+  open_edges = Tally(triangles).open_edges()
+  proof crossing.closed_is_never_open(triangles)
+  found = sweep.sweep(triangles, size)
   proof all_is_in_space(found, mesh.shape(), size)
-  Voxels { cube_size, runs: found.runs, unbalanced: found.unbalanced, open_edges: [] }
+  Voxels { cube_size, runs: found.runs, unbalanced: found.unbalanced, open_edges }
 }
 
 // Says what cube (x, y, z) is, or returns none if it's empty. This is a binary search.

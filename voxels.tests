@@ -46,7 +46,7 @@ test "a cavity that faces inward stays empty" {
   expect voxelize(joined([cube(5, 85), inside_out(cube(25, 65))]), 10).drawn(4, 4) == ".#o#...#o#."
 }
 
-// The next three tests record the answers that NOTES.md asks the owner about.
+// The next two tests record the answers that NOTES.md asks the owner about.
 
 test "parts that face opposite ways leave their overlap empty, until one is turned round" {
   part = box(at(5, 5, 5), at(45, 45, 65))
@@ -65,7 +65,7 @@ test "a cavity is filled where it's in a second cavity, in a second part or in n
   expect voxelize(joined([cube(-25, 35), cavity]), 10).drawn(1, 1) == "o#..#oo#..."
 }
 
-test "holes that are right above each other balance, and aren't reported" {
+test "holes that are right above each other balance, but their edges are listed" {
   var tube = cube(5, 45), cup = cube(5, 35), cap = box(at(5, 5, 65), at(35, 35, 85))
   tube.faces = copy tube.faces[2..10]
   cup.faces.truncate(10)
@@ -73,6 +73,7 @@ test "holes that are right above each other balance, and aren't reported" {
   (mesh, drawing) = each((tube, "..........."), (joined([cup, cap]), ".#ooooooo#."))
   voxels = voxelize(mesh, 10)
   expect voxels.drawn(2, 2) == drawing and voxels.unbalanced.is_empty()
+  expect voxels.open_edges.size == 8
 }
 
 test "the columns under a hole are reported and left unfilled, and the rest are filled" {

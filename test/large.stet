@@ -56,7 +56,8 @@ fn check(rings: Int, across: Int) {
   exact = six_volumes(mesh)
   is_bounded = 6 * volume.lower <= exact <= 6 * volume.upper
   is_close = 6 * (volume.upper - volume.lower) * across <= 10 * exact
-  if not (solid.unbalanced.is_empty() and is_bounded and is_close) { fail Wrong { name } }
+  is_sound = solid.open_edges.is_empty() and solid.unbalanced.is_empty()
+  if not (is_sound and is_bounded and is_close) { fail Wrong { name } }
 }
 
 fn main() {
