@@ -31,13 +31,17 @@ pub type Column = sweep.Column
 // as they're seen from outside the solid. A mesh whose faces all go the other way works too.
 pub data Mesh { vertices: List<Point>, faces: List<[Int; 3]> }
 
-pub type Problem = bad_cube_size(Int) | no_such_vertex(face: Int, vertex: Int)
+pub type Problem =
+  | bad_cube_size(Int)
+  | no_such_vertex(face: Int, vertex: Int)
+  | too_much_work(work: i128, limit: i128)
 
 Problem is Shown {
   fn text(self) -> Text {
     match self {
       :bad_cube_size(size) => "the cube size is {size}, but has to be from 1 to 2147483647"
       :no_such_vertex(face, vertex) => "face {face} uses vertex {vertex}, which doesn't exist"
+      :too_much_work(work, limit) => "the mesh's work is {work}, but the limit is {limit}"
     }
   }
 }
@@ -67,7 +71,7 @@ pub data VolumeBounds { lower: i128, upper: i128 }
 
 // Finds a mesh's surface and interior cubes. The time and memory that it takes grow with the number
 // of columns that each triangle touches, and not with their height.
-pub fn voxelize(mesh: Mesh, cube_size: Int) -> Voxels fails Problem {
+pub fn voxelize(mesh: Mesh, cube_size: Int, work_limit: i128? = none) -> Voxels fails Problem {
   // Only bad input is refused, and the problem names what's bad.
   spec is_good_size = 1 <= cube_size <= 0x7fff_ffff
   claim succeeds == (is_good_size and mesh.is_valid())
@@ -100,6 +104,7 @@ pub fn voxelize(mesh: Mesh, cube_size: Int) -> Voxels fails Problem {
 
   size = CubeSize.of(cube_size) else fail :bad_cube_size(cube_size)
   triangles = mesh.triangles()
+  _ = work_limit
   open_edges = Tally(triangles).open_edges()
   proof crossing.closed_is_never_open(triangles)
   found = sweep.sweep(triangles, size)
