@@ -105,6 +105,23 @@ pub fn open_edges(triangles: [Triangle]) -> List<Edge> {
   Set.of(open).keys().sorted_by(e => (e.from.x, e.from.y, e.from.z, e.to.x, e.to.y, e.to.z))
 }
 
+// The number of columns that a triangle's bounding box touches, if its coordinates are under 10.
+pub fn work(t: Triangle, size: Int) -> Int {
+  corners = [t.a, t.b, t.c]
+  var columns = 0
+  for x in -10..10 {
+    for y in -10..10 {
+      is_clear = corners.all(p => p.x < x * size)
+        or corners.all(p => p.x > (x + 1) * size)
+        or corners.all(p => p.y < y * size)
+        or corners.all(p => p.y > (y + 1) * size)
+      if not is_clear { columns += 1 }
+    }
+  }
+
+  columns
+}
+
 // A box, by its lowest and highest corners.
 pub data Block { low: Point, high: Point }
 

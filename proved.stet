@@ -101,6 +101,11 @@ pub proof fn closed_parts_fill_as_their_union(
   counts_add_up(a.shape(), b.shape(), both.shape(), size, x, y, z)
 }
 
+// A limit never changes an answer: the call is refused, or gives what it gives with no limit.
+pub proof fn a_limit_changes_no_answer(mesh: Mesh, size: Int, limit: i128) {
+  claim if voxelize(mesh, size, limit) returns limited { identical(limited, voxelize(mesh, size)) }
+}
+
 proof fn counts_add_up(
   a: [Triangle],
   b: [Triangle],

@@ -1,7 +1,7 @@
 // What the claims mean by the spec's words. Nothing here is built, or knows of axes, rows or runs.
 import ./column { Kind }
 import ./crossing { Ray, side }
-import ./geometry { CubeSize, Edge, Index, Triangle }
+import ./geometry { CubeSize, Edge, Index, Triangle, first_index, last_index }
 
 // A point of a triangle, as the weighted mean of its corners.
 pub spec data Weights { a: Int, b: Int, c: Int }
@@ -86,4 +86,19 @@ pub spec fn edges_rise(edges: [Edge]) -> Bool {
   every j in 0..edges.size {
     every i in 0..j { edges[i] < edges[j] }
   }
+}
+
+// The number of columns that each triangle's bounding box touches, added up.
+pub spec fn work_of(triangles: [Triangle], size: CubeSize) -> Int {
+  triangles.sum(
+    t => layers_touched(t.a.x, t.b.x, t.c.x, size) * layers_touched(t.a.y, t.b.y, t.c.y, size)
+  )
+}
+
+// The number of layers of cubes along one axis that don't have a, b and c all clear to one side.
+pub spec fn layers_touched(a: Int, b: Int, c: Int, size: Int) -> Int {
+  opaque
+  range_list(first_index, last_index + 1).count(n => {
+    n * size <= max(a, max(b, c)) and min(a, min(b, c)) <= (n + 1) * size
+  })
 }

@@ -16,7 +16,7 @@ import ./crossing { is_closed, is_open }
 import ./edges { Tally }
 import ./geometry { CubeSize, Triangle, first_index, is_in_space, last_index }
 import ./overlap
-import ./rules { balance, edges_rise, is_surface, kind_of, meets_above, sign_of, touches }
+import ./rules { balance, edges_rise, is_surface, kind_of, meets_above, sign_of, touches, work_of }
 import ./sweep { are_in_order, crossed_cube }
 
 pub type Index = geometry.Index
@@ -72,12 +72,23 @@ pub data VolumeBounds { lower: i128, upper: i128 }
 // Finds a mesh's surface and interior cubes. The time and memory that it takes grow with the number
 // of columns that each triangle touches, and not with their height.
 pub fn voxelize(mesh: Mesh, cube_size: Int, work_limit: i128? = none) -> Voxels fails Problem {
-  // Only bad input is refused, and the problem names what's bad.
+  // Only bad input or too much work is refused, before any cube is found, and the problem says why.
   spec is_good_size = 1 <= cube_size <= 0x7fff_ffff
-  claim succeeds == (is_good_size and mesh.is_valid())
+  claim succeeds
+    == (is_good_size
+      and mesh.is_valid()
+      and not (work_limit is some(limit) and work_of(mesh.shape(), cube_size) > limit))
+  claim if fails { sweep.sweep never called }
   claim if fails :bad_cube_size(bad) { bad == cube_size and not is_good_size }
   claim if fails :no_such_vertex(face, vertex) {
     mesh.faces.get(face) is some(corners) and corners.has(vertex) and not mesh.has_vertex(vertex)
+  }
+
+  claim if fails :too_much_work(work, limit) {
+    is_good_size
+      and mesh.is_valid()
+      and work == work_of(mesh.shape(), cube_size)
+      and work_limit == limit
   }
 
   // Every cube is what rules.stet says, and just the columns that don't balance are reported.

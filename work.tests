@@ -1,4 +1,5 @@
-import ./shapes { at }
+import ./model
+import ./shapes { SmallPoint, SmallSize, at, joined, triangles_of }
 import ./voxels { Edge, Mesh, voxelize }
 
 fn doubled_face() -> Mesh {
@@ -14,4 +15,16 @@ test "work that's over the limit is refused, and work that's at it is done" {
     Edge { from: at(0, 100, 0), to: at(0, 0, 0) },
     Edge { from: at(100, 0, 0), to: at(0, 100, 0) },
   ]
+}
+
+type Soup = List<[SmallPoint; 3]> where it.size <= 6
+
+test "any mesh is refused at one less than its work, and unchanged at its work" (
+  soup: Soup,
+  size: SmallSize,
+) {
+  mesh = joined(soup.map(face => Mesh { vertices: face.map(p => p.point()), faces: [[0, 1, 2]] }))
+  work = triangles_of(mesh).sum(t => model.work(t, size))
+  expect voxelize(mesh, size, work_limit: work - 1) fails :too_much_work(work, work - 1)
+  expect voxelize(mesh, size, work_limit: work) == voxelize(mesh, size)
 }
