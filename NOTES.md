@@ -18,8 +18,6 @@
   that doesn't balance adds nothing to the lower bound, and the model's whole height to the upper.
 - **How large is an integer?** Here a coordinate and the cube size have 32 bits, so that every test
   is exact in 128.
-- **Should too much work be refused?** Here it isn't, so one huge triangle with a cube size of 1
-  uses up memory and ends the caller's program. The alternative is a limit that the caller passes.
 
 ## Rules that must always hold
 1. A cube is marked as surface exactly when a triangle touches it.
@@ -32,6 +30,7 @@
 7. An interior cube of a closed mesh never shares a face with an empty one.
 8. No mesh makes a call overflow, panic or run forever.
 9. No open edge is listed exactly when the mesh is closed, and then no column is unbalanced.
+10. A limit never changes an answer: the call is refused, or gives what it gives with no limit.
 
 ## Other rules
 - A triangle with no area is a segment or a point. It marks the cubes that it touches, and no ray
@@ -39,3 +38,4 @@
 - A ray that meets an edge or a vertex is counted as if it passed a hair to the +y side, and a far
   finer hair to the +x side. That only shows at the rim of a hole, where it decides which columns
   are reported.
+- A negative limit on work refuses every mesh, even one with no faces.

@@ -43,6 +43,7 @@ demo/main.stet draws a slice through two overlapping parts, with and without a h
 | Name | What it is |
 |-|-|
 | `voxelize(mesh, cube_size)` | Returns the `Voxels`. It fails if the size isn't from 1 to 2^31 - 1, or a face uses a missing vertex. |
+| `voxelize(mesh, cube_size, work_limit: n)` | The same, but it also fails with `:too_much_work(work, limit)` if the mesh's work is more than `n`. See Cost. |
 | `runs` | Vertical runs of `:surface` or `:interior` cubes, from `bottom` to `top` including both, in order of x, y and z. |
 | `unbalanced` | The columns whose crossings didn't add up to zero. They keep their surface cubes, and aren't filled. |
 | `open_edges` | The edges that the faces walk more often one way than the other. Each is listed once, `from` one point `to` another in the direction that's walked more. They're in order of `from` and then `to`, by x, y and z. |
@@ -71,9 +72,12 @@ demo/main.stet draws a slice through two overlapping parts, with and without a h
 
 ## Cost
 Time and memory grow with the number of columns that each triangle touches, and not with their
-height. There's no limit on that number, and running out of memory ends the program. So if the mesh
-comes from a stranger, limit its number of faces times the square of its width in cubes. The width
-alone isn't enough: 200 faces that each span a model 1,024 cubes across take 30 s.
+height. Running out of memory ends the program, so if the mesh comes from a stranger, give a
+`work_limit`. A call without one has no limit.
+
+A face's *work* is the number of columns that its bounding box touches, grazing included, and a
+mesh's work is the sum over its faces. If that's more than the limit, the call fails before any cube
+is found. A bad cube size or a missing vertex is reported first.
 
 A run takes 40 bytes, and each face that reaches the row of cubes being worked on takes about 1 KB.
 These are times for a globe, on one core:
@@ -90,8 +94,10 @@ These hold for every mesh and cube size. The claims are in voxels.stet, proved.s
 crossing.stet, and rules.stet defines their words. A *closed* mesh is one whose faces walk each edge
 as often one way as the other.
 
-- `voxelize` fails just when the size is out of range or a face uses a missing vertex, and its
-  problem names one that's bad.
+- `voxelize` fails just when the size is out of range, a face uses a missing vertex or the work is
+  over the limit, and then it has looked for no cube. Its problem names a size or a vertex that's
+  bad, if there is one, and otherwise the exact work and the limit.
+- A limit never changes an answer: the call is refused, or gives what it gives with no limit.
 - A cube is surface exactly when it holds a point of some triangle.
 - Any other cube is interior exactly when its column balances and the crossings above it don't add
   up to zero. It then has a surface cube somewhere above it, and one below.

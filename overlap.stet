@@ -9,11 +9,11 @@
 
 part proofs/overlap
 
-import ./geometry { CubeSize, Index, Point, Span, Triangle, is_in_space }
+import ./geometry { CubeSize, Index, Point, Span, Triangle, first_index, is_in_space, last_index }
 import ./proofs/octant {
   Face, Layer, edge_excludes, face_excludes, may_all_meet, normal, plane_excludes, sum_excludes,
 }
-import ./rules { Weights, is_in_cube, is_in_layer, touches }
+import ./rules { Weights, is_in_cube, is_in_layer, layers_touched, touches, work_of }
 
 // A triangle that's ready to be tested against cubes of one size.
 pub type Outline {
@@ -40,6 +40,9 @@ type Shadow = i128 where -max_shadow <= it <= max_shadow
 // How far a shadow moves from one cube to the next. Its product with an Index only just fits.
 type Step = i128 where -max_step <= it <= max_step
 
+// A number of cubes along one axis.
+type Width = Int where 1 <= it <= last_index - first_index + 1
+
 const max_component: i128 = 1 << 65
 const max_shadow: i128 = 1 << 100
 const max_step: i128 = max_component * 0x7fff_ffff
@@ -54,6 +57,26 @@ data Slab { axis: Axis, low: Shadow, high: Shadow }
 // The values of x at which a triangle touches any cubes.
 pub fn rows(triangle: Triangle, size: CubeSize) -> Span {
   cubes_touching(triangle.a.x, triangle.b.x, triangle.c.x, size)
+}
+
+// The number of columns that each triangle's bounding box touches, added up.
+pub fn work(triangles: [Triangle], size: CubeSize) -> i128 {
+  claim result == work_of(triangles, size)
+
+  triangles.sum(t => i128(width(t.a.x, t.b.x, t.c.x, size)) * width(t.a.y, t.b.y, t.c.y, size))
+}
+
+fn width(a: i32, b: i32, c: i32, size: CubeSize) -> Width {
+  claim result == layers_touched(a, b, c, size)
+
+  span = cubes_touching(a, b, c, size)
+  proof a_span_is_counted(span, last_index + 1)
+  proof count_same(
+    range_list(first_index, last_index + 1),
+    n => span.first <= n <= span.last,
+    n => n * size <= max(a, max(b, c)) and min(a, min(b, c)) <= (n + 1) * size,
+  )
+  span.last - span.first + 1
 }
 
 pub fn Outline.new(triangle: Triangle, size: CubeSize) -> Outline {

@@ -70,7 +70,8 @@ pub type Voxels {
 pub data VolumeBounds { lower: i128, upper: i128 }
 
 // Finds a mesh's surface and interior cubes. The time and memory that it takes grow with the number
-// of columns that each triangle touches, and not with their height.
+// of columns that each triangle touches, and not with their height. `work_limit` refuses a mesh
+// whose faces' bounding boxes touch more columns than that, added up face by face.
 pub fn voxelize(mesh: Mesh, cube_size: Int, work_limit: i128? = none) -> Voxels fails Problem {
   // Only bad input or too much work is refused, before any cube is found, and the problem says why.
   spec is_good_size = 1 <= cube_size <= 0x7fff_ffff
@@ -115,7 +116,11 @@ pub fn voxelize(mesh: Mesh, cube_size: Int, work_limit: i128? = none) -> Voxels 
 
   size = CubeSize.of(cube_size) else fail :bad_cube_size(cube_size)
   triangles = mesh.triangles()
-  _ = work_limit
+  if work_limit is some(limit) {
+    work = overlap.work(triangles, size)
+    if work > limit { fail :too_much_work(work, limit) }
+  }
+
   open_edges = Tally(triangles).open_edges()
   proof crossing.closed_is_never_open(triangles)
   found = sweep.sweep(triangles, size)

@@ -225,4 +225,5 @@ test "a face that uses a missing vertex is refused" {
 test "a problem says what to mend" {
   expect "{Problem.bad_cube_size(0)}" == "the cube size is 0, but has to be from 1 to 2147483647"
   expect "{Problem.no_such_vertex(5, 8)}" == "face 5 uses vertex 8, which doesn't exist"
+  expect "{Problem.too_much_work(288, 287)}" == "the mesh's work is 288, but the limit is 287"
 }

@@ -17,6 +17,26 @@ test "work that's over the limit is refused, and work that's at it is done" {
   ]
 }
 
+test "a bad cube size or a missing vertex is reported before too much work" {
+  var mesh = doubled_face()
+  expect voxelize(mesh, 0, work_limit: 1) fails :bad_cube_size(0)
+  mesh.faces.push([0, 1, 3])
+  expect voxelize(mesh, 10, work_limit: 1) fails :no_such_vertex(2, 3)
+}
+
+test "the largest triangle is refused at once, with its exact work" {
+  (low, high) = (i32(-0x8000_0000), i32(0x7fff_ffff))
+  mesh = Mesh {
+    vertices: [at(low, low, 0), at(high, low, 0), at(low, high, 0)],
+    faces: [[0, 1, 2]],
+  }
+
+  expect voxelize(mesh, 1, work_limit: 100_000_000) fails :too_much_work(
+    18_446_744_082_299_486_209,
+    100_000_000,
+  )
+}
+
 type Soup = List<[SmallPoint; 3]> where it.size <= 6
 
 test "any mesh is refused at one less than its work, and unchanged at its work" (

@@ -247,3 +247,12 @@ proof fn no_plane_excludes(xs: Layer, ys: Layer, zs: Layer, i: Face, j: Face, k:
 proof fn normal_flips(xs: Layer, ys: Layer, i: Face, j: Face) {
   claim normal(xs.half(i), ys.half(j)) == i.signed(j.signed(normal(xs.half(:low), ys.half(:low))))
 }
+
+proof fn a_span_is_counted(span: Span, end: Int) {
+  require first_index <= end
+  decreases end - first_index
+  claim range_list(first_index, end).count(n => span.first <= n <= span.last)
+    == max(min(end, span.last + 1) - span.first, 0)
+
+  if end > first_index { a_span_is_counted(span, end - 1) }
+}
