@@ -125,6 +125,12 @@ pub fn work(t: Triangle, size: Int) -> Int {
 // A box, by its lowest and highest corners.
 pub data Block { low: Point, high: Point }
 
+pub fn Block.holds(self, other: Block) -> Bool {
+  self != other and [other.low, other.high].all(p => {
+    @low.x <= p.x <= @high.x and @low.y <= p.y <= @high.y and @low.z <= p.z <= @high.z
+  })
+}
+
 // The volume of the space that's in at least one of the blocks. The planes of their faces cut space
 // into cells, and each cell is wholly inside or outside each block.
 pub fn union_volume(blocks: [Block]) -> i128 {
