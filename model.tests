@@ -105,6 +105,24 @@ pub fn open_edges(triangles: [Triangle]) -> List<Edge> {
   Set.of(open).keys().sorted_by(e => (e.from.x, e.from.y, e.from.z, e.to.x, e.to.y, e.to.z))
 }
 
+// For each face, the first face of its part, found by spreading across shared edges.
+pub fn parts(triangles: [Triangle]) -> List<Int> {
+  edges = triangles.map(t => walks(t).filter(edge => edge.from != edge.to))
+  var firsts = List.filled_by(triangles.size, i => i)
+  for j in 0..triangles.size {
+    for i in 0..j {
+      (kept, lost) = (min(firsts[i], firsts[j]), max(firsts[i], firsts[j]))
+      if kept != lost and edges[i].any(edge => edges[j].has(edge) or edges[j].has(back(edge))) {
+        for edit first in firsts {
+          if first == lost { first = kept }
+        }
+      }
+    }
+  }
+
+  firsts
+}
+
 // The number of columns that a triangle's bounding box touches, if its coordinates are under 10.
 pub fn work(t: Triangle, size: Int) -> Int {
   corners = [t.a, t.b, t.c]

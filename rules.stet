@@ -1,7 +1,7 @@
 // What the claims mean by the spec's words. Nothing here is built, or knows of axes, rows or runs.
 import ./column { Kind }
 import ./crossing { Ray, side }
-import ./geometry { CubeSize, Edge, Index, Triangle, first_index, last_index }
+import ./geometry { CubeSize, Edge, Index, Point, Triangle, first_index, last_index }
 
 // A point of a triangle, as the weighted mean of its corners.
 pub spec data Weights { a: Int, b: Int, c: Int }
@@ -101,4 +101,37 @@ pub spec fn layers_touched(a: Int, b: Int, c: Int, size: Int) -> Int {
   range_list(first_index, last_index + 1).count(n => {
     n * size <= max(a, max(b, c)) and min(a, min(b, c)) <= (n + 1) * size
   })
+}
+
+// Any two different corners of a face are the ends of one of its edges.
+pub spec fn has_edge(t: Triangle, edge: Edge) -> Bool {
+  edge.from != edge.to and has_corner(t, edge.from) and has_corner(t, edge.to)
+}
+
+spec fn has_corner(t: Triangle, p: Point) -> Bool { p == t.a or p == t.b or p == t.c }
+
+pub spec fn share_an_edge(s: Triangle, t: Triangle) -> Bool {
+  opaque
+  has_edge(s, Edge { from: t.a, to: t.b })
+    or has_edge(s, Edge { from: t.b, to: t.c })
+    or has_edge(s, Edge { from: t.c, to: t.a })
+}
+
+pub spec data Group { faces: List<Triangle> }
+
+// Whether no face in the group shares an edge with one that's outside it.
+pub spec fn Group.is_apart(self, mesh: [Triangle]) -> Bool {
+  every s in mesh {
+    every t in mesh {
+      if share_an_edge(s, t) { @faces.has(s) == @faces.has(t) }
+    }
+  }
+}
+
+// Two faces belong to one part if they can't be separated without tearing an edge.
+pub spec fn are_joined(mesh: [Triangle], s: Triangle, t: Triangle) -> Bool {
+  opaque
+  every group: Group {
+    if group.is_apart(mesh) { group.faces.has(s) == group.faces.has(t) }
+  }
 }
