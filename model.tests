@@ -149,6 +149,43 @@ pub fn Block.holds(self, other: Block) -> Bool {
   })
 }
 
+data Part { first: Int, block: Block, volume: i128 }
+
+fn Part.new(first: Int, faces: [Triangle]) -> Part {
+  points = faces.flat_map(t => [t.a, t.b, t.c])
+  (xs, ys, zs) =
+    (points.map(p => p.x).sorted(), points.map(p => p.y).sorted(), points.map(p => p.z).sorted())
+  ends = [0, points.size - 1].map(i => Point { x: xs[i], y: ys[i], z: zs[i] })
+  volume = faces.sum(t => six_volumes(points[0], t.a, t.b, t.c))
+  Part { first, block: Block { low: ends[0], high: ends[1] }, volume }
+}
+
+fn Part.is_against(self, other: Part) -> Bool { (@volume > 0) != (other.volume > 0) }
+
+// The faces, wound as their crossings are counted. It tries every pair of parts.
+pub fn oriented(triangles: [Triangle]) -> List<Triangle> {
+  if not open_edges(triangles).is_empty() { return triangles }
+  firsts = parts(triangles)
+  members = List.filled_by(triangles.size, i => i).group_by(i => firsts[i])
+  all = members
+    .map((first, faces) => Part(first, faces.map(i => triangles[i])))
+    .filter(part => part.volume != 0)
+  outer = all.filter(part => not all.any(other => other.block.holds(part.block)))
+  if not outer.any(part => part.is_against(outer[0])) { return triangles }
+
+  var faces = copy triangles
+  for part in all {
+    is_cavity = outer.any(other => other.block.holds(part.block) and other.is_against(part))
+    if is_cavity == (part.volume > 0) {
+      for i in members[part.first] {
+        faces[i] = Triangle { a: faces[i].c, b: faces[i].b, c: faces[i].a }
+      }
+    }
+  }
+
+  faces
+}
+
 // The volume of the space that's in at least one of the blocks. The planes of their faces cut space
 // into cells, and each cell is wholly inside or outside each block.
 pub fn union_volume(blocks: [Block]) -> i128 {

@@ -1,6 +1,11 @@
+import random
 import ./edges { Tally }
+import ./geometry { Point }
 import ./model
-import ./shapes { at, box, cube, inside_out, joined, triangle, unshared }
+import ./shapes {
+  at, box, cube, fat_corners, inside_out, joined, tetrahedron, triangle, triangles_of, unshared,
+}
+import ./sweep
 import ./voxels { Mesh, VolumeBounds, Voxels, voxelize }
 
 // With eight places for a vertex, faces often share an edge or a point, repeat or have no area.
@@ -54,4 +59,45 @@ test "the overlap of two cavities is filled" {
   found = expect_cubes(joined([cube(5, 105), inside_out(cavities)]), 918, 313)
   expect found.kind_at(5, 5, 5) == :interior
   expect found.kind_at(3, 5, 5) is none and found.kind_at(7, 5, 5) is none
+}
+
+test "outer parts fill as they would if each faced outward, at any scale" (
+  seed: u64,
+  is_reversed: [Bool; 3],
+) {
+  var rng = random.new(seed)
+  size = [3, 10, 0x1000_0000][rng.below(3)]
+
+  // Each reaches furthest along an axis of its own, so none holds another. Their corners differ in
+  // x by other than a multiple of three, so they share no edge.
+  solids = List.filled_by(3, axis => {
+    var corners = fat_corners(edit rng, 5 * size)
+    (Point { x, y, z }, far) = (corners[0], i32(7 * size))
+    corners[0] = [at(far, y, z), at(x, far, z), at(x, y, far)][axis]
+    for edit p in corners { p.x = i32(p.x - p.x % 3 + axis) }
+    tetrahedron(corners)
+  })
+
+  var mesh =
+    joined(List.filled_by(3, i => if is_reversed[i] { inside_out(solids[i]) } else { solids[i] }))
+  rng.shuffle(edit mesh.faces)
+  expect voxelize(mesh, size) == voxelize(joined(solids), size)
+}
+
+// A box that faces either way. Its coordinates are few, so boxes often nest, tie or share an edge.
+fn random_box(edit rng: random.Rng) -> Mesh {
+  ends = List.filled_by(6, _ => i32(3 * rng.below(3)))
+  mesh = box(at(-ends[0], -ends[1], -ends[2]), at(ends[3], 3 + ends[4], 3 + ends[5]))
+  if rng.below(2) == 0 { inside_out(mesh) } else { mesh }
+}
+
+test "any boxes, wound any way, are counted as the model winds them" (seed: u64) {
+  var rng = random.new(seed)
+  count = 2 + rng.below(5)
+  var mesh = joined(List.filled_by(count, _ => random_box(edit rng)))
+  rng.shuffle(edit mesh.faces)
+  if rng.below(8) == 0 { _ = mesh.faces.pop() }
+  found = voxelize(mesh, 1)
+  expected = sweep.sweep(model.oriented(triangles_of(mesh)), 1)
+  expect found.runs == expected.runs and found.unbalanced == expected.unbalanced
 }

@@ -2,7 +2,10 @@
 import ./crossing { a_closed_mesh_balances, is_closed }
 import ./geometry { CubeSize, Index, Triangle }
 import ./proofs/watertight { neighbors_count_the_same }
-import ./rules { Weights, balance, is_in_cube, kind_of, ray_down, winding }
+import ./rules {
+  Weights, balance, is_in_cube, is_mixed, is_outer, is_surface, kind_of, part_of, ray_down, winding,
+  wound,
+}
 import ./sweep { order_of_triangles_is_ignored }
 import ./voxels { Mesh, the_interior_is_covered, voxelize }
 
@@ -74,9 +77,34 @@ pub proof fn a_closed_mesh_is_sealed(mesh: Mesh, size: CubeSize, a: [Index; 3], 
   neighbors_count_the_same(mesh.shape(), size, a, b)
 }
 
-// If a mesh has the faces of two closed parts, in any order, its cubes are those that either part
-// has alone. This leaves out a cube where one part's count is positive and the other's is negative,
-// as in a cavity.
+// A closed mesh of outer parts alone fills as their union, however each is wound: an untouched cube
+// is interior just when some part has it inside. This leaves out a cube where a part's own count is
+// against that part's winding, which takes a part that's partly inside out.
+pub proof fn outer_parts_fill_as_their_union(
+  mesh: Mesh,
+  size: CubeSize,
+  x: Index,
+  y: Index,
+  z: Index,
+) {
+  require mesh.is_valid()
+
+  spec faces = mesh.shape()
+
+  require is_closed(faces), every t in faces { is_outer(faces, t) }
+  require every t in faces {
+    winding(part_of(faces, t), size, x, y, z) * wound(faces, t) >= 0
+  }
+
+  claim if voxelize(mesh, size) returns solid and not is_surface(faces, size, x, y, z) {
+    (solid.kind_at(x, y, z) == :interior)
+      == any t in faces { winding(part_of(faces, t), size, x, y, z) != 0 }
+  }
+}
+
+// If a mesh has the faces of two closed meshes, in any order, and none of the three has outer parts
+// that are wound opposite ways, its cubes are those that either has alone. This leaves out a cube
+// where one's count is positive and the other's is negative, as in a cavity.
 pub proof fn closed_parts_fill_as_their_union(
   a: Mesh,
   b: Mesh,
@@ -88,6 +116,7 @@ pub proof fn closed_parts_fill_as_their_union(
 ) {
   require a.is_valid(), b.is_valid(), both.is_valid(), is_closed(a.shape()), is_closed(b.shape())
   require is_permutation(both.shape(), a.shape() + b.shape())
+  require not is_mixed(a.shape()), not is_mixed(b.shape()), not is_mixed(both.shape())
   require winding(a.shape(), size, x, y, z) * winding(b.shape(), size, x, y, z) >= 0
   claim if voxelize(a, size) returns first
       and voxelize(b, size) returns second

@@ -1,6 +1,7 @@
 // What the claims mean by the spec's words. Nothing here is built, or knows of axes, rows or runs.
+import ./bounds { Bounds }
 import ./column { Kind }
-import ./crossing { Ray, side }
+import ./crossing { Ray, is_closed, side }
 import ./geometry { CubeSize, Edge, Index, Point, Triangle, first_index, last_index }
 
 // A point of a triangle, as the weighted mean of its corners.
@@ -134,4 +135,89 @@ pub spec fn are_joined(mesh: [Triangle], s: Triangle, t: Triangle) -> Bool {
   every group: Group {
     if group.is_apart(mesh) { group.faces.has(s) == group.faces.has(t) }
   }
+}
+
+pub spec fn part_of(mesh: [Triangle], t: Triangle) -> [Triangle] {
+  mesh.filter(s => are_joined(mesh, s, t))
+}
+
+// Six times the signed volume of the cone from the origin to a face.
+pub spec fn cone(t: Triangle) -> Int {
+  opaque
+  Triangle { a, b, c } = t
+  a.x * b.y * c.z
+    + a.y * b.z * c.x
+    + a.z * b.x * c.y
+    - a.x * b.z * c.y
+    - a.y * b.x * c.z
+    - a.z * b.y * c.x
+}
+
+// From here on, a face stands for its part. This is the sign of that part's signed volume.
+pub spec fn wound(mesh: [Triangle], t: Triangle) -> Int {
+  opaque
+
+  claim -1 <= result <= 1
+
+  volume = part_of(mesh, t).sum(s => cone(s))
+  Int(volume > 0) - Int(volume < 0)
+}
+
+pub spec fn are_within(faces: [Triangle], box: Bounds) -> Bool {
+  every t in faces {
+    is_within(t.a, box) and is_within(t.b, box) and is_within(t.c, box)
+  }
+}
+
+spec fn is_within(p: Point, box: Bounds) -> Bool {
+  box.low.x <= p.x <= box.high.x
+    and box.low.y <= p.y <= box.high.y
+    and box.low.z <= p.z <= box.high.z
+}
+
+// Whether one part's bounding box contains another's, as every box around it then does.
+pub spec fn spans(mesh: [Triangle], s: Triangle, t: Triangle) -> Bool {
+  opaque
+  every box: Bounds {
+    if are_within(part_of(mesh, s), box) { are_within(part_of(mesh, t), box) }
+  }
+}
+
+pub spec fn holds(mesh: [Triangle], s: Triangle, t: Triangle) -> Bool {
+  wound(mesh, s) != 0 and spans(mesh, s, t) and not spans(mesh, t, s)
+}
+
+pub spec fn is_outer(mesh: [Triangle], t: Triangle) -> Bool {
+  opaque
+  wound(mesh, t) != 0 and not any s in mesh { holds(mesh, s, t) }
+}
+
+pub spec fn is_cavity(mesh: [Triangle], t: Triangle) -> Bool {
+  opaque
+  any s in mesh {
+    is_outer(mesh, s) and holds(mesh, s, t) and wound(mesh, s) == -wound(mesh, t)
+  }
+}
+
+// Whether it has outer parts that are wound opposite ways.
+pub spec fn is_mixed(mesh: [Triangle]) -> Bool {
+  opaque
+  (any t in mesh { is_outer(mesh, t) and wound(mesh, t) == 1 })
+    and any t in mesh { is_outer(mesh, t) and wound(mesh, t) == -1 }
+}
+
+// Whether a part's crossings are counted as if it were wound the other way, if the mesh is closed.
+pub spec fn is_turned(mesh: [Triangle], t: Triangle) -> Bool {
+  opaque
+  is_mixed(mesh) and wound(mesh, t) == if is_cavity(mesh, t) { 1 } else { -1 }
+}
+
+pub spec fn as_counted(mesh: [Triangle], t: Triangle) -> Triangle {
+  if is_turned(mesh, t) { Triangle { a: t.a, b: t.c, c: t.b } } else { t }
+}
+
+// The faces, wound as their crossings are counted.
+pub spec fn oriented(mesh: [Triangle]) -> [Triangle] {
+  opaque
+  if is_closed(mesh) { mesh.map(t => as_counted(mesh, t)) } else { mesh }
 }

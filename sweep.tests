@@ -92,7 +92,7 @@ fn Move.column(self, place: Column) -> Column { Column { x: place.x + @x, y: pla
 
 // Compares a mesh with the model where it is, and again at some other place and scale.
 fn expect_model(edit rng: random.Rng, mesh: Mesh, size: Int, reach: Int) {
-  triangles = triangles_of(mesh)
+  triangles = model.oriented(triangles_of(mesh))
   var unbalanced = Set<Column>()
   for x in -reach - 1..=reach {
     for y in -reach - 1..=reach {

@@ -16,7 +16,9 @@ import ./crossing { is_closed, is_open }
 import ./edges { Tally }
 import ./geometry { CubeSize, Triangle, first_index, is_in_space, last_index }
 import ./overlap
-import ./rules { balance, edges_rise, is_surface, kind_of, meets_above, sign_of, touches, work_of }
+import ./rules {
+  balance, edges_rise, is_surface, kind_of, meets_above, oriented, sign_of, touches, work_of,
+}
 import ./sweep { are_in_order, crossed_cube }
 
 pub type Index = geometry.Index
@@ -96,7 +98,7 @@ pub fn voxelize(mesh: Mesh, cube_size: Int, work_limit: i128? = none) -> Voxels 
   claim if succeeds { result.cube_size == cube_size }
   claim if succeeds {
     every x: Index, y: Index, z: Index {
-      result.kind_at(x, y, z) == kind_of(mesh.shape(), cube_size, x, y, z)
+      result.kind_at(x, y, z) == kind_of(oriented(mesh.shape()), cube_size, x, y, z)
     }
   }
 
