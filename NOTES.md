@@ -1,31 +1,26 @@
 # Notes
 
 ## Open questions about the spec
-- **Do parts that face opposite ways fill as their union?** Signed crossings can't tell an
-  inside-out part from the wall of a cavity. Here a cube is inside when its count isn't zero, so
-  parts that face the same way fill as their union, and parts that face opposite ways cancel where
-  they overlap. That keeps a hollow model hollow, but it's an exception to rules 3 and 5, and
-  nothing reports it. A box that overlaps its mirror image has a volume of 1,590 million, and gets
-  bounds of 1,137 to 1,240 million. The alternative is to split the mesh into connected parts and
-  fill each alone. A hollow model would then be solid, unless a part that's wholly inside another
-  were exempt.
-- **Should cavities that overlap stay empty?** Here the count in their overlap is -1, so it's
-  filled, and the lower bound can be above the volume that was meant. The alternative is to fill
-  only where the count is positive, which would leave an inside-out part empty.
-- **Does a triangle touch a cube that it only grazes?** Here it does: a cube includes its faces,
-  edges and corners. So a face that lies in a grid plane marks the cubes on both sides of it.
-- **What bounds the volume of a mesh with holes?** It encloses no definite volume. Here a column
-  that doesn't balance adds nothing to the lower bound, and the model's whole height to the upper.
-- **How large is an integer?** Here a coordinate and the cube size have 32 bits, so that every test
-  is exact in 128.
+- **Which wins when every outer part is inside out, and another part has no volume?** Winding the
+  solids positively, with that part left as given, would change cubes where they overlap. But a mesh
+  whose outer parts are wound alike is to keep its cubes. Here it keeps them: no part is turned.
+
+## Settled
+- Grazing counts as touching: a cube includes its faces, edges and corners.
+- The overlap of two cavities is filled.
+- An unbalanced column adds nothing to the lower bound, and the model's whole height to the upper.
+- Coordinates and the cube size have 32 bits.
 
 ## Rules that must always hold
 1. A cube is marked as surface exactly when a triangle touches it.
 2. A ray through a shared edge or vertex counts that crossing once, so a closed mesh always
    balances.
-3. Overlapping closed parts fill as their union.
+3. A closed mesh of outer parts alone, none passing through itself, fills as their union, however
+   each is wound. Pieces that share an edge and are wound opposite ways are one part, which passes
+   through itself there.
 4. A column that doesn't balance is reported and left unfilled.
-5. The volume of a closed mesh is never outside the bounds that I'm given.
+5. For a closed mesh, the volume of the space whose count isn't zero, by README.md's rule for solids
+   and cavities, is never outside the bounds that I'm given. Under rule 3, that space is the union.
 6. No cube is listed twice, and no two runs could be joined into one.
 7. An interior cube of a closed mesh never shares a face with an empty one.
 8. No mesh makes a call overflow, panic or run forever.

@@ -56,19 +56,35 @@ demo/main.stet draws a slice through two overlapping parts, with and without a h
   likewise in y and z. It includes its boundary, so a face in a grid plane marks both sides.
 - A ray goes down the middle of each column, along z. An untouched cube is interior if the signed
   crossings above it don't add up to zero.
-- Wind the faces of every part the same way, and parts that overlap fill as their union. Mirroring a
-  part reverses its winding, so swap two corners of each of its faces afterward.
-- A part that's wound the other way cancels one part that it overlaps. That's how to make a cavity.
-  But a cavity is filled where it's inside two parts, overlaps another cavity or sticks out of the
-  solid. And a mesh that has every face in both windings has no interior.
-- The volume bounds are for closed meshes that are wound as above. Nothing reports a part that's
-  wound the wrong way, and the bounds then leave out whatever it cancels.
 - A mesh is closed exactly when `open_edges` is empty, and then no column is unbalanced. Vertices at
   the same position are one point. The list doesn't depend on the cube size or the order of the
   faces. Faces that meet partway along an edge do leave open edges, though nothing leaks there.
 - An empty `unbalanced` doesn't show that a mesh is closed, since a hole can be in a vertical wall,
   between the rays, or right above another hole. An upright tube with open ends isn't filled, and
   the gap between an open cup and an open cap above it is. So look at `open_edges`.
+
+## Solids and cavities
+Mirroring a part turns it inside out, and a mesh can't always tell that from a cavity. So:
+
+- An edge joins two different points, and faces that share an edge belong to one *part*.
+- A part's *winding* is the sign of its signed volume. A part whose signed volume is zero is counted
+  as given, and is otherwise left out of this rule.
+- One part *holds* another if its bounding box contains the other's, boundary included, and the
+  boxes differ. A part that none holds is *outer*.
+- An outer part is a solid, however it's wound. Any other part is a cavity if it's wound against
+  some outer part that holds it, and else a solid.
+- Crossings are counted as if every solid were wound positively, and every cavity negatively.
+
+A mesh that has an open edge, or whose outer parts are all wound alike, is counted as it's given.
+
+The volume bounds are for closed meshes, as this rule reads them. Nothing reports these limits:
+
+- A mirrored part that another holds is a cavity. To make it a solid, swap two corners of each face.
+- A mirrored part that shares an edge with its original is one part with it, so their overlap is
+  empty. Likewise a mesh that has every face in both windings has no interior.
+- A cavity is a solid if its bounding box equals its solid's, or sticks out of it, and no other part
+  holds it.
+- A cavity is filled where it's inside two solids, overlaps another cavity or is in no solid.
 
 ## Cost
 Time and memory grow with the number of columns that each triangle touches, and not with their
@@ -99,8 +115,9 @@ as often one way as the other.
   bad, if there is one, and otherwise the exact work and the limit.
 - A limit never changes an answer: the call is refused, or gives what it gives with no limit.
 - A cube is surface exactly when it holds a point of some triangle.
-- Any other cube is interior exactly when its column balances and the crossings above it don't add
-  up to zero. It then has a surface cube somewhere above it, and one below.
+- Any other cube is interior exactly when its column balances and the crossings above it, counted by
+  the rule for solids and cavities, don't add up to zero. It then has a surface cube somewhere above
+  it, and one below.
 - A column is reported exactly when its crossings don't add up to zero, and then it has no interior.
 - Just the open edges are listed, each once and in order. None is listed exactly when the mesh is
   closed, and then no column is reported.
@@ -111,9 +128,12 @@ as often one way as the other.
   along its other diagonal, changes no count, even for a ray through the shared vertex or edge.
 - A closed mesh has no reported column, and none of its interior cubes shares a face with an empty
   one.
-- Two closed parts in one mesh give just the cubes that either gives alone, whatever the order of
-  their faces. That leaves out a cube where one part's count is positive and the other's is
-  negative, as in a cavity.
+- A closed mesh of outer parts alone fills as their union, however each is wound. That leaves out a
+  cube where a part's own count is against that part's winding.
+- A mesh that has an open edge, or whose outer parts are wound alike, is counted as it's given.
+- Two closed meshes in one give just the cubes that either gives alone, whatever the order of their
+  faces, if the outer parts are wound alike in each of the three. That leaves out a cube where one's
+  count is positive and the other's is negative, as in a cavity.
 - `kind_at` gives the kind of the run that has the cube, or none if there isn't one, and `count`
   counts each cube once. `volume` is worked out as the table above says, so its upper bound is never
   less than the volume of all the marked cubes.
@@ -129,11 +149,12 @@ calls of `voxelize` and `volume`.
 - That a closed mesh's true volume is between the bounds, since no claim defines a true volume. It's
   compared with exact volumes for tetrahedra, overlapping boxes, solids with cavities and large
   globes.
-- That parts which are wound the same way have counts of the same sign, as the proof of their union
-  needs. Overlapping tetrahedra are compared with a model that uses no rays.
+- That a part which doesn't pass through itself has no count against its winding, as the proofs of a
+  union need. Overlapping tetrahedra are compared with a model that uses no rays, and with the same
+  ones turned inside out.
 - Which way a ray counts when it's exactly on the rim of a hole. The claims take that from the code.
-- That a mesh whose faces meet exactly partway along an edge fills like a closed one. It isn't
-  closed in the sense above, so the proofs about closed meshes don't cover it.
+- That a mesh whose faces meet exactly partway along an edge balances, and fills like a closed one
+  that's counted as given. It has open edges, so the proofs about closed meshes don't cover it.
 - The wording of a problem's message.
 
 `voxelize` is also compared with a model, cube by cube, on meshes of about 300 faces, at many scales

@@ -1,11 +1,43 @@
-// Splits a mesh into its parts.
+// Splits a closed mesh into its parts, and turns round those that are wound the wrong way.
 
 part proofs/parts
 
 import graph { UnionFind }
+import ./bounds { Bounds, Forest }
+import ./crossing { Sign, is_closed }
 import ./edges { are_numbered, meet }
 import ./geometry { Triangle }
-import ./rules { Group, are_joined, share_an_edge }
+import ./rules {
+  Group, are_joined, are_within, as_counted, cone, is_mixed, is_outer, is_turned, oriented, part_of,
+  share_an_edge, wound,
+}
+
+data Part { label: Size, box: Bounds, winding: Sign }
+
+// Winds every solid positively and every cavity negatively, unless the outer parts are wound alike.
+pub fn orient(edit triangles: List<Triangle>, numbers: [[u32; 3]]) {
+  proved require is_closed(triangles) and are_numbered(triangles, numbers)
+  claim triangles == oriented(old triangles)
+
+  labels = label(numbers)
+  proof components_are_parts(triangles, numbers, labels)
+  var parts = measure(triangles, labels)
+  parts.sort_with((a, b) => a.box.is_before(b.box))
+  proof the_right_parts_turn(triangles, labels, parts)
+  turned = labels_of(parts_to_turn(parts))
+  prove every i, t in triangles { turned.has(labels[i]) == is_turned(triangles, t) }
+  for at, each in labels {
+    invariant triangles.size == labels.size
+    invariant every i, t in old triangles {
+      triangles[i] == if i < at { as_counted(old triangles, t) } else { t }
+    }
+
+    if turned.has(each) {
+      Triangle { a, b, c } = triangles[at]
+      triangles[at] = Triangle { a, b: c, c: b }
+    }
+  }
+}
 
 // Gives each face a label for its part, from the numbers of its edges.
 fn label(numbers: [[u32; 3]]) -> List<Size> {
@@ -35,4 +67,164 @@ fn label(numbers: [[u32; 3]]) -> List<Size> {
   }
 
   labels
+}
+
+// The parts whose signed volume isn't zero.
+fn measure(triangles: [Triangle], labels: [Size]) -> List<Part> {
+  proved require are_labeled(triangles, labels)
+  claim describe(result, triangles, labels)
+
+  var groups = Map<Size, List<Triangle>>()
+  for at, t in triangles {
+    invariant every each: Size {
+      if groups.get(each) is some(faces) {
+        faces.size > 0 and faces == labeled(triangles, labels, each, at)
+      } else {
+        labeled(triangles, labels, each, at).is_empty()
+      }
+    }
+
+    groups.get_or_insert(labels[at], []).push(t)
+  }
+
+  var parts = List<Part>()
+  for each, faces in groups {
+    invariant every part in parts {
+      any i in 0..labels.size { part.is_of(triangles, labels, i) }
+    }
+
+    invariant every i, t in triangles {
+      _rest.has(labels[i])
+        or wound(triangles, t) == 0
+        or any part in parts { part.is_of(triangles, labels, i) }
+    }
+
+    part = Part { label: each, box: box_of(faces), winding: winding_of(faces) }
+    proof a_group_is_a_part(triangles, labels, part)
+    if part.winding != 0 { parts.push(part) }
+  }
+
+  parts
+}
+
+fn box_of(faces: [Triangle]) -> Bounds {
+  proved require faces.size > 0
+  claim every box: Bounds { box.contains(result) == are_within(faces, box) }
+
+  var hull = Bounds.around(faces[0])
+  for at, t in faces {
+    invariant every box: Bounds { box.contains(hull) == are_within(faces[..max(at, 1)], box) }
+
+    hull = hull.joined(Bounds.around(t))
+  }
+
+  hull
+}
+
+// The sign of a part's volume. Billions of faces could overflow an i128, so the high and low halves
+// of their cones are added up apart.
+fn winding_of(faces: [Triangle]) -> Sign {
+  spec volume = faces.sum(t => cone(t))
+  claim result == Int(volume > 0) - Int(volume < 0)
+
+  var high = i128(0), low = i128(0)
+  for at, t in faces {
+    invariant high * half + low == faces[..at].sum(s => cone(s))
+    invariant 0 <= low < half and -at * half <= high <= at * half
+
+    sum = low + cone_of(t)
+    high += sum.floor_div(half)
+    low = sum.floor_mod(half)
+  }
+
+  if high < 0 { -1 } else { Int(high > 0 or low > 0) }
+}
+
+const half: i128 = 1 << 48
+
+fn cone_of(t: Triangle) -> i128 {
+  claim result == cone(t) and -(6 << 93) <= result <= 6 << 93
+
+  Triangle { a, b, c } = t
+  a.x * (i128(b.y) * c.z - i128(b.z) * c.y)
+    + a.y * (i128(b.z) * c.x - i128(b.x) * c.z)
+    + a.z * (i128(b.x) * c.y - i128(b.y) * c.x)
+}
+
+fn parts_to_turn(parts: [Part]) -> List<Part> {
+  claim every part: Part { result.has(part) == (parts.has(part) and part.turns(parts)) }
+
+  if not has_both_windings(parts) { return [] }
+  (outer, held) = outer_and_held(parts)
+  prove has_both_windings(outer) == are_mixed(parts)
+  if not has_both_windings(outer) { return [] }
+  (positive, negative) = (boxes_wound(outer, 1), boxes_wound(outer, -1))
+  var wrong = outer.filter(part => part.winding != 1)
+  prove every part in outer { not part.is_cavity(parts) }
+  for at, part in held {
+    invariant every each: Part {
+      wrong.has(each) == ((outer.has(each) or held[..at].has(each)) and each.turns(parts))
+    }
+
+    is_positive = part.winding == 1
+    is_cavity = if is_positive {
+      negative.any_holds(part.box)
+    } else {
+      positive.any_holds(part.box)
+    }
+
+    prove is_cavity == part.is_cavity(parts)
+    if is_cavity == is_positive { wrong.push(part) }
+  }
+
+  wrong
+}
+
+fn labels_of(parts: [Part]) -> Set<Size> {
+  claim every each: Size {
+    result.has(each) == any part in parts { part.label == each }
+  }
+
+  Set.of(parts.map(part => part.label))
+}
+
+fn has_both_windings(parts: [Part]) -> Bool {
+  parts.any(part => part.winding == 1) and parts.any(part => part.winding == -1)
+}
+
+fn outer_and_held(parts: [Part]) -> (List<Part>, List<Part>) {
+  claim every part: Part {
+    result.0.has(part) == (parts.has(part) and part.is_outer(parts))
+  }
+
+  claim every part: Part {
+    result.1.has(part) == (parts.has(part) and not part.is_outer(parts))
+  }
+
+  all = boxes_of(parts)
+  var outer = List<Part>(), held = List<Part>()
+  for at, part in parts {
+    invariant outer == parts[..at].filter(each => each.is_outer(parts))
+    invariant held == parts[..at].filter(each => not each.is_outer(parts))
+
+    if all.any_holds(part.box) { held.push(part) } else { outer.push(part) }
+  }
+
+  (outer, held)
+}
+
+fn boxes_wound(parts: [Part], winding: Sign) -> Forest {
+  claim every box: Bounds {
+    result.any_holds(box) == any part in parts { part.winding == winding and part.box.holds(box) }
+  }
+
+  boxes_of(parts.filter(part => part.winding == winding))
+}
+
+fn boxes_of(parts: [Part]) -> Forest {
+  claim every box: Bounds {
+    result.any_holds(box) == any part in parts { part.box.holds(box) }
+  }
+
+  Forest(parts.map(part => part.box))
 }

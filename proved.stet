@@ -1,10 +1,11 @@
 // The rules that a user relies on, as claims about what voxelize returns.
 import ./crossing { a_closed_mesh_balances, is_closed }
 import ./geometry { CubeSize, Index, Triangle }
+import ./proofs/turning { alike_parts_stay, outer_parts_add_up, turning_changes_only_the_fill }
 import ./proofs/watertight { neighbors_count_the_same }
 import ./rules {
-  Weights, balance, is_in_cube, is_mixed, is_outer, is_surface, kind_of, part_of, ray_down, winding,
-  wound,
+  Weights, balance, is_in_cube, is_mixed, is_outer, is_surface, kind_of, oriented, part_of,
+  ray_down, winding, wound,
 }
 import ./sweep { order_of_triangles_is_ignored }
 import ./voxels { Mesh, the_interior_is_covered, voxelize }
@@ -21,6 +22,8 @@ pub proof fn the_surface_is_what_is_touched(
     (solid.kind_at(x, y, z) == :surface) == any t in mesh.shape() {
       any p: Weights { is_in_cube(p, t, size, x, y, z) }
     }
+  } by {
+    turning_changes_only_the_fill(mesh.shape(), size)
   }
 }
 
@@ -60,7 +63,7 @@ pub proof fn the_fill_is_between_surfaces(
     (any roof: Index { z < roof and solid.kind_at(x, y, roof) == :surface })
       and any floor: Index { floor < z and solid.kind_at(x, y, floor) == :surface }
   } by {
-    the_interior_is_covered(mesh.shape(), size, x, y, z)
+    the_interior_is_covered(oriented(mesh.shape()), size, x, y, z)
   }
 }
 
@@ -74,7 +77,8 @@ pub proof fn a_closed_mesh_is_sealed(mesh: Mesh, size: CubeSize, a: [Index; 3], 
   }
 
   every_column_balances(mesh, size)
-  neighbors_count_the_same(mesh.shape(), size, a, b)
+  turning_changes_only_the_fill(mesh.shape(), size)
+  neighbors_count_the_same(oriented(mesh.shape()), size, a, b)
 }
 
 // A closed mesh of outer parts alone fills as their union, however each is wound: an untouched cube
@@ -100,6 +104,20 @@ pub proof fn outer_parts_fill_as_their_union(
     (solid.kind_at(x, y, z) == :interior)
       == any t in faces { winding(part_of(faces, t), size, x, y, z) != 0 }
   }
+
+  every_column_balances(mesh, size)
+  turning_changes_only_the_fill(faces, size)
+  outer_parts_add_up(faces, size, x, y, z)
+}
+
+// A mesh that has an open edge, or whose outer parts are wound alike, is counted as it's given.
+pub proof fn only_a_mixed_mesh_is_turned(mesh: Mesh, size: CubeSize, x: Index, y: Index, z: Index) {
+  require mesh.is_valid(), not is_closed(mesh.shape()) or not is_mixed(mesh.shape())
+  claim if voxelize(mesh, size) returns solid {
+    solid.kind_at(x, y, z) == kind_of(mesh.shape(), size, x, y, z)
+  }
+
+  alike_parts_stay(mesh.shape())
 }
 
 // If a mesh has the faces of two closed meshes, in any order, and none of the three has outer parts
@@ -125,6 +143,9 @@ pub proof fn closed_parts_fill_as_their_union(
     whole.kind_at(x, y, z) == if one == :surface or other is none { one } else { other }
   }
 
+  alike_parts_stay(a.shape())
+  alike_parts_stay(b.shape())
+  alike_parts_stay(both.shape())
   every_column_balances(a, size)
   every_column_balances(b, size)
   counts_add_up(a.shape(), b.shape(), both.shape(), size, x, y, z)

@@ -16,6 +16,8 @@ import ./crossing { is_closed, is_open }
 import ./edges { Tally }
 import ./geometry { CubeSize, Triangle, first_index, is_in_space, last_index }
 import ./overlap
+import ./parts
+import ./proofs/turning { turning_changes_only_the_fill }
 import ./rules {
   balance, edges_rise, is_surface, kind_of, meets_above, oriented, sign_of, touches, work_of,
 }
@@ -30,7 +32,8 @@ pub type Run = column.Run
 pub type Column = sweep.Column
 
 // A face is a triangle, given by the positions of three vertices. Its corners go counterclockwise
-// as they're seen from outside the solid. A mesh whose faces all go the other way works too.
+// as they're seen from outside the solid. A closed part whose faces all go the other way is a solid
+// too, or a cavity if another holds it. README.md has the rule.
 pub data Mesh { vertices: List<Point>, faces: List<[Int; 3]> }
 
 pub type Problem =
@@ -117,16 +120,16 @@ pub fn voxelize(mesh: Mesh, cube_size: Int, work_limit: i128? = none) -> Voxels 
   claim if succeeds { result.open_edges.is_empty() == is_closed(mesh.shape()) }
 
   size = CubeSize.of(cube_size) else fail :bad_cube_size(cube_size)
-  triangles = mesh.triangles()
+  var triangles = mesh.triangles()
   if work_limit is some(limit) {
     work = overlap.work(triangles, size)
     if work > limit { fail :too_much_work(work, limit) }
   }
 
-  open_edges = Tally(triangles).open_edges()
-  proof crossing.closed_is_never_open(triangles)
+  open_edges = orient_if_closed(edit triangles)
   found = sweep.sweep(triangles, size)
-  proof all_is_in_space(found, mesh.shape(), size)
+  proof turning_changes_only_the_fill(mesh.shape(), size)
+  proof all_is_in_space(found, oriented(mesh.shape()), size)
   Voxels { cube_size, runs: found.runs, unbalanced: found.unbalanced, open_edges }
 }
 
@@ -204,6 +207,20 @@ fn Mesh.triangles(self) -> List<Triangle> fails Problem {
 
 fn Mesh.corner(self, face: Int, vertex: Int) -> Point fails Problem {
   @vertices.get(vertex) else fail :no_such_vertex(face, vertex)
+}
+
+// Returns the open edges, and turns no part round if there are any.
+fn orient_if_closed(edit triangles: List<Triangle>) -> List<Edge> {
+  claim triangles == oriented(old triangles)
+  claim every edge: Edge { result.has(edge) == is_open(old triangles, edge) }
+  claim edges_rise(result) and result.is_empty() == is_closed(old triangles)
+
+  tally = Tally(triangles)
+  open_edges = tally.open_edges()
+  proof crossing.closed_is_never_open(triangles)
+  prove open_edges.is_empty() or is_open(triangles, open_edges[0])
+  if open_edges.is_empty() { parts.orient(edit triangles, tally.numbers) }
+  open_edges
 }
 
 // The claims above are written in terms of these definitions, and those in rules.stet.

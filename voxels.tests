@@ -46,13 +46,11 @@ test "a cavity that faces inward stays empty" {
   expect voxelize(joined([cube(5, 85), inside_out(cube(25, 65))]), 10).drawn(4, 4) == ".#o#...#o#."
 }
 
-// The next two tests record the answers that NOTES.md asks the owner about.
-
-test "parts that face opposite ways leave their overlap empty, until one is turned round" {
+test "parts that face opposite ways fill their overlap, as they do when one is turned round" {
   part = box(at(5, 5, 5), at(45, 45, 65))
   mirrored = Mesh { vertices: part.vertices.map(p => at(p.x, p.y, 90 - p.z)), faces: part.faces }
   voxels = voxelize(joined([part, mirrored]), 10)
-  expect voxels.drawn(2, 2) == ".#o#...#o#." and voxels.unbalanced.is_empty()
+  expect voxels.drawn(2, 2) == ".#o#ooo#o#." and voxels.unbalanced.is_empty()
   expect voxelize(joined([part, inside_out(mirrored)]), 10).drawn(2, 2) == ".#o#ooo#o#."
 }
 
@@ -62,7 +60,16 @@ test "a cavity is filled where it's in a second cavity, in a second part or in n
   expect voxelize(joined([solid, cavity, inside_out(cube(25, 85))]), 10).drawn(4, 4)
     == "o#.#ooo#.#o"
   expect voxelize(joined([solid, cube(-45, 135), cavity]), 10).drawn(4, 4) == "o#ooooo#ooo"
-  expect voxelize(joined([cube(-25, 35), cavity]), 10).drawn(1, 1) == "o#..#oo#..."
+
+  // This solid's bounding box holds the cavity, but its slanted face cuts through it.
+  slanted =
+    tetrahedron([at(-25, -25, -25), at(115, -25, -25), at(-25, 115, -25), at(-25, -25, 115)])
+  expect voxelize(joined([slanted, inside_out(box(at(5, 5, -5), at(65, 65, 85)))]), 10).drawn(1, 1)
+    == "#..###ooo#."
+}
+
+test "an inside-out part that sticks out of another's bounding box is a solid" {
+  expect voxelize(joined([cube(-25, 35), inside_out(cube(5, 65))]), 10).drawn(1, 1) == "o#oo#oo#..."
 }
 
 test "holes that are right above each other balance, but their edges are listed" {

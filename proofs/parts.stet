@@ -42,7 +42,7 @@ spec fn are_labeled(mesh: [Triangle], labels: [Size]) -> Bool {
   }
 }
 
-pub proof fn components_are_parts(mesh: [Triangle], numbers: [[u32; 3]], labels: [Size]) {
+proof fn components_are_parts(mesh: [Triangle], numbers: [[u32; 3]], labels: [Size]) {
   require are_numbered(mesh, numbers), are_components(numbers, labels)
   claim are_labeled(mesh, labels)
 
@@ -122,4 +122,214 @@ spec fn labeled(mesh: [Triangle], labels: [Size], wanted: Int, end: Int) -> [Tri
   if end == 0 { return [] }
   before = labeled(mesh, labels, wanted, end - 1)
   if labels[end - 1] == wanted { before + [mesh[end - 1]] } else { before }
+}
+
+// Whether it's the part that face i belongs to, and has a volume.
+spec fn Part.is_of(self, mesh: [Triangle], labels: [Size], i: Int) -> Bool {
+  labels.get(i) == @label and mesh.get(i) is some(t) and @fits(mesh, t)
+}
+
+spec fn is_box_of(hull: Bounds, mesh: [Triangle], t: Triangle) -> Bool {
+  opaque
+  every box: Bounds { box.contains(hull) == are_within(part_of(mesh, t), box) }
+}
+
+spec fn describe(parts: [Part], mesh: [Triangle], labels: [Size]) -> Bool {
+  (every part in parts {
+    any i in 0..labels.size { part.is_of(mesh, labels, i) }
+  })
+    and every i, t in mesh {
+      wound(mesh, t) == 0 or any part in parts { part.is_of(mesh, labels, i) }
+    }
+}
+
+proof fn a_label_is_a_part(mesh: [Triangle], labels: [Size], i: Int, end: Int) {
+  require are_labeled(mesh, labels), 0 <= i < mesh.size, 0 <= end <= mesh.size
+  claim labeled(mesh, labels, labels[i], end)
+    == mesh[..end].filter(s => are_joined(mesh, s, mesh[i]))
+
+  if end > 0 { a_label_is_a_part(mesh, labels, i, end - 1) }
+}
+
+proof fn a_group_is_a_part(mesh: [Triangle], labels: [Size], part: Part) {
+  require are_labeled(mesh, labels)
+
+  spec faces = labeled(mesh, labels, part.label, mesh.size)
+  spec volume = faces.sum(t => cone(t))
+
+  require faces.size > 0, part.winding == Int(volume > 0) - Int(volume < 0)
+  require every box: Bounds { box.contains(part.box) == are_within(faces, box) }
+
+  claim any i in 0..labels.size { labels[i] == part.label } by { prove faces.has(faces[0]) }
+  claim every i, t in mesh {
+    if labels[i] == part.label {
+      part.winding == wound(mesh, t) and is_box_of(part.box, mesh, t)
+    }
+  } by {
+    a_label_is_a_part(mesh, labels, i, mesh.size)
+    prove part_of(mesh, t) == faces
+  }
+}
+
+// These say of a list of parts what rules.stet says of a mesh.
+
+spec fn Part.is_outer(self, parts: [Part]) -> Bool {
+  opaque
+  not any other in parts { other.box.holds(@box) }
+}
+
+spec fn Part.is_cavity(self, parts: [Part]) -> Bool {
+  opaque
+  any other in parts {
+    other.is_outer(parts)
+      and other.box.holds(@box)
+      and other.winding == if @winding == 1 { -1 } else { 1 }
+  }
+}
+
+spec fn are_mixed(parts: [Part]) -> Bool {
+  opaque
+  (any part in parts { part.is_outer(parts) and part.winding == 1 })
+    and any part in parts { part.is_outer(parts) and part.winding == -1 }
+}
+
+spec fn Part.turns(self, parts: [Part]) -> Bool {
+  are_mixed(parts) and @is_cavity(parts) == (@winding == 1)
+}
+
+proof fn boxes_hold_as_parts_do(mesh: [Triangle], s: Triangle, t: Triangle, a: Bounds, b: Bounds) {
+  require is_box_of(a, mesh, s), is_box_of(b, mesh, t), wound(mesh, s) != 0
+  claim a.holds(b) == rules.holds(mesh, s, t)
+
+  prove are_within(part_of(mesh, s), a) and are_within(part_of(mesh, t), b)
+  prove a.contains(b) == rules.spans(mesh, s, t)
+  prove b.contains(a) == rules.spans(mesh, t, s)
+}
+
+// Whether it has the winding and the bounding box of this face's part.
+spec fn Part.fits(self, mesh: [Triangle], t: Triangle) -> Bool {
+  @winding == wound(mesh, t) and @winding != 0 and is_box_of(@box, mesh, t)
+}
+
+spec fn stand_for(parts: [Part], mesh: [Triangle]) -> Bool {
+  opaque
+  (every part in parts {
+    any t in mesh { part.fits(mesh, t) }
+  })
+    and every t in mesh {
+      wound(mesh, t) == 0 or any part in parts { part.fits(mesh, t) }
+    }
+}
+
+spec fn face_for(parts: [Part], mesh: [Triangle], part: Part) -> Triangle {
+  opaque
+
+  require stand_for(parts, mesh), parts.has(part)
+  claim mesh.has(result) and part.fits(mesh, result)
+
+  mesh.first_where(t => part.fits(mesh, t)) else never
+}
+
+spec fn part_for(parts: [Part], mesh: [Triangle], t: Triangle) -> Part {
+  opaque
+
+  require stand_for(parts, mesh), mesh.has(t), wound(mesh, t) != 0
+  claim parts.has(result) and result.fits(mesh, t)
+
+  parts.first_where(part => part.fits(mesh, t)) else never
+}
+
+proof fn outer_parts_agree(parts: [Part], mesh: [Triangle], part: Part, t: Triangle) {
+  require stand_for(parts, mesh), part.fits(mesh, t)
+  claim part.is_outer(parts) == is_outer(mesh, t)
+
+  if parts.first_where(other => other.box.holds(part.box)) is some(other) {
+    boxes_hold_as_parts_do(mesh, face_for(parts, mesh, other), t, other.box, part.box)
+  } else if mesh.first_where(s => rules.holds(mesh, s, t)) is some(s) {
+    boxes_hold_as_parts_do(mesh, s, t, part_for(parts, mesh, s).box, part.box)
+  }
+}
+
+proof fn cavities_agree(parts: [Part], mesh: [Triangle], part: Part, t: Triangle) {
+  require stand_for(parts, mesh), part.fits(mesh, t)
+  claim part.is_cavity(parts) == rules.is_cavity(mesh, t)
+
+  prove every other in parts {
+    if other.is_outer(parts) and other.box.holds(part.box) and other.winding == -part.winding {
+      rules.is_cavity(mesh, t)
+    }
+  } by {
+    s = face_for(parts, mesh, other)
+    outer_parts_agree(parts, mesh, other, s)
+    boxes_hold_as_parts_do(mesh, s, t, other.box, part.box)
+  }
+
+  prove every s in mesh {
+    if is_outer(mesh, s) and rules.holds(mesh, s, t) and wound(mesh, s) == -wound(mesh, t) {
+      part.is_cavity(parts)
+    }
+  } by {
+    other = part_for(parts, mesh, s)
+    outer_parts_agree(parts, mesh, other, s)
+    boxes_hold_as_parts_do(mesh, s, t, other.box, part.box)
+  }
+}
+
+proof fn mixtures_agree(parts: [Part], mesh: [Triangle]) {
+  require stand_for(parts, mesh)
+  claim are_mixed(parts) == is_mixed(mesh)
+
+  outer_windings_agree(parts, mesh, 1)
+  outer_windings_agree(parts, mesh, -1)
+}
+
+proof fn outer_windings_agree(parts: [Part], mesh: [Triangle], winding: Sign) {
+  require stand_for(parts, mesh), winding != 0
+  claim (any part in parts { part.is_outer(parts) and part.winding == winding })
+    == any t in mesh { is_outer(mesh, t) and wound(mesh, t) == winding }
+
+  if parts.first_where(part => part.is_outer(parts) and part.winding == winding) is some(part) {
+    outer_parts_agree(parts, mesh, part, face_for(parts, mesh, part))
+  } else if mesh.first_where(t => is_outer(mesh, t) and wound(mesh, t) == winding) is some(t) {
+    outer_parts_agree(parts, mesh, part_for(parts, mesh, t), t)
+  }
+}
+
+proof fn a_label_fits_its_faces(mesh: [Triangle], labels: [Size], part: Part, i: Int) {
+  require are_labeled(mesh, labels), labels.get(i) == part.label
+  require any j in 0..labels.size { part.is_of(mesh, labels, j) }
+  claim part.fits(mesh, mesh[i])
+
+  prove every j in 0..labels.size {
+    if part.is_of(mesh, labels, j) { part.fits(mesh, mesh[i]) }
+  } by {
+    a_label_is_a_part(mesh, labels, i, mesh.size)
+    a_label_is_a_part(mesh, labels, j, mesh.size)
+    prove part_of(mesh, mesh[i]) == part_of(mesh, mesh[j])
+  }
+}
+
+proof fn the_right_parts_turn(mesh: [Triangle], labels: [Size], parts: [Part]) {
+  require are_labeled(mesh, labels), describe(parts, mesh, labels)
+  claim every i, t in mesh {
+    is_turned(mesh, t) == any part in parts { part.label == labels[i] and part.turns(parts) }
+  } by {
+    prove wound(mesh, t) != 0 or not is_turned(mesh, t)
+    prove every part in parts {
+      if part.label == labels[i] { part.turns(parts) == is_turned(mesh, t) }
+    } by {
+      a_label_fits_its_faces(mesh, labels, part, i)
+      turns_agree(parts, mesh, part, t)
+    }
+  }
+
+  prove stand_for(parts, mesh)
+}
+
+proof fn turns_agree(parts: [Part], mesh: [Triangle], part: Part, t: Triangle) {
+  require stand_for(parts, mesh), part.fits(mesh, t)
+  claim part.turns(parts) == is_turned(mesh, t)
+
+  mixtures_agree(parts, mesh)
+  cavities_agree(parts, mesh, part, t)
 }
