@@ -6,7 +6,7 @@ import ./shapes {
   at, box, cube, fat_corners, inside_out, joined, tetrahedron, triangle, triangles_of, unshared,
 }
 import ./sweep
-import ./voxels { Mesh, VolumeBounds, Voxels, voxelize }
+import ./voxels { Kind, Mesh, VolumeBounds, Voxels, voxelize }
 
 // With eight places for a vertex, faces often share an edge or a point, repeat or have no area.
 type Corner = Int where 0 <= it < 8
@@ -100,4 +100,47 @@ test "any boxes, wound any way, are counted as the model winds them" (seed: u64)
   found = voxelize(mesh, 1)
   expected = sweep.sweep(model.oriented(triangles_of(mesh)), 1)
   expect found.runs == expected.runs and found.unbalanced == expected.unbalanced
+}
+
+test "parts with the same bounding box are both outer" {
+  inner = tetrahedron([at(5, 15, 15), at(95, 105, 15), at(105, 25, 105), at(15, 95, 95)])
+  found = voxelize(joined([box(at(5, 15, 15), at(105, 105, 105)), inside_out(inner)]), 10)
+  expect found.kind_at(5, 5, 5) == :interior
+}
+
+test "a mirror image is a part of its own if it shares only a point, but not if it shares an edge" {
+  (second, overlap) = each<(Point, Kind?)>((at(1, 0, 200), :interior), (at(0, 0, 200), none))
+  var part = tetrahedron([at(0, 0, 0), second, at(-90, 200, 100), at(110, 200, 100)])
+
+  // This face has no area, and two corners at the shared point.
+  part.faces.push([0, 0, 2])
+  mirrored = Mesh { vertices: part.vertices.map(p => at(-p.x, p.y, p.z)), faces: part.faces }
+  expect voxelize(joined([part, mirrored]), 10).kind_at(0, 10, 10) == overlap
+}
+
+test "a part with no volume holds nothing, and is counted as given" {
+  // These share an edge, so they're one part.
+  bow = joined([cube(5, 55), inside_out(box(at(55, 55, 5), at(105, 105, 55)))])
+  far = cube(205, 235)
+  expect voxelize(joined([bow, inside_out(cube(15, 45)), far]), 10).kind_at(2, 2, 2) == :interior
+
+  // An inside-out box around it is only turned round if another outer part is wound against it.
+  around = inside_out(cube(-15, 125))
+  alike = voxelize(joined([bow, around]), 10)
+  expect alike.kind_at(2, 2, 2) is none and alike.kind_at(7, 7, 2) == :interior
+  mixed = voxelize(joined([bow, around, far]), 10)
+  expect mixed.kind_at(2, 2, 2) == :interior and mixed.kind_at(7, 7, 2) is none
+}
+
+test "an island in a mirrored part's cavity is a solid" {
+  mirrored = inside_out(joined([cube(5, 135), inside_out(cube(25, 115)), cube(45, 95)]))
+  found = voxelize(joined([mirrored, cube(205, 235)]), 10)
+  expect found.kind_at(1, 6, 6) == :interior and found.kind_at(3, 6, 6) is none
+  expect found.kind_at(6, 6, 6) == :interior
+}
+
+test "a part's winding is exact for the least and the greatest volumes, at the ends of space" {
+  (low, high) = (i32(-0x8000_0000), i32(0x7fff_ffff))
+  part = each(cube(low, high), cube(low, low + 1), cube(high - 1, high))
+  expect winding_of(triangles_of(part)) == 1 and winding_of(triangles_of(inside_out(part))) == -1
 }

@@ -242,9 +242,7 @@ test "faces that meet partway along an edge give the same cubes, and balance" (s
   expect found.unbalanced.is_empty()
 
   // The cuts nearly always leave open edges, and then an inside-out part isn't turned round.
-  if found.open_edges.is_empty() {
-    expect found.runs == voxelize(whole, size).runs
-  } else {
-    expect found.runs == sweep(triangles_of(whole), size).runs
-  }
+  is_closed = found.open_edges.is_empty()
+  runs = if is_closed { voxelize(whole, size).runs } else { sweep(triangles_of(whole), size).runs }
+  expect found.runs == runs
 }
