@@ -62,8 +62,8 @@ data Node {
   // The box around its leaves, and the greatest of their girths.
   hull: Bounds,
   girth: Int,
-  // Where its first leaf is, and that leaf's gap from the one before.
-  start: Size,
+  // The number of nodes below it, and its first leaf's gap from the leaf before.
+  below: Size,
   gap: Size,
 }
 
@@ -78,7 +78,7 @@ pub fn Forest.new(boxes: [Bounds]) -> Forest {
 
     gap = if at == 0 { 0 } else { box.gap(boxes[at - 1]) }
     join_trees(edit nodes, gap)
-    nodes.push(Node { hull: box, girth: box.girth(), start: nodes.size, gap })
+    nodes.push(Node { hull: box, girth: box.girth(), below: 0, gap })
   }
 
   Forest { nodes }
@@ -90,18 +90,22 @@ fn join_trees(edit nodes: List<Node>, gap: Size) {
   claim are_sound(nodes)
   claim every box: Bounds { has_leaf(nodes, box) == has_leaf(old nodes, box) }
 
-  while nodes.last() is some(right)
-      and right.gap <= gap
-      and nodes.get(right.start - 1) is some(left) {
-    invariant are_sound(nodes)
+  var right = nodes.last() else return
+  var start = nodes.size - 1 - right.below
+  while start > 0 and right.gap <= gap {
+    invariant are_sound(nodes) and nodes.last() == right and start == nodes.size - 1 - right.below
     invariant every box: Bounds { has_leaf(nodes, box) == has_leaf(old nodes, box) }
-    decreases nodes.last()?.start else 0
 
-    nodes.push(Node {
-      ..left,
+    left = nodes[start - 1]
+    right = Node {
       hull: left.hull.joined(right.hull),
       girth: max(left.girth, right.girth),
-    })
+      below: left.below + right.below + 2,
+      gap: left.gap,
+    }
+
+    nodes.push(right)
+    start -= left.below + 1
   }
 }
 
@@ -112,20 +116,20 @@ pub fn Forest.any_holds(self, box: Bounds) -> Bool {
   while @nodes.get(at) is some(node) {
     invariant -1 <= at < @nodes.size
     invariant every i in at + 1..@nodes.size {
-      not (@nodes[i].start == i and @nodes[i].hull.holds(box))
+      not (@nodes[i].below == 0 and @nodes[i].hull.holds(box))
     }
 
     decreases at + 1
 
     if node.hull.contains(box) and node.girth > box.girth() {
-      if node.start == at {
+      if node.below == 0 {
         prove @has(node.hull) and node.hull.holds(box)
         return true
       }
 
       at -= 1
     } else {
-      at = node.start - 1
+      at -= node.below + 1
     }
   }
 
@@ -141,13 +145,14 @@ pub spec fn Bounds.holds(self, other: Bounds) -> Bool { @contains(other) and sel
 pub spec fn Forest.has(self, box: Bounds) -> Bool { has_leaf(@nodes, box) }
 
 spec fn has_leaf(nodes: [Node], box: Bounds) -> Bool {
-  any at, node in nodes { node.start == at and node.hull == box }
+  any node in nodes { node.below == 0 and node.hull == box }
 }
 
 spec fn are_sound(nodes: [Node]) -> Bool {
   every at, node in nodes {
-    (node.start < at or (node.start == at and node.girth == node.hull.girth()))
-      and every i in node.start..at {
+    node.below <= at
+      and (node.below > 0 or node.girth == node.hull.girth())
+      and every i in at - node.below..at {
         node.hull.contains(nodes[i].hull) and node.girth >= nodes[i].girth
       }
   }
