@@ -73,9 +73,6 @@ pub fn Forest.new(boxes: [Bounds]) -> Forest {
 
   var nodes = List<Node>()
   for at, box in boxes {
-    invariant are_sound(nodes)
-    invariant every each: Bounds { has_leaf(nodes, each) == boxes[..at].has(each) }
-
     gap = if at == 0 { 0 } else { box.gap(boxes[at - 1]) }
     join_trees(edit nodes, gap)
     nodes.push(Node { hull: box, girth: box.girth(), below: 0, gap })
@@ -94,7 +91,6 @@ fn join_trees(edit nodes: List<Node>, gap: Size) {
   var start = nodes.size - 1 - right.below
   while start > 0 and right.gap <= gap {
     invariant are_sound(nodes) and nodes.last() == right and start == nodes.size - 1 - right.below
-    invariant every box: Bounds { has_leaf(nodes, box) == has_leaf(old nodes, box) }
 
     left = nodes[start - 1]
     right = Node {

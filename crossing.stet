@@ -139,7 +139,6 @@ pub proof fn open_edges_have_a_surplus(triangles: [Triangle]) {
         == (surplus(triangles, Edge { from: edge.to, to: edge.from }) < 0)
   } by {
     surplus_is_counted(triangles, edge)
-    surplus_is_counted(triangles, Edge { from: edge.to, to: edge.from })
   }
 }
 
@@ -149,12 +148,6 @@ proof fn surplus_is_counted(triangles: [Triangle], edge: Edge) {
       - edges(triangles).count_of((edge.to, edge.from))
 
   triangles_are_their_edges(triangles, (from, to) => along(edge, from, to))
-  walks_are_counted(edges(triangles), edge)
-}
-
-proof fn walks_are_counted(walks: [(Point, Point)], edge: Edge) {
-  claim walks.sum(walk => along(edge, walk.0, walk.1))
-    == walks.count_of((edge.from, edge.to)) - walks.count_of((edge.to, edge.from))
 }
 
 pub proof fn closed_is_never_open(triangles: [Triangle]) {
@@ -163,23 +156,13 @@ pub proof fn closed_is_never_open(triangles: [Triangle]) {
   walks = edges(triangles)
   prove every walk: (Point, Point) {
     reversed(walks).count_of(walk) == walks.count_of((walk.1, walk.0))
-  } by {
-    reversing_swaps_counts(walks, walk.0, walk.1)
   }
 
-  if is_closed(triangles) {
-    prove every edge: Edge { not is_open(triangles, edge) } by {
-      permutation_count_of(walks, reversed(walks), (edge.from, edge.to))
-    }
-  } else {
+  if not is_closed(triangles) {
     prove every walk in walks + reversed(walks) {
       walks.count_of(walk) == reversed(walks).count_of(walk)
         or is_open(triangles, Edge { from: walk.0, to: walk.1 })
         or is_open(triangles, Edge { from: walk.1, to: walk.0 })
     }
   }
-}
-
-proof fn reversing_swaps_counts(walks: [(Point, Point)], p: Point, q: Point) {
-  claim reversed(walks).count_of((p, q)) == walks.count_of((q, p))
 }

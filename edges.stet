@@ -24,7 +24,6 @@ pub fn Tally.new(triangles: [Triangle]) -> Tally {
         == if edge.from < edge.to { surplus(triangles[..at], edge) } else { 0 }
     }
 
-    invariant every edge: Edge { -3 * at <= tallied(surpluses, edge) <= 3 * at }
     invariant numbers.size == at
     invariant every i in 0..at { finds(surpluses.keys(), numbers[i], keys_of(triangles[i])) }
 

@@ -8,7 +8,7 @@ import ./crossing { Sign, is_closed }
 import ./edges { are_numbered, meet }
 import ./geometry { Triangle }
 import ./rules {
-  Group, are_joined, are_within, as_counted, cone, is_mixed, is_outer, is_turned, oriented, part_of,
+  Group, are_joined, are_within, cone, is_mixed, is_outer, is_turned, oriented, part_of,
   share_an_edge, wound,
 }
 
@@ -22,16 +22,13 @@ pub fn orient(edit triangles: List<Triangle>, numbers: [[u32; 3]]) {
   labels = label(numbers)
   proof components_are_parts(triangles, numbers, labels)
   var parts = measure(triangles, labels)
+
+  // This order only makes the searches for holders fast.
   parts.sort_with((a, b) => a.box.is_before(b.box))
   proof the_right_parts_turn(triangles, labels, parts)
   turned = labels_of(parts_to_turn(parts))
   prove every i, t in triangles { turned.has(labels[i]) == is_turned(triangles, t) }
   for at, each in labels {
-    invariant triangles.size == labels.size
-    invariant every i, t in old triangles {
-      triangles[i] == if i < at { as_counted(old triangles, t) } else { t }
-    }
-
     if turned.has(each) {
       Triangle { a, b, c } = triangles[at]
       triangles[at] = Triangle { a, b: c, c: b }
@@ -112,11 +109,7 @@ fn box_of(faces: [Triangle]) -> Bounds {
   claim every box: Bounds { box.contains(result) == are_within(faces, box) }
 
   var hull = Bounds.around(faces[0])
-  for at, t in faces {
-    invariant every box: Bounds { box.contains(hull) == are_within(faces[..max(at, 1)], box) }
-
-    hull = hull.joined(Bounds.around(t))
-  }
+  for t in faces { hull = hull.joined(Bounds.around(t)) }
 
   hull
 }
@@ -151,6 +144,8 @@ fn cone_of(t: Triangle) -> i128 {
     + a.z * (i128(b.x) * c.y - i128(b.y) * c.x)
 }
 
+// Turning every part of a mesh would change how they add up with one that has no volume. So none is
+// turned if the outer ones are wound alike.
 fn parts_to_turn(parts: [Part]) -> List<Part> {
   claim every part: Part { result.has(part) == (parts.has(part) and part.turns(parts)) }
 

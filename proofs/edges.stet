@@ -30,7 +30,6 @@ proof fn numbers_meet_at_edges(triangles: [Triangle], numbers: [[u32; 3]], all: 
     }
   } by {
     keys_meet_at_edges(s, t)
-    numbers_meet_as_keys_do(all, numbers[i], numbers[j], keys_of(s), keys_of(t))
   }
 }
 
@@ -43,20 +42,10 @@ spec fn keys_meet(these: [Edge; 3], those: [Edge; 3]) -> Bool {
   has_key(these, those[0]) or has_key(these, those[1]) or has_key(these, those[2])
 }
 
-proof fn numbers_meet_as_keys_do(
-  all: [Edge],
-  a: [u32; 3],
-  b: [u32; 3],
-  of_a: [Edge; 3],
-  of_b: [Edge; 3],
-) {
-  require all.all_distinct(edge => edge), finds(all, a, of_a), finds(all, b, of_b)
-  claim meet(a, b) == keys_meet(of_a, of_b)
-}
-
 proof fn keys_meet_at_edges(s: Triangle, t: Triangle) {
   claim keys_meet(keys_of(s), keys_of(t)) == (s == t or share_an_edge(s, t))
 
+  // Any of the three edges may be the shared one.
   a_key_is_an_edge(s, t.a, t.b)
   a_key_is_an_edge(s, t.b, t.c)
   a_key_is_an_edge(s, t.c, t.a)

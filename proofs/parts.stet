@@ -160,14 +160,13 @@ proof fn a_group_is_a_part(mesh: [Triangle], labels: [Size], part: Part) {
   require faces.size > 0, part.winding == Int(volume > 0) - Int(volume < 0)
   require every box: Bounds { box.contains(part.box) == are_within(faces, box) }
 
-  claim any i in 0..labels.size { labels[i] == part.label } by { prove faces.has(faces[0]) }
+  claim any i in 0..labels.size { labels[i] == part.label }
   claim every i, t in mesh {
     if labels[i] == part.label {
       part.winding == wound(mesh, t) and is_box_of(part.box, mesh, t)
     }
   } by {
     a_label_is_a_part(mesh, labels, i, mesh.size)
-    prove part_of(mesh, t) == faces
   }
 }
 
@@ -202,8 +201,6 @@ proof fn boxes_hold_as_parts_do(mesh: [Triangle], s: Triangle, t: Triangle, a: B
   claim a.holds(b) == rules.holds(mesh, s, t)
 
   prove are_within(part_of(mesh, s), a) and are_within(part_of(mesh, t), b)
-  prove a.contains(b) == rules.spans(mesh, s, t)
-  prove b.contains(a) == rules.spans(mesh, t, s)
 }
 
 // Whether it has the winding and the bounding box of this face's part.
@@ -230,23 +227,12 @@ spec fn face_for(parts: [Part], mesh: [Triangle], part: Part) -> Triangle {
   mesh.first_where(t => part.fits(mesh, t)) else never
 }
 
-spec fn part_for(parts: [Part], mesh: [Triangle], t: Triangle) -> Part {
-  opaque
-
-  require stand_for(parts, mesh), mesh.has(t), wound(mesh, t) != 0
-  claim parts.has(result) and result.fits(mesh, t)
-
-  parts.first_where(part => part.fits(mesh, t)) else never
-}
-
 proof fn outer_parts_agree(parts: [Part], mesh: [Triangle], part: Part, t: Triangle) {
   require stand_for(parts, mesh), part.fits(mesh, t)
   claim part.is_outer(parts) == is_outer(mesh, t)
 
   if parts.first_where(other => other.box.holds(part.box)) is some(other) {
     boxes_hold_as_parts_do(mesh, face_for(parts, mesh, other), t, other.box, part.box)
-  } else if mesh.first_where(s => rules.holds(mesh, s, t)) is some(s) {
-    boxes_hold_as_parts_do(mesh, s, t, part_for(parts, mesh, s).box, part.box)
   }
 }
 
@@ -263,16 +249,6 @@ proof fn cavities_agree(parts: [Part], mesh: [Triangle], part: Part, t: Triangle
     outer_parts_agree(parts, mesh, other, s)
     boxes_hold_as_parts_do(mesh, s, t, other.box, part.box)
   }
-
-  prove every s in mesh {
-    if is_outer(mesh, s) and rules.holds(mesh, s, t) and wound(mesh, s) == -wound(mesh, t) {
-      part.is_cavity(parts)
-    }
-  } by {
-    other = part_for(parts, mesh, s)
-    outer_parts_agree(parts, mesh, other, s)
-    boxes_hold_as_parts_do(mesh, s, t, other.box, part.box)
-  }
 }
 
 proof fn mixtures_agree(parts: [Part], mesh: [Triangle]) {
@@ -280,7 +256,7 @@ proof fn mixtures_agree(parts: [Part], mesh: [Triangle]) {
   claim are_mixed(parts) == is_mixed(mesh)
 
   outer_windings_agree(parts, mesh, 1)
-  outer_windings_agree(parts, mesh, -1)
+  outer_windings_agree(parts, mesh, -1)  // A mixture needs one of each.
 }
 
 proof fn outer_windings_agree(parts: [Part], mesh: [Triangle], winding: Sign) {
@@ -290,8 +266,6 @@ proof fn outer_windings_agree(parts: [Part], mesh: [Triangle], winding: Sign) {
 
   if parts.first_where(part => part.is_outer(parts) and part.winding == winding) is some(part) {
     outer_parts_agree(parts, mesh, part, face_for(parts, mesh, part))
-  } else if mesh.first_where(t => is_outer(mesh, t) and wound(mesh, t) == winding) is some(t) {
-    outer_parts_agree(parts, mesh, part_for(parts, mesh, t), t)
   }
 }
 
@@ -314,7 +288,6 @@ proof fn the_right_parts_turn(mesh: [Triangle], labels: [Size], parts: [Part]) {
   claim every i, t in mesh {
     is_turned(mesh, t) == any part in parts { part.label == labels[i] and part.turns(parts) }
   } by {
-    prove wound(mesh, t) != 0 or not is_turned(mesh, t)
     prove every part in parts {
       if part.label == labels[i] { part.turns(parts) == is_turned(mesh, t) }
     } by {
@@ -322,8 +295,6 @@ proof fn the_right_parts_turn(mesh: [Triangle], labels: [Size], parts: [Part]) {
       turns_agree(parts, mesh, part, t)
     }
   }
-
-  prove stand_for(parts, mesh)
 }
 
 proof fn turns_agree(parts: [Part], mesh: [Triangle], part: Part, t: Triangle) {

@@ -5,9 +5,9 @@ import ../crossing {
 }
 import ../geometry { CubeSize, Edge, Index, Triangle }
 import ../rules {
-  Group, Weights, are_joined, as_counted, balance, has_edge, is_cavity, is_in_cube, is_mixed,
-  is_outer, is_surface, is_turned, meeting, meets_above, oriented, part_of, ray_down, share_an_edge,
-  sign_of, touches, winding, wound,
+  Weights, are_joined, as_counted, balance, has_edge, is_cavity, is_in_cube, is_mixed, is_outer,
+  is_surface, is_turned, meeting, meets_above, oriented, part_of, ray_down, sign_of, touches,
+  winding, wound,
 }
 
 pub proof fn turning_changes_only_the_fill(mesh: [Triangle], size: CubeSize) {
@@ -71,8 +71,6 @@ proof fn a_part_turns_as_one(mesh: [Triangle], s: Triangle, t: Triangle) {
   claim wound(mesh, s) == wound(mesh, t) and is_turned(mesh, s) == is_turned(mesh, t)
 
   joined_faces_have_one_part(mesh, mesh, s, t)
-  prove part_of(mesh, s) == part_of(mesh, t)
-  prove wound(mesh, s) == wound(mesh, t)
   prove is_cavity(mesh, s) == is_cavity(mesh, t)
 }
 
@@ -80,8 +78,6 @@ proof fn joined_faces_have_one_part(mesh: [Triangle], faces: [Triangle], s: Tria
   require are_joined(mesh, s, t)
   claim faces.filter(each => are_joined(mesh, each, s))
     == faces.filter(each => are_joined(mesh, each, t))
-
-  prove every each: Triangle { are_joined(mesh, each, s) == are_joined(mesh, each, t) }
 }
 
 proof fn it_stays_closed(mesh: [Triangle]) {
@@ -111,7 +107,6 @@ proof fn an_edge_stays_closed(mesh: [Triangle], edge: Edge) {
       if has_edge(s, edge) and has_edge(t, edge) { is_turned(mesh, s) == is_turned(mesh, t) }
     }
   } by {
-    prove share_an_edge(s, t)
     a_part_turns_as_one(mesh, s, t)
   }
 
@@ -146,7 +141,6 @@ proof fn flipping_negates(t: Triangle, size: CubeSize, x: Index, y: Index, z: In
 
   if sign_of(t, size, x, y) == 0 { return }
   p = meeting(ray_down(size, x, y), t)
-  prove p.is_valid()
   prove meeting(ray_down(size, x, y), flipped(t)) == Weights { a: p.a, b: p.c, c: p.b }
 }
 
@@ -161,10 +155,6 @@ pub proof fn outer_parts_add_up(mesh: [Triangle], size: CubeSize, x: Index, y: I
 
   // Every part ends up wound positively, unless all of them were wound negatively.
   is_negative = every t in mesh { wound(mesh, t) == -1 }
-  prove every t in mesh { wound(mesh, t) != 0 and not is_cavity(mesh, t) }
-  prove every t in mesh {
-    is_turned(mesh, t) == (not is_negative and wound(mesh, t) == -1)
-  }
 
   prove every t in mesh {
     given = winding(part_of(mesh, t), size, x, y, z)
@@ -172,7 +162,6 @@ pub proof fn outer_parts_add_up(mesh: [Triangle], size: CubeSize, x: Index, y: I
     (counted == 0) == (given == 0) and leans(counted, is_negative)
   } by {
     a_part_counts_as_one(mesh, mesh, t, size, x, y, z)
-    cases wound(mesh, t) == 1
   }
 
   parts_add_up(mesh, mesh, s => share(as_counted(mesh, s), size, x, y, z), is_negative)
@@ -228,7 +217,6 @@ proof fn parts_add_up(
 
   first = faces.first() else return
   rest = faces.filter(s => not are_joined(mesh, s, first))
-  prove are_joined(mesh, first, first)
   prove every t in faces {
     total_in(mesh, faces, t, count)
       == if are_joined(mesh, t, first) {
