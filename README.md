@@ -96,14 +96,18 @@ mesh's work is the sum over its faces. If that's more than the limit, the call f
 is found. A bad cube size or a missing vertex is reported first.
 
 A run takes 40 bytes, and each face that reaches the row of cubes being worked on takes about 1 KB.
-These are times for a globe, on one core:
+Matching up a closed mesh's edges first takes about 100 bytes a face. These are times for a globe,
+on one core:
 
 | Faces | Cubes across | Runs | Time |
 |-:|-:|-:|-:|
 | 1,000,000 | 128 | 38,000 | 1 s |
-| 1,000,000 | 1,024 | 2,500,000 | 2 s |
+| 1,000,000 | 1,024 | 2,500,000 | 3 s |
 | 256 | 6,000 | 83,000,000 | 10 s |
 | 16,000,000 | 4,096 | 40,000,000 | 60 s |
+
+A million faces in 250,000 small parts that are wound both ways take 1 to 3 s. Finding which parts
+hold others isn't counted as work, and is slowest where many bounding boxes overlap.
 
 ## What's proved
 These hold for every mesh and cube size. The claims are in voxels.stet, proved.stet and
