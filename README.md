@@ -144,7 +144,7 @@ as often one way as the other.
 - No call overflows, panics or runs forever, though one can run out of memory.
 
 Some of the proof that nothing panics rests on the other claims, so a program that adds the package
-proves those again. That takes some seconds the first time. Your own function that calls the package
+proves those again. That takes about 40 s the first time. Your own function that calls the package
 can have `claim never panics` and `claim terminates`, and your program can have `must terminate` and
 `must only panic explicitly`. But its `must not panic` doesn't use a package's claims, and refuses
 calls of `voxelize` and `volume`.
