@@ -8,7 +8,7 @@ part proofs/sweep
 import ./column { Hit, Kind, Run, covers, gives, is_compact, is_hit, is_rising, winding_at }
 import ./crossing { Ray }
 import ./geometry { CubeSize, Index, Span, Triangle, first_index, last_index }
-import ./overlap { Outline }
+import ./rows { Active, Rows, all_miss_row, triangles_in }
 import ./rules { balance, is_surface, kind_of, meets_above, sign_of, touches, winding }
 
 // All the cubes that have this x and y.
@@ -17,53 +17,30 @@ pub data Column { x: Index, y: Index }
 // Both lists are in order of x and then y, and a column's runs go from the bottom up.
 pub data Found { runs: List<Run> = [], unbalanced: List<Column> = [] }
 
-// A triangle that reaches the current row.
-data Active { triangle: Triangle, outline: Outline }
-
 pub fn sweep(take triangles: List<Triangle>, size: CubeSize) -> Found {
   claim terminates
   claim result.is_in_order() and result.is_right(triangles, size, last_index)
 
-  // A triangle's first row never comes before that of one which starts further left.
-  triangles.sort_by_int(t => min(t.a.x, min(t.b.x, t.c.x)))
-  proof first_rows_rise(triangles, size)
-  var found = Found {}, active = List<Active>(), hits = List<Hit>(), next = 0
-  var x = Int.min_value()
-  while next < triangles.size or not active.is_empty() {
-    invariant 0 <= next <= triangles.size and x <= last_index
-    invariant every t in triangles[next..] { first_row(t, size) > x }
-    invariant are_active(active, triangles[..next], size, x + 1)
-    invariant found.is_in_order() and found.ends_by(x, last_index)
-    invariant found.is_right(triangles, size, x)
-    decreases (triangles.size - next, last_index - x)
+  var rows = Rows(triangles, size), found = Found {}, hits = List<Hit>()
+  spec sorted = rows.triangles
+  spec var done = Int(rows.x)
+  while rows.advance() is some(x) {
+    invariant rows.triangles == sorted and rows.size == size and rows.x == done <= last_index
+    invariant found.is_in_order() and found.ends_by(done, last_index)
+    invariant found.is_right(sorted, size, done)
+    decreases last_index - rows.x
 
-    // The rows between parts are skipped, since there may be billions of them.
-    spec done = x
-    x = if active.is_empty() { overlap.rows(triangles[next], size).first } else { x + 1 }
-    proof if active.is_empty() {
-      empty_rows_are_skipped(found, triangles, next, size, done, x - 1)
-    }
-
-    while triangles.get(next) is some(triangle) and overlap.rows(triangle, size).first <= x {
-      invariant 0 <= next <= triangles.size
-      invariant every t in triangles[next..] { first_row(t, size) >= x }
-      invariant are_active(active, triangles[..next], size, x)
-
-      active.push(Active { triangle, outline: Outline(triangle, size) })
-      next += 1
-    }
-
-    gather(edit hits, active, x, size)
+    proof empty_rows_add_nothing(found, sorted, size, done, x - 1)
+    gather(edit hits, rows.active, x, size)
     spec (before, gathered) = (found, hits)
     found.add_row(x, edit hits)
-    proof no_triangle_is_missed(gathered, active, triangles, next, size, x)
-    proof the_row_is_right(before, found, gathered, triangles, size, x)
-    proof finished_triangles_leave(active, triangles[..next], size, x)
-    active.retain(each => each.outline.xs.last > x)
+    proof no_triangle_is_missed(gathered, rows, size, x)
+    proof the_row_is_right(before, found, gathered, sorted, size, x)
+    spec done = x
   }
 
-  proof empty_rows_are_skipped(found, triangles, next, size, x, last_index)
-  proof any_order_is_right(found, triangles, old triangles, size)
+  proof empty_rows_add_nothing(found, sorted, size, done, last_index)
+  proof any_order_is_right(found, sorted, old triangles, size)
   found
 }
 
@@ -81,7 +58,7 @@ fn gather(edit hits: List<Hit>, active: [Active], x: Index, size: CubeSize) {
     }
 
     spec before = hits
-    each.add_hits(edit hits, x, size)
+    add_hits(each, edit hits, x, size)
     proof hits_add_up(
       before,
       hits[before.size..],
@@ -94,26 +71,26 @@ fn gather(edit hits: List<Hit>, active: [Active], x: Index, size: CubeSize) {
 }
 
 // A ray can only cross a triangle in a column that the triangle touches, so no other is tried.
-fn Active.add_hits(self, edit hits: List<Hit>, x: Index, size: CubeSize) {
-  proved require @outline.is_of(@triangle, size)
+fn add_hits(active: Active, edit hits: List<Hit>, x: Index, size: CubeSize) {
+  proved require active.outline.is_of(active.triangle, size)
   spec start = old hits.size
   claim hits.size >= start and hits[..start] == old hits
   claim every y: Index {
-    is_hit_of(in_column(hits[start..], y), @triangle, size, x, y)
+    is_hit_of(in_column(hits[start..], y), active.triangle, size, x, y)
   }
 
-  ys = @outline.columns_at(x) else return
+  ys = active.outline.columns_at(x) else return
   for y in ys.first..ys.last + 1 {
     invariant hits.size >= start and hits[..start] == old hits
     invariant every hit in hits[start..] { hit.y < y }
     invariant every done: Index {
       if done < y {
-        is_hit_of(in_column(hits[start..], done), @triangle, size, x, done)
+        is_hit_of(in_column(hits[start..], done), active.triangle, size, x, done)
       }
     }
 
-    if @outline.cubes_at(x, y) is some(zs) {
-      hits.push(Hit { y, zs, sign: Ray(x, y, size).crossing(@triangle) })
+    if active.outline.cubes_at(x, y) is some(zs) {
+      hits.push(Hit { y, zs, sign: Ray(x, y, size).crossing(active.triangle) })
     }
   }
 }

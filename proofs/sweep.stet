@@ -2,22 +2,6 @@
 
 part of sweep
 
-spec fn first_row(t: Triangle, size: CubeSize) -> Int { overlap.rows(t, size).first }
-
-spec fn left_end(t: Triangle) -> Int { min(t.a.x, min(t.b.x, t.c.x)) }
-
-proof fn first_rows_rise(triangles: [Triangle], size: CubeSize) {
-  require every j in 0..triangles.size {
-    every i in 0..j { left_end(triangles[i]) <= left_end(triangles[j]) }
-  }
-
-  claim every j in 0..triangles.size {
-    every i in 0..j {
-      first_row(triangles[i], size) <= first_row(triangles[j], size)
-    }
-  }
-}
-
 spec fn is_sorted(hits: [Hit]) -> Bool {
   every j in 0..hits.size {
     every i in 0..j {
@@ -161,68 +145,19 @@ proof fn columns_add_up(
   claim stand_for(a + b, of_a + of_b, size, x, y)
 }
 
-spec fn last_row(t: Triangle, size: CubeSize) -> Int { overlap.rows(t, size).last }
-
-spec fn triangles_in(active: [Active]) -> [Triangle] { active.map(each => each.triangle) }
-
-spec fn reaching(triangles: [Triangle], size: CubeSize, x: Int) -> [Triangle] {
-  triangles.filter(t => last_row(t, size) >= x)
-}
-
-// Whether these are just the triangles that have begun, and don't end before row x.
-spec fn are_active(active: [Active], begun: [Triangle], size: CubeSize, x: Int) -> Bool {
-  triangles_in(active) == reaching(begun, size, x) and every each in active {
-    each.outline.is_of(each.triangle, size)
-      and each.outline.xs.last == last_row(each.triangle, size)
-      and each.outline.xs.last >= x
-  }
-}
-
-proof fn finished_triangles_leave(active: [Active], begun: [Triangle], size: CubeSize, x: Int) {
-  require are_active(active, begun, size, x)
-  claim are_active(active.filter(each => each.outline.xs.last > x), begun, size, x + 1)
-
-  reaching_further(begun, size, x, x + 1)
-}
-
-proof fn reaching_further(triangles: [Triangle], size: CubeSize, near: Int, far: Int) {
-  require near <= far
-  claim reaching(reaching(triangles, size, near), size, far) == reaching(triangles, size, far)
-}
-
-// Whether a triangle neither touches nor crosses any column of row x.
-spec fn misses_row(t: Triangle, size: CubeSize, x: Index) -> Bool {
-  opaque
-  every y: Index {
-    sign_of(t, size, x, y) == 0 and every z: Index { not touches(t, size, x, y, z) }
-  }
-}
-
-proof fn other_rows_are_missed(t: Triangle, size: CubeSize, x: Index) {
-  require x < first_row(t, size) or last_row(t, size) < x
-  claim misses_row(t, size, x)
-
-  prove every y: Index, z: Index { not touches(t, size, x, y, z) }
-
-  // A crossing would be in a cube that it touches.
-  prove every y: Index { sign_of(t, size, x, y) == 0 } by {
-    prove touches(t, size, x, y, crossed_cube(t, size, x, y))
-  }
-}
-
-proof fn empty_rows_are_skipped(
+proof fn empty_rows_add_nothing(
   found: Found,
   triangles: [Triangle],
-  next: Int,
   size: CubeSize,
   done: Int,
   last: Int,
 ) {
-  require 0 <= next <= triangles.size, done <= last, found.is_right(triangles, size, done)
-  require reaching(triangles[..next], size, done + 1).is_empty()
-  require every t in triangles[next..] { first_row(t, size) > last }
+  require done <= last, found.is_right(triangles, size, done)
+  require every x: Index {
+    if done < x <= last { all_miss_row(triangles, size, x) }
+  }
+
   claim found.is_right(triangles, size, last)
-  claim reaching(triangles[..next], size, last + 1).is_empty()
 
   prove every x: Index {
     if done < x <= last { is_empty_row(triangles, size, x) }
@@ -238,34 +173,24 @@ spec fn is_empty_row(triangles: [Triangle], size: CubeSize, x: Index) -> Bool {
 }
 
 proof fn nothing_is_in_row(triangles: [Triangle], size: CubeSize, x: Index) {
-  require every t in triangles { x < first_row(t, size) or last_row(t, size) < x }
+  require all_miss_row(triangles, size, x)
   claim is_empty_row(triangles, size, x)
-
-  prove every t in triangles { misses_row(t, size, x) } by { other_rows_are_missed(t, size, x) }
 }
 
 // The hits of the active triangles are those of the whole mesh.
-proof fn no_triangle_is_missed(
-  hits: [Hit],
-  active: [Active],
-  triangles: [Triangle],
-  next: Int,
-  size: CubeSize,
-  x: Index,
-) {
-  require 0 <= next <= triangles.size, are_active(active, triangles[..next], size, x)
-  require every t in triangles[next..] { first_row(t, size) > x }
+proof fn no_triangle_is_missed(hits: [Hit], rows: Rows, size: CubeSize, x: Index) {
+  require rows.size == size, rows.x == x
   require every y: Index {
-    stand_for(in_column(hits, y), triangles_in(active), size, x, y)
+    stand_for(in_column(hits, y), triangles_in(rows.active), size, x, y)
   }
 
-  claim every y: Index { stand_for(in_column(hits, y), triangles, size, x, y) }
+  claim every y: Index { stand_for(in_column(hits, y), rows.triangles, size, x, y) }
 
-  others = triangles[..next].filter(t => last_row(t, size) < x) + triangles[next..]
+  (active, others) = (triangles_in(rows.active), rows.others(x))
   nothing_is_in_row(others, size, x)
-  prove every y: Index { stand_for(in_column(hits, y), triangles, size, x, y) } by {
-    columns_add_up(in_column(hits, y), [], triangles_in(active), others, size, x, y)
-    order_of_triangles_is_ignored(triangles_in(active) + others, triangles, size)
+  prove every y: Index { stand_for(in_column(hits, y), rows.triangles, size, x, y) } by {
+    columns_add_up(in_column(hits, y), [], active, others, size, x, y)
+    order_of_triangles_is_ignored(active + others, rows.triangles, size)
   }
 }
 
