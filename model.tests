@@ -53,7 +53,10 @@ pub fn crossing(triangle: Triangle, size: Int, x: Int, y: Int) -> Int {
 // Six times the volume of a tetrahedron. It's positive if a, b and c go counterclockwise as they're
 // seen from d.
 pub fn six_volumes(a: Point, b: Point, c: Point, d: Point) -> i128 {
-  [u, v, w] = [offset(a, b), offset(a, c), offset(a, d)]
+  determinant(offset(a, b), offset(a, c), offset(a, d))
+}
+
+fn determinant(u: [i128; 3], v: [i128; 3], w: [i128; 3]) -> i128 {
   u[0] * (v[1] * w[2] - v[2] * w[1])
     - u[1] * (v[0] * w[2] - v[2] * w[0])
     + u[2] * (v[0] * w[1] - v[1] * w[0])
@@ -88,6 +91,26 @@ pub fn winding(triangles: [Triangle], size: Int, x: Int, y: Int, z: Int) -> Int 
     sign = crossing(t, size, x, y)
     if sign * six_volumes(doubled(t.a), doubled(t.b), doubled(t.c), middle) < 0 { sign } else { 0 }
   })
+}
+
+// The sum of the crossings above any cube's centre. The triangles' coordinates have to be under
+// 1,000.
+pub fn centre_winding(triangles: [Triangle], size: Int, x: Int, y: Int, z: Int) -> Int {
+  triangles.sum(t => {
+    sign = crossing(t, size, x, y)
+    if sign != 0 and (sign > 0) == is_behind(t, size, x, y, z) { sign } else { 0 }
+  })
+}
+
+// Whether a cube's centre is behind a triangle whose coordinates are under 1,000. It has no rule
+// for ties, and really moves the centre up, far less toward +y, and less still toward +x.
+pub fn is_behind(t: Triangle, size: Int, x: Int, y: Int, z: Int) -> Bool {
+  scale: i128 = 1 << 84
+  w = [(x, t.a.x, 1), (y, t.a.y, 1 << 28), (z, t.a.z, 1 << 56)].map(
+    ((n, corner, hair)) => (2 * n + 1) * size * (scale / 2) + hair - corner * scale
+  )
+
+  determinant(offset(t.a, t.b), offset(t.a, t.c), [w[0], w[1], w[2]]) < 0
 }
 
 fn doubled(point: Point) -> Point { Point { x: 2 * point.x, y: 2 * point.y, z: 2 * point.z } }

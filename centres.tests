@@ -1,0 +1,37 @@
+import ./model
+import ./shapes { SmallPoint, SmallSize, at, triangle }
+
+fn level_of_floor(z: i32, size: CubeSize) -> Index {
+  level(Ray(0, 0, size), triangle(at(0, 0, z), at(99, 0, z), at(0, 99, z)), size)
+}
+
+test "a centre that's on a face counts as above it" {
+  expect [4, 5, 6].map(z => level_of_floor(i32(z), 10)) == [0, 0, 1]
+  expect [-6, -5, -4].map(z => level_of_floor(i32(z), 10)) == [-1, -1, 0]
+}
+
+test "an odd cube's centre is between whole units" {
+  expect [-2, -1, 1, 2].map(z => level_of_floor(i32(z), 3)) == [-1, 0, 0, 1]
+}
+
+test "the largest triangle's height is exact" {
+  (low, high) = (i32(-0x8000_0000), i32(0x7fff_ffff))
+  (a, b) =
+    each((at(high, low, low), at(low, high, high)), (at(low, high, high), at(high, low, low)))
+  y = each(-0x8000_0000, -1, 0, 0x7fff_fffd)
+
+  // This is in the plane z = y, so it goes through a centre in every column.
+  expect level(Ray(low, y, 1), triangle(at(low, low, low), a, b), 1) == y
+}
+
+test "levels agree with a centre that's really moved" (points: [SmallPoint; 3], size: SmallSize) {
+  shape = triangle(points[0].point(), points[1].point(), points[2].point())
+  for x in -6..=5 {
+    for y in -6..=5 {
+      if model.crossing(shape, size, x, y) == 0 { continue }
+      z = level(Ray(x, y, size), shape, size)
+      expect model.centre_winding([shape], size, x, y, z - 1) != 0
+      expect model.centre_winding([shape], size, x, y, z) == 0
+    }
+  }
+}
