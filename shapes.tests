@@ -65,6 +65,26 @@ pub fn tetrahedron(corners: [Point; 4]) -> Mesh {
   if model.six_volumes(a, b, c, d) < 0 { inside_out(mesh) } else { mesh }
 }
 
+// The half of cube(0, 40) where z >= y, as a closed wedge.
+pub fn wedge() -> Mesh {
+  Mesh {
+    vertices: [
+      at(0, 0, 0),
+      at(0, 40, 40),
+      at(0, 0, 40),
+      at(40, 0, 0),
+      at(40, 40, 40),
+      at(40, 0, 40),
+    ],
+    faces: [[0, 2, 1], [3, 4, 5], [0, 1, 4], [0, 4, 3], [1, 2, 5], [1, 5, 4], [2, 0, 3], [2, 3, 5]],
+  }
+}
+
+// A mirror image that still faces outward.
+pub fn reflected(mesh: Mesh, reflect: fn(Point) -> Point) -> Mesh {
+  inside_out(Mesh { vertices: mesh.vertices.map(reflect), faces: mesh.faces })
+}
+
 // Four corners within `reach` of the origin. Each is in the outer half of a different octant, so
 // that the tetrahedron has cubes inside it.
 pub fn fat_corners(edit rng: random.Rng, reach: Int) -> [Point; 4] {

@@ -1,5 +1,5 @@
 // Converts a triangle mesh into the grid cubes that its surface touches, and those that it
-// encloses. All of its arithmetic is exact.
+// encloses, or into the blocks to build it from. All of its arithmetic is exact.
 //
 // The grid has a corner at the origin. Cube (x, y, z) reaches from x * cube_size to
 // (x + 1) * cube_size, and likewise in y and z, and it includes its faces, edges and corners.
@@ -9,8 +9,10 @@ pub module
 must not panic
 must terminate
 
-part proofs/voxels
+part blocks, proofs/voxels
 
+import ./block_runs
+import ./centres
 import ./column { covers, is_compact }
 import ./crossing { is_closed, is_open }
 import ./edges { Tally }
@@ -121,11 +123,7 @@ pub fn voxelize(mesh: Mesh, cube_size: Int, work_limit: i128? = none) -> Voxels 
 
   size = CubeSize.of(cube_size) else fail :bad_cube_size(cube_size)
   var triangles = mesh.triangles()
-  if work_limit is some(limit) {
-    work = overlap.work(triangles, size)
-    if work > limit { fail :too_much_work(work, limit) }
-  }
-
+  check_work(triangles, size, work_limit)
   open_edges = orient_if_closed(edit triangles)
   found = sweep.sweep(triangles, size)
   proof turning_changes_only_the_fill(mesh.shape(), size)
@@ -207,6 +205,12 @@ fn Mesh.triangles(self) -> List<Triangle> fails Problem {
 
 fn Mesh.corner(self, face: Int, vertex: Int) -> Point fails Problem {
   @vertices.get(vertex) else fail :no_such_vertex(face, vertex)
+}
+
+fn check_work(triangles: [Triangle], size: CubeSize, work_limit: i128?) fails Problem {
+  limit = work_limit else return
+  work = overlap.work(triangles, size)
+  if work > limit { fail :too_much_work(work, limit) }
 }
 
 // Returns the open edges, and turns no part round if there are any.

@@ -1,0 +1,94 @@
+import ./shapes { at, box, cube, inside_out, joined, reflected, tetrahedron, wedge }
+import ./voxels { BlockRun, Blocks, Column, Mesh, Point, blocks_of, voxelize }
+
+const lowest: i32 = -0x8000_0000
+const highest: i32 = 0x7fff_ffff
+
+// The blocks of a closed mesh.
+fn closed_blocks(mesh: Mesh, size: Int = 10) -> Blocks {
+  blocks = blocks_of(mesh, size)
+  expect blocks.cube_size == size and blocks.is_closed and blocks.unbalanced.is_empty()
+  blocks
+}
+
+// The runs of all the cubes from one to another, including both.
+fn runs_between(low: Point, high: Point) -> List<BlockRun> {
+  var runs = List<BlockRun>()
+  for x in low.x..=high.x {
+    for y in low.y..=high.y { runs.push(BlockRun { x, y, bottom: low.z, top: high.z }) }
+  }
+
+  runs
+}
+
+// The box from 5 to 105, without half of its lid.
+fn holed_box() -> Mesh {
+  var mesh = cube(5, 105)
+  _ = mesh.faces.remove(10)
+  mesh
+}
+
+fn under_the_hole() -> List<Column> {
+  List.filled_by(10, x => List.filled_by(x, y => Column { x, y })).flat_map(row => row)
+}
+
+test "a box that's drawn on the grid has just the blocks inside it, however it's wound" {
+  mesh = each(cube(0, 100), inside_out(cube(0, 100)))
+  expect closed_blocks(mesh).runs == runs_between(at(0, 0, 0), at(9, 9, 9))
+  expect closed_blocks(mesh, 100).runs == [BlockRun { x: 0, y: 0, bottom: 0, top: 0 }]
+  cubes = voxelize(mesh, 10)
+  expect cubes.count(:surface) == 1216 and cubes.count(:interior) == 512
+}
+
+test "a thin plate has blocks only if it has centres in it" {
+  expect closed_blocks(box(at(0, 0, 6), at(100, 100, 14))).runs.is_empty()
+  expect closed_blocks(box(at(0, 0, 4), at(100, 100, 6))).runs
+    == runs_between(at(0, 0, 0), at(9, 9, 0))
+}
+
+test "a box whose faces go through centres has those on its lower sides" {
+  expect closed_blocks(cube(5, 105)).runs == runs_between(at(0, 0, 0), at(9, 9, 9))
+  expect closed_blocks(cube(-105, -5)).runs == runs_between(at(-11, -11, -11), at(-2, -2, -2))
+}
+
+test "an odd cube's centre isn't rounded" {
+  (height, top) = each((4, 0), (5, 1))
+  expect closed_blocks(box(at(0, 0, 0), at(3, 3, i32(height))), 3).runs
+    == [BlockRun { x: 0, y: 0, bottom: 0, top }]
+}
+
+test "parts that overlap or stand on each other leave no seam" {
+  mirrored = inside_out(box(at(55, 5, 5), at(155, 105, 105)))
+  expect closed_blocks(joined([cube(5, 105), mirrored])).runs
+    == runs_between(at(0, 0, 0), at(14, 9, 9))
+  upper = box(at(5, 5, 105), at(105, 105, 205))
+  expect closed_blocks(joined([cube(5, 105), upper])).runs
+    == runs_between(at(0, 0, 0), at(9, 9, 19))
+}
+
+test "the columns under a hole are listed, and have no blocks" {
+  blocks = blocks_of(holed_box(), 10)
+  expect not blocks.is_closed and blocks.unbalanced == under_the_hole()
+  expect blocks.runs == runs_between(at(0, 0, 0), at(9, 9, 9)).filter(run => run.y >= run.x)
+}
+
+test "blocks are refused just as cubes are" {
+  var mesh = cube(0, 100)
+  expect blocks_of(mesh, 10, work_limit: 767) fails :too_much_work(768, 767)
+  expect blocks_of(mesh, 10, work_limit: 768) == blocks_of(mesh, 10)
+  mesh.faces.push([0, 1, 8])
+  expect blocks_of(mesh, 10, work_limit: 1) fails :no_such_vertex(12, 8)
+  size = each(0, -1, 0x8000_0000)
+  expect blocks_of(mesh, size, work_limit: 1) fails :bad_cube_size(size)
+}
+
+test "a tower of the greatest height has one run in each column" {
+  tower = closed_blocks(box(at(0, 0, lowest), at(2, 2, highest)), 1)
+  expect tower.runs == runs_between(at(0, 0, lowest), at(1, 1, highest - 1))
+}
+
+test "parts at opposite corners of space cost no more than their columns" {
+  mesh = joined([cube(highest - 1, highest), cube(lowest, lowest + 1)])
+  expect closed_blocks(mesh, 1).runs
+    == [lowest, highest - 1].map(n => BlockRun { x: n, y: n, bottom: n, top: n })[..]
+}
