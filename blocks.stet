@@ -25,3 +25,15 @@ pub fn blocks_of(mesh: Mesh, cube_size: Int, work_limit: i128? = none) -> Blocks
   found = centres.fill(triangles, size)
   Blocks { cube_size, runs: found.runs, unbalanced: found.unbalanced, is_closed: has_no_open_edge }
 }
+
+// Whether cube (x, y, z) is a block. This is a binary search.
+pub fn Blocks.has(self, x: Int, y: Int, z: Int) -> Bool {
+  at = @runs.partition_point(run => (run.x, run.y, run.top) < (x, y, z))
+  @runs.get(at) is some(run) and run.x == x and run.y == y and run.bottom <= z
+}
+
+// The number of blocks.
+pub fn Blocks.count(self) -> i128 { @runs.sum(run => i128(run.top - run.bottom + 1)) }
+
+// The blocks' volume, in the mesh's units, cubed. The mesh's own may be more or less.
+pub fn Blocks.estimate(self) -> i128 { @count() * (i128(@cube_size) * @cube_size * @cube_size) }

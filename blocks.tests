@@ -92,3 +92,43 @@ test "parts at opposite corners of space cost no more than their columns" {
   expect closed_blocks(mesh, 1).runs
     == [lowest, highest - 1].map(n => BlockRun { x: n, y: n, bottom: n, top: n })[..]
 }
+
+test "a box's blocks can be asked about, counted and measured" {
+  blocks = closed_blocks(cube(0, 100))
+  expect blocks.count() == 1000 and blocks.estimate() == 1_000_000
+  expect blocks.has(0, 0, 0) and blocks.has(9, 9, 9)
+  n = each(-1, 10, Int.min_value(), Int.max_value())
+  expect not blocks.has(n, 5, 5) and not blocks.has(5, n, 5) and not blocks.has(5, 5, n)
+}
+
+test "a mesh with no faces has no blocks" {
+  blocks = closed_blocks(Mesh { vertices: [], faces: [] })
+  expect blocks.count() == 0 and blocks.estimate() == 0 and not blocks.has(0, 0, 0)
+}
+
+test "counts and estimates are exact out to the ends of space" {
+  expect closed_blocks(box(at(0, 0, lowest), at(2, 2, highest)), 1).count() == 17_179_869_180
+  space = closed_blocks(cube(lowest, highest), highest)
+  expect space.count() == 8 and space.estimate() == 79_228_162_403_583_873_202_826_248_184
+  corner = tetrahedron([
+    at(lowest, lowest, lowest),
+    at(highest, lowest, lowest),
+    at(lowest, highest, lowest),
+    at(lowest, lowest, highest),
+  ])
+  blocks = closed_blocks(corner, 268_435_456)
+  expect blocks.count() == 680 and blocks.runs.size == 120
+}
+
+test "the overlap of two cavities is blocks" {
+  cavities = joined([box(at(15, 25, 25), at(65, 85, 85)), box(at(45, 25, 25), at(95, 85, 85))])
+  blocks = closed_blocks(joined([cube(5, 105), inside_out(cavities)]))
+  expect blocks.count() == 784 and blocks.has(5, 5, 5)
+}
+
+test "no part is turned when every outer one is inside out, even if another has no volume" {
+  // These share an edge, so they're one part.
+  bow = joined([cube(5, 55), inside_out(box(at(55, 55, 5), at(105, 105, 55)))])
+  blocks = closed_blocks(joined([bow, inside_out(cube(-15, 125))]))
+  expect not blocks.has(2, 2, 2) and blocks.has(7, 7, 2)
+}

@@ -1,4 +1,4 @@
-// Compares what voxelize returns for whole meshes with the model, cube by cube.
+// Compares what voxelize and blocks_of return for whole meshes with the model, cube by cube.
 import random
 import ./column { Kind }
 import ./geometry { Point }
@@ -6,7 +6,7 @@ import ./model
 import ./shapes {
   SmallPoint, SmallSize, at, fat_corners, joined, scattered, tetrahedron, triangles_of,
 }
-import ./voxels { Mesh, Voxels, voxelize }
+import ./voxels { BlockRun, Blocks, Mesh, Voxels, blocks_of, voxelize }
 
 // The triangles that aren't wholly to one side of a column.
 fn near_column(triangles: [Triangle], size: Int, x: Int, y: Int) -> List<Triangle> {
@@ -57,6 +57,30 @@ fn plain_runs(
   runs
 }
 
+// The same for blocks, asking about each cube's centre in turn.
+fn plain_blocks(triangles: [Triangle], size: Int, reach: Int) -> List<BlockRun> {
+  var runs = List<BlockRun>()
+  for x in -reach - 1..=reach {
+    for y in -reach - 1..=reach {
+      crossed = near_column(triangles, size, x, y).filter(t => model.crossing(t, size, x, y) != 0)
+      if crossed.sum(t => model.crossing(t, size, x, y)) != 0 { continue }
+      var is_on_a_block = false
+      for z in -reach - 1..=reach {
+        is_block = model.centre_winding(crossed, size, x, y, z) != 0
+        if is_block and is_on_a_block {
+          runs[runs.size - 1].top = z
+        } else if is_block {
+          runs.push(BlockRun { x, y, bottom: z, top: z })
+        }
+
+        is_on_a_block = is_block
+      }
+    }
+  }
+
+  runs
+}
+
 // A way to magnify a mesh along with its grid, and then move it by x, y and z whole cubes. The
 // model only takes small coordinates, but its answer holds for the moved mesh once it's moved too.
 data Move { scale: Int = 1, x: Int = 0, y: Int = 0, z: Int = 0 }
@@ -88,6 +112,10 @@ fn Move.run(self, run: Run) -> Run {
   Run { x: run.x + @x, y: run.y + @y, bottom: run.bottom + @z, top: run.top + @z, kind: run.kind }
 }
 
+fn Move.block_run(self, run: BlockRun) -> BlockRun {
+  BlockRun { x: run.x + @x, y: run.y + @y, bottom: run.bottom + @z, top: run.top + @z }
+}
+
 fn Move.column(self, place: Column) -> Column { Column { x: place.x + @x, y: place.y + @y } }
 
 // Compares a mesh with the model where it is, and again at some other place and scale.
@@ -106,6 +134,7 @@ fn expect_model(edit rng: random.Rng, mesh: Mesh, size: Int, reach: Int) {
     model.winding(near, size, x, y, z) != 0 and not unbalanced.has(Column { x, y })
   })
 
+  block_runs = plain_blocks(triangles, size, reach)
   for move in [Move {}, random_move(edit rng, mesh, size)] {
     moved = move.mesh(mesh, size)
     found = voxelize(moved, size * move.scale)
@@ -113,6 +142,11 @@ fn expect_model(edit rng: random.Rng, mesh: Mesh, size: Int, reach: Int) {
     expect found.unbalanced == unbalanced.map(place => move.column(place))
     expect found.runs == runs.map(run => move.run(run))
     expect_readings(found, size * move.scale)
+
+    blocks = blocks_of(moved, size * move.scale)
+    expect blocks.is_closed == found.open_edges.is_empty() and blocks.unbalanced == found.unbalanced
+    expect blocks.runs == block_runs.map(run => move.block_run(run))
+    expect_block_readings(blocks, found)
   }
 }
 
@@ -148,6 +182,27 @@ fn expect_readings(found: Voxels, size: Int) {
   expect found.cube_size == size
   expect found.volume().lower == cube * cubes.count((_, kind) => kind == :interior)
   expect found.volume().upper == cube * possible.size
+}
+
+// Compares has, count and estimate with a plain set of the blocks, and with the same mesh's cubes.
+fn expect_block_readings(blocks: Blocks, found: Voxels) {
+  var cubes = Set<(Int, Int, Int)>()
+  for run in blocks.runs {
+    for z in run.bottom..=run.top { cubes.add((run.x, run.y, z)) }
+  }
+
+  expect cubes.all(((x, y, z)) => found.kind_at(x, y, z) is not none)
+  for run in found.runs {
+    for z in run.bottom - 1..=run.top + 1 {
+      expect blocks.has(run.x, run.y, z) == cubes.has((run.x, run.y, z))
+      expect blocks.has(run.x, run.y, z) or found.kind_at(run.x, run.y, z) != :interior
+    }
+  }
+
+  size = i128(found.cube_size)
+  expect blocks.cube_size == size and blocks.count() == cubes.size
+  expect blocks.estimate() == size * size * size * cubes.size
+  expect found.volume().lower <= blocks.estimate() <= found.volume().upper
 }
 
 // Removes some faces, and puts about half of them back the wrong way round.
