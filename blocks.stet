@@ -14,6 +14,15 @@ pub type Blocks {
   pub readonly is_closed: Bool,
 }
 
+// Two sets of blocks can't be combined, since these are their cube sizes.
+pub data DifferentSizes { first: Int, second: Int }
+
+DifferentSizes is Shown {
+  fn text(self) -> Text {
+    "the cube sizes are {@first} and {@second}, but have to be the same"
+  }
+}
+
 // Finds the cubes whose centres are inside a mesh. A centre that's on a face counts as if it were a
 // hair higher, a far finer hair toward +y, and a finer one still toward +x. It refuses just what
 // `voxelize` does.
@@ -37,3 +46,41 @@ pub fn Blocks.count(self) -> i128 { @runs.sum(run => i128(run.top - run.bottom +
 
 // The blocks' volume, in the mesh's units, cubed. The mesh's own may be more or less.
 pub fn Blocks.estimate(self) -> i128 { @count() * (i128(@cube_size) * @cube_size * @cube_size) }
+
+// The blocks that are in either set. In this and the next two, a column that's unbalanced in either
+// is listed, and has no blocks.
+pub fn Blocks.union(self, other: Blocks) -> Blocks fails DifferentSizes { @combine(other, :union) }
+
+// The blocks that are in both sets.
+pub fn Blocks.intersection(self, other: Blocks) -> Blocks fails DifferentSizes {
+  @combine(other, :intersection)
+}
+
+// The blocks that are in this set and not in the other.
+pub fn Blocks.without(self, other: Blocks) -> Blocks fails DifferentSizes {
+  @combine(other, :difference)
+}
+
+fn Blocks.combine(self, other: Blocks, way: block_runs.Way) -> Blocks fails DifferentSizes {
+  if @cube_size != other.cube_size {
+    fail DifferentSizes { first: @cube_size, second: other.cube_size }
+  }
+
+  unbalanced = merged(@unbalanced, other.unbalanced)
+  runs = block_runs.combine(@runs, other.runs, way, Set.of(unbalanced))
+  Blocks { cube_size: @cube_size, runs, unbalanced, is_closed: @is_closed and other.is_closed }
+}
+
+// The columns that are in either list, once each and in order. It reads each list once.
+fn merged(first: [Column], second: [Column]) -> List<Column> {
+  var columns = List<Column>(), i = 0, j = 0
+  while first.get(i) is some(a) and second.get(j) is some(b) {
+    columns.push(if (a.x, a.y) <= (b.x, b.y) { a } else { b })
+    if (a.x, a.y) <= (b.x, b.y) { i += 1 }
+    if (b.x, b.y) <= (a.x, a.y) { j += 1 }
+  }
+
+  columns.extend(first[i..])
+  columns.extend(second[j..])
+  columns
+}

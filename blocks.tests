@@ -1,5 +1,7 @@
+import random
+import ./model
 import ./shapes { at, box, cube, inside_out, joined, reflected, tetrahedron, wedge }
-import ./voxels { BlockRun, Blocks, Column, Mesh, Point, blocks_of, voxelize }
+import ./voxels { BlockRun, Blocks, Column, DifferentSizes, Mesh, Point, blocks_of, voxelize }
 
 const lowest: i32 = -0x8000_0000
 const highest: i32 = 0x7fff_ffff
@@ -131,4 +133,96 @@ test "no part is turned when every outer one is inside out, even if another has 
   bow = joined([cube(5, 55), inside_out(box(at(55, 55, 5), at(105, 105, 55)))])
   blocks = closed_blocks(joined([bow, inside_out(cube(-15, 125))]))
   expect not blocks.has(2, 2, 2) and blocks.has(7, 7, 2)
+}
+
+test "the union of boxes that stand on each other has no seam" {
+  upper = closed_blocks(box(at(5, 5, 105), at(105, 105, 205)))
+  expect closed_blocks(cube(5, 105)).union(upper).runs == runs_between(at(0, 0, 0), at(9, 9, 19))
+}
+
+test "cavities that overlap can be cut out one after the other" {
+  a = closed_blocks(cube(5, 105))
+  p = closed_blocks(box(at(15, 25, 25), at(65, 85, 85)))
+  q = closed_blocks(box(at(45, 25, 25), at(95, 85, 85)))
+  expect p.union(q).count() == 288 and p.intersection(q).count() == 72
+  hollow = a.without(p).without(q)
+  expect hollow.count() == 712 and hollow.runs.size == 148 and not hollow.has(5, 5, 5)
+  expect hollow.is_closed and hollow.unbalanced.is_empty() and hollow.estimate() == 712_000
+  expect p.without(a).runs.is_empty()
+  expect a == closed_blocks(cube(5, 105))
+}
+
+test "a column that's unbalanced in either set is listed, and has no blocks" {
+  (holed, tall) = (blocks_of(holed_box(), 10), closed_blocks(box(at(0, 0, 0), at(100, 100, 200))))
+  (both, rest) = (holed.union(tall), tall.without(holed))
+  expect holed.count() == 550 and both.count() == 1100 and rest.count() == 550
+  expect rest.runs.all(run => run.bottom == 10 and run.top == 19)
+  for blocks in [both, rest, tall.intersection(holed), holed.union(holed)] {
+    expect blocks.unbalanced == under_the_hole() and not blocks.is_closed
+  }
+}
+
+test "a mesh with open edges makes a combination open, even if it balances" {
+  var mesh = cube(5, 105)
+  mesh.faces = copy mesh.faces[2..10]
+  walls = blocks_of(mesh, 10)
+  expect walls.runs.is_empty() and walls.unbalanced.is_empty() and not walls.is_closed
+  rest = closed_blocks(cube(5, 105)).without(walls)
+  expect rest.count() == 1000 and rest.unbalanced.is_empty() and not rest.is_closed
+}
+
+test "different cube sizes are refused, even with no blocks" {
+  fine = closed_blocks(cube(0, 100))
+  coarse = closed_blocks(each(cube(0, 100), Mesh { vertices: [], faces: [] }), 100)
+  expect fine.union(coarse) fails DifferentSizes { first: 10, second: 100 }
+  expect fine.intersection(coarse) fails DifferentSizes { first: 10, second: 100 }
+  expect fine.without(coarse) fails DifferentSizes { first: 10, second: 100 }
+  expect coarse.without(fine) fails DifferentSizes { first: 100, second: 10 }
+  expect "{DifferentSizes { first: 10, second: 100 }}"
+    == "the cube sizes are 10 and 100, but have to be the same"
+}
+
+test "one block can be cut out of the tallest tower" {
+  tower = closed_blocks(box(at(0, 0, lowest), at(2, 2, highest)), 1)
+  one = closed_blocks(cube(0, 1), 1)
+  rest = tower.without(one)
+  expect rest.count() == 17_179_869_179 and rest.runs.size == 5
+  expect rest.union(one) == tower
+}
+
+// A few small boxes in the same nine columns, so that runs often meet or tie. One may have a hole.
+fn random_blocks(edit rng: random.Rng) -> Blocks {
+  count = rng.below(6)
+  var mesh = joined(List.filled_by(count, _ => {
+    low = at(i32(rng.below(2) - 1), i32(rng.below(2) - 1), i32(rng.below(9) - 5))
+    box(
+      low,
+      at(
+        i32(low.x + 1 + rng.below(2)),
+        i32(low.y + 1 + rng.below(2)),
+        i32(low.z + 1 + rng.below(3)),
+      ),
+    )
+  }))
+
+  if count > 0 and rng.below(3) == 0 { _ = mesh.faces.remove(rng.below(mesh.faces.size)) }
+  blocks_of(mesh, 1)
+}
+
+test "any sets, and their combinations, combine cube by cube" (seed: u64) {
+  var rng = random.new(seed)
+  var sets = List.filled_by(3, _ => random_blocks(edit rng))
+  for _ in 0..6 {
+    (a, b, way) = (sets[rng.below(sets.size)], sets[rng.below(sets.size)], rng.below(3))
+    combined = [a.union(b), a.intersection(b), a.without(b)][way]
+    unbalanced = Set.of(a.unbalanced + b.unbalanced).keys().sorted_by(place => (place.x, place.y))
+    expect combined.unbalanced == unbalanced
+    expect combined.is_closed == (a.is_closed and b.is_closed)
+    expect combined.runs == model.block_runs(6, (x, y, z) => {
+      (in_a, in_b) = (a.has(x, y, z), b.has(x, y, z))
+      [in_a or in_b, in_a and in_b, in_a and not in_b][way] and not unbalanced.has(Column { x, y })
+    })
+
+    sets.push(combined)
+  }
 }

@@ -1,4 +1,5 @@
 // Slow, plain answers for the tests to compare with. They call none of the package's code.
+import ./block_runs { BlockRun }
 import ./geometry { Edge, Point, Triangle }
 
 // The condition that u * self.u + v * self.v <= self.most.
@@ -111,6 +112,28 @@ pub fn is_behind(t: Triangle, size: Int, x: Int, y: Int, z: Int) -> Bool {
   )
 
   determinant(offset(t.a, t.b), offset(t.a, t.c), [w[0], w[1], w[2]]) < 0
+}
+
+// The runs of the blocks that are at most `reach` cubes from the origin, asking about each in turn.
+pub fn block_runs(reach: Int, is_block: fn(Int, Int, Int) -> Bool) -> List<BlockRun> {
+  var runs = List<BlockRun>()
+  for x in -reach - 1..=reach {
+    for y in -reach - 1..=reach {
+      var is_on_a_block = false
+      for z in -reach - 1..=reach {
+        is_here = is_block(x, y, z)
+        if is_here and is_on_a_block {
+          runs[runs.size - 1].top = z
+        } else if is_here {
+          runs.push(BlockRun { x, y, bottom: z, top: z })
+        }
+
+        is_on_a_block = is_here
+      }
+    }
+  }
+
+  runs
 }
 
 fn doubled(point: Point) -> Point { Point { x: 2 * point.x, y: 2 * point.y, z: 2 * point.z } }

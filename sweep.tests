@@ -57,30 +57,6 @@ fn plain_runs(
   runs
 }
 
-// The same for blocks, asking about each cube's centre in turn.
-fn plain_blocks(triangles: [Triangle], size: Int, reach: Int) -> List<BlockRun> {
-  var runs = List<BlockRun>()
-  for x in -reach - 1..=reach {
-    for y in -reach - 1..=reach {
-      crossed = near_column(triangles, size, x, y).filter(t => model.crossing(t, size, x, y) != 0)
-      if crossed.sum(t => model.crossing(t, size, x, y)) != 0 { continue }
-      var is_on_a_block = false
-      for z in -reach - 1..=reach {
-        is_block = model.centre_winding(crossed, size, x, y, z) != 0
-        if is_block and is_on_a_block {
-          runs[runs.size - 1].top = z
-        } else if is_block {
-          runs.push(BlockRun { x, y, bottom: z, top: z })
-        }
-
-        is_on_a_block = is_block
-      }
-    }
-  }
-
-  runs
-}
-
 // A way to magnify a mesh along with its grid, and then move it by x, y and z whole cubes. The
 // model only takes small coordinates, but its answer holds for the moved mesh once it's moved too.
 data Move { scale: Int = 1, x: Int = 0, y: Int = 0, z: Int = 0 }
@@ -134,7 +110,11 @@ fn expect_model(edit rng: random.Rng, mesh: Mesh, size: Int, reach: Int) {
     model.winding(near, size, x, y, z) != 0 and not unbalanced.has(Column { x, y })
   })
 
-  block_runs = plain_blocks(triangles, size, reach)
+  block_runs = model.block_runs(reach, (x, y, z) => {
+    model.centre_winding(near_column(triangles, size, x, y), size, x, y, z) != 0
+      and not unbalanced.has(Column { x, y })
+  })
+
   for move in [Move {}, random_move(edit rng, mesh, size)] {
     moved = move.mesh(mesh, size)
     found = voxelize(moved, size * move.scale)
