@@ -1,6 +1,6 @@
 import random
 import ./model
-import ./shapes { at, box, cube, inside_out, joined, reflected, tetrahedron, wedge }
+import ./shapes { at, box, cube, inside_out, joined, tetrahedron }
 import ./voxels { BlockRun, Blocks, Column, DifferentSizes, Mesh, Point, blocks_of, voxelize }
 
 const lowest: i32 = -0x8000_0000
