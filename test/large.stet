@@ -58,6 +58,24 @@ fn check(rings: Int, across: Int) {
   is_close = 6 * (volume.upper - volume.lower) * across <= 10 * exact
   is_sound = solid.open_edges.is_empty() and solid.unbalanced.is_empty()
   if not (is_sound and is_bounded and is_close) { fail Wrong { name } }
+  check_blocks(mesh, across, exact)
+}
+
+fn check_blocks(mesh: Mesh, across: Int, exact: i128) {
+  start = Clock.monotonic()
+  blocks = voxels.blocks_of(mesh, 2 * radius / across)
+  Console.print("  blocks: {blocks.runs.size.with_commas()} runs in {Clock.monotonic() - start}")
+
+  // The centres' errors mostly cancel, so the estimate is far closer than the bounds.
+  is_close = (6 * blocks.estimate() - exact).abs() * across * 10 <= exact
+  if not (blocks.is_closed and is_close) { fail Wrong { name: "the estimate" } }
+
+  ball = voxels.blocks_of(globe(5), 2 * radius / across)
+  cutting = Clock.monotonic()
+  (rest, common) = (blocks.without(ball), blocks.intersection(ball))
+  is_restored = rest.union(common) == blocks and rest.count() + common.count() == blocks.count()
+  Console.print("  cut in two and joined in {Clock.monotonic() - cutting}")
+  if not is_restored { fail Wrong { name: "the combinations" } }
 }
 
 fn main() {

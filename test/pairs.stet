@@ -33,4 +33,13 @@ fn main() {
   Console.print("{name}: {solid.runs.size.with_commas()} runs in {Clock.monotonic() - start}")
   is_union = solid.count(:interior) > 0 and solid.runs == voxels.voxelize(pairs(false), 10).runs
   if not is_union { fail Wrong { name } }
+
+  blocks_start = Clock.monotonic()
+  blocks = voxels.blocks_of(mesh, 10)
+  Console.print(
+    "  blocks: {blocks.runs.size.with_commas()} runs in {Clock.monotonic() - blocks_start}"
+  )
+  if blocks.count() == 0 or blocks != voxels.blocks_of(pairs(false), 10) {
+    fail Wrong { name: "the blocks" }
+  }
 }
