@@ -66,8 +66,8 @@ fn check_blocks(mesh: Mesh, across: Int, exact: i128) {
   blocks = voxels.blocks_of(mesh, 2 * radius / across)
   Console.print("  blocks: {blocks.runs.size.with_commas()} runs in {Clock.monotonic() - start}")
 
-  // The centres' errors mostly cancel, so the estimate is far closer than the bounds.
-  is_close = (6 * blocks.estimate() - exact).abs() * across * 10 <= exact
+  // The centres in a true ball that's 128 cubes across miss its volume by 1 / (8 * across).
+  is_close = (6 * blocks.estimate() - exact).abs() * across * 5 <= exact
   if not (blocks.is_closed and is_close) { fail Wrong { name: "the estimate" } }
 
   ball = voxels.blocks_of(globe(5), 2 * radius / across)
