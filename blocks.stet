@@ -13,6 +13,16 @@ pub type Blocks {
   // Whether every mesh that it came from has no open edge.
   pub readonly is_closed: Bool,
 }
+  // No block or column is listed twice, and no two runs could be joined.
+  claim are_compact(@runs) and are_in_order(@unbalanced)
+  // A column that's listed has no blocks, and a closed set lists none.
+  claim every place: Column, z: Index {
+    not (@unbalanced.has(place) and has_block(@runs, place.x, place.y, z))
+  }
+  claim not @is_closed or @unbalanced.is_empty()
+  // These keep the estimate from overflowing.
+  claim 1 <= @cube_size <= 0x7fff_ffff
+  claim are_in_space(@runs, @cube_size)
 
 // Two sets of blocks can't be combined, since these are their cube sizes.
 pub data DifferentSizes { first: Int, second: Int }
@@ -27,41 +37,131 @@ DifferentSizes is Shown {
 // hair higher, a far finer hair toward +y, and a finer one still toward +x. It refuses just what
 // `voxelize` does.
 pub fn blocks_of(mesh: Mesh, cube_size: Int, work_limit: i128? = none) -> Blocks fails Problem {
+  // Only bad input or too much work is refused, before any block is found, and the problem says
+  // why.
+  spec is_good_size = 1 <= cube_size <= 0x7fff_ffff
+  claim succeeds
+    == (is_good_size
+      and mesh.is_valid()
+      and not (work_limit is some(limit) and work_of(mesh.shape(), cube_size) > limit))
+  claim if fails { centres.fill never called }
+  claim if fails :bad_cube_size(bad) { bad == cube_size and not is_good_size }
+  claim if fails :no_such_vertex(face, vertex) {
+    mesh.faces.get(face) is some(corners) and corners.has(vertex) and not mesh.has_vertex(vertex)
+  }
+
+  claim if fails :too_much_work(work, limit) {
+    is_good_size
+      and mesh.is_valid()
+      and work == work_of(mesh.shape(), cube_size)
+      and work_limit == limit
+  }
+
+  // The blocks are what rules.stet says, and just the columns that don't balance are listed.
+  claim if succeeds {
+    result.cube_size == cube_size and result.is_closed == is_closed(mesh.shape())
+  }
+
+  claim if succeeds {
+    every x: Index, y: Index, z: Index {
+      result.has(x, y, z) == is_block(oriented(mesh.shape()), cube_size, x, y, z)
+    }
+  }
+
+  claim if succeeds {
+    every place: Column {
+      result.unbalanced.has(place) == (balance(mesh.shape(), cube_size, place.x, place.y) != 0)
+    }
+  }
+
   size = CubeSize.of(cube_size) else fail :bad_cube_size(cube_size)
   var triangles = mesh.triangles()
   check_work(triangles, size, work_limit)
   has_no_open_edge = orient_if_closed(edit triangles).is_empty()
   found = centres.fill(triangles, size)
+  proof turning_changes_only_the_fill(mesh.shape(), size)
+  proof the_blocks_are_sound(found, oriented(mesh.shape()), size)
   Blocks { cube_size, runs: found.runs, unbalanced: found.unbalanced, is_closed: has_no_open_edge }
 }
 
 // Whether cube (x, y, z) is a block. This is a binary search.
 pub fn Blocks.has(self, x: Int, y: Int, z: Int) -> Bool {
+  claim result == has_block(@runs, x, y, z)
+
   at = @runs.partition_point(run => (run.x, run.y, run.top) < (x, y, z))
   @runs.get(at) is some(run) and run.x == x and run.y == y and run.bottom <= z
 }
 
 // The number of blocks.
-pub fn Blocks.count(self) -> i128 { @runs.sum(run => i128(run.top - run.bottom + 1)) }
+pub fn Blocks.count(self) -> i128 {
+  claim result == length_of(@runs)
+  claim result == @cubes().size
+
+  @runs.sum(run => i128(run.top - run.bottom + 1))
+}
 
 // The blocks' volume, in the mesh's units, cubed. The mesh's own may be more or less.
-pub fn Blocks.estimate(self) -> i128 { @count() * (i128(@cube_size) * @cube_size * @cube_size) }
+pub fn Blocks.estimate(self) -> i128 {
+  claim result == @cubes().size * (@cube_size * @cube_size * @cube_size)
+
+  proof the_estimate_fits(self)
+  cube = i128(@cube_size) * @cube_size * @cube_size
+  @count() * cube
+}
 
 // The blocks that are in either set. In this and the next two, a column that's unbalanced in either
 // is listed, and has no blocks.
-pub fn Blocks.union(self, other: Blocks) -> Blocks fails DifferentSizes { @combine(other, :union) }
+pub fn Blocks.union(self, other: Blocks) -> Blocks fails DifferentSizes {
+  claim succeeds == (@cube_size == other.cube_size)
+  claim if fails DifferentSizes { first, second } {
+    first == @cube_size and second == other.cube_size
+  }
+
+  claim if succeeds {
+    result.is_made_of(self, other, (here, there) => here or there)
+  }
+
+  @combine(other, :union)
+}
 
 // The blocks that are in both sets.
 pub fn Blocks.intersection(self, other: Blocks) -> Blocks fails DifferentSizes {
+  claim succeeds == (@cube_size == other.cube_size)
+  claim if fails DifferentSizes { first, second } {
+    first == @cube_size and second == other.cube_size
+  }
+
+  claim if succeeds {
+    result.is_made_of(self, other, (here, there) => here and there)
+  }
+
   @combine(other, :intersection)
 }
 
 // The blocks that are in this set and not in the other.
 pub fn Blocks.without(self, other: Blocks) -> Blocks fails DifferentSizes {
+  claim succeeds == (@cube_size == other.cube_size)
+  claim if fails DifferentSizes { first, second } {
+    first == @cube_size and second == other.cube_size
+  }
+
+  claim if succeeds {
+    result.is_made_of(self, other, (here, there) => here and not there)
+  }
+
   @combine(other, :difference)
 }
 
-fn Blocks.combine(self, other: Blocks, way: block_runs.Way) -> Blocks fails DifferentSizes {
+fn Blocks.combine(self, other: Blocks, way: Way) -> Blocks fails DifferentSizes {
+  claim succeeds == (@cube_size == other.cube_size)
+  claim if fails DifferentSizes { first, second } {
+    first == @cube_size and second == other.cube_size
+  }
+
+  claim if succeeds {
+    result.is_made_of(self, other, (here, there) => block_runs.keeps(way, here, there))
+  }
+
   if @cube_size != other.cube_size {
     fail DifferentSizes { first: @cube_size, second: other.cube_size }
   }
@@ -73,8 +173,20 @@ fn Blocks.combine(self, other: Blocks, way: block_runs.Way) -> Blocks fails Diff
 
 // The columns that are in either list, once each and in order. It reads each list once.
 fn merged(first: [Column], second: [Column]) -> List<Column> {
+  proved require are_in_order(first) and are_in_order(second)
+  claim are_in_order(result)
+  claim every place: Column { result.has(place) == (first.has(place) or second.has(place)) }
+
   var columns = List<Column>(), i = 0, j = 0
   while first.get(i) is some(a) and second.get(j) is some(b) {
+    invariant 0 <= i <= first.size and 0 <= j <= second.size and are_in_order(columns)
+    invariant come_before(columns, first[i..]) and come_before(columns, second[j..])
+    invariant every place: Column {
+      columns.has(place) == (first[..i].has(place) or second[..j].has(place))
+    }
+
+    decreases first.size - i + second.size - j
+
     columns.push(if (a.x, a.y) <= (b.x, b.y) { a } else { b })
     if (a.x, a.y) <= (b.x, b.y) { i += 1 }
     if (b.x, b.y) <= (a.x, a.y) { j += 1 }
@@ -83,4 +195,33 @@ fn merged(first: [Column], second: [Column]) -> List<Column> {
   columns.extend(first[i..])
   columns.extend(second[j..])
   columns
+}
+
+// The claims above are written in terms of these definitions, and those in rules.stet.
+
+// Each block, once.
+spec fn Blocks.cubes(self) -> [(Int, Int, Int)] {
+  opaque
+
+  claim result.size == length_of(@runs) and result.all_distinct(cube => cube)
+  claim every x: Int, y: Int, z: Int { result.has((x, y, z)) == has_block(@runs, x, y, z) }
+
+  spread(as_interior(@runs), :interior)
+}
+
+spec fn length_of(runs: [BlockRun]) -> Int { runs.sum(run => run.top - run.bottom + 1) }
+
+// Whether it's the combination of two sets that keeps the cubes which `keeps` does.
+spec fn Blocks.is_made_of(self, a: Blocks, b: Blocks, keeps: fn(Bool, Bool) -> Bool) -> Bool {
+  blocks = every x: Index, y: Index, z: Index {
+    has_block(@runs, x, y, z)
+      == (keeps(has_block(a.runs, x, y, z), has_block(b.runs, x, y, z))
+        and not @unbalanced.has(Column { x, y }))
+  }
+
+  reports = every place: Column {
+    @unbalanced.has(place) == (a.unbalanced.has(place) or b.unbalanced.has(place))
+  }
+
+  blocks and reports and @cube_size == a.cube_size and @is_closed == (a.is_closed and b.is_closed)
 }

@@ -2,7 +2,7 @@ import ./model
 import ./shapes { SmallPoint, SmallSize, at, triangle }
 
 fn level_of_floor(z: i32, size: CubeSize) -> Index {
-  level(Ray(0, 0, size), triangle(at(0, 0, z), at(99, 0, z), at(0, 99, z)), size)
+  level(triangle(at(0, 0, z), at(99, 0, z), at(0, 99, z)), size, 0, 0)
 }
 
 test "a centre that's on a face counts as above it" {
@@ -21,7 +21,7 @@ test "the largest triangle's height is exact" {
   y = each(-0x8000_0000, -1, 0, 0x7fff_fffd)
 
   // This is in the plane z = y, so it goes through a centre in every column.
-  expect level(Ray(low, y, 1), triangle(at(low, low, low), a, b), 1) == y
+  expect level(triangle(at(low, low, low), a, b), 1, low, y) == y
 }
 
 test "levels agree with a centre that's really moved" (points: [SmallPoint; 3], size: SmallSize) {
@@ -29,7 +29,7 @@ test "levels agree with a centre that's really moved" (points: [SmallPoint; 3], 
   for x in -6..=5 {
     for y in -6..=5 {
       if model.crossing(shape, size, x, y) == 0 { continue }
-      z = level(Ray(x, y, size), shape, size)
+      z = level(shape, size, x, y)
       expect model.centre_winding([shape], size, x, y, z - 1) != 0
       expect model.centre_winding([shape], size, x, y, z) == 0
     }

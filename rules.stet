@@ -82,6 +82,30 @@ pub spec fn kind_of(triangles: [Triangle], size: CubeSize, x: Index, y: Index, z
   if winding(triangles, size, x, y, z) != 0 { :interior } else { none }
 }
 
+// Whether the point where the ray meets a triangle is above the centre of cube (x, y, z). A centre
+// that's at that point counts as a hair higher, so then it isn't.
+pub spec fn meets_above_centre(t: Triangle, size: CubeSize, x: Index, y: Index, z: Int) -> Bool {
+  opaque
+  p = meeting(ray_down(size, x, y), t)
+  2 * (p.a * t.a.z + p.b * t.b.z + p.c * t.c.z) > (z * size + (z + 1) * size) * p.total()
+}
+
+// The sum of the crossings that the ray makes on its way down to a cube's centre.
+pub spec fn centre_winding(
+  triangles: [Triangle],
+  size: CubeSize,
+  x: Index,
+  y: Index,
+  z: Int,
+) -> Int {
+  triangles.sum(t => if meets_above_centre(t, size, x, y, z) { sign_of(t, size, x, y) } else { 0 })
+}
+
+pub spec fn is_block(triangles: [Triangle], size: CubeSize, x: Index, y: Index, z: Index) -> Bool {
+  opaque
+  balance(triangles, size, x, y) == 0 and centre_winding(triangles, size, x, y, z) != 0
+}
+
 // Whether edges are in order, with none repeated.
 pub spec fn edges_rise(edges: [Edge]) -> Bool {
   every j in 0..edges.size {

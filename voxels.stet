@@ -9,9 +9,9 @@ pub module
 must not panic
 must terminate
 
-part blocks, proofs/voxels
+part blocks, proofs/blocks, proofs/voxels
 
-import ./block_runs
+import ./block_runs { Way, are_compact, has_block }
 import ./centres
 import ./column { covers, is_compact }
 import ./crossing { is_closed, is_open }
@@ -21,7 +21,8 @@ import ./overlap
 import ./parts
 import ./proofs/turning { turning_changes_only_the_fill }
 import ./rules {
-  balance, edges_rise, is_surface, kind_of, meets_above, oriented, sign_of, touches, work_of,
+  balance, centre_winding, edges_rise, is_block, is_surface, kind_of, meets_above,
+  meets_above_centre, oriented, sign_of, touches, winding, work_of,
 }
 import ./sweep { are_in_order, crossed_cube }
 

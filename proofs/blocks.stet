@@ -1,0 +1,105 @@
+// The lemmas behind the claims about blocks. A block is an interior or a surface cube, so what
+// proofs/voxels.stet shows of those also keeps an estimate within 128 bits.
+
+part of voxels
+
+// A triangle that doesn't touch a cube is crossed above all of it, or below all of it.
+proof fn an_untouched_cube_counts_as_its_centre(
+  triangles: [Triangle],
+  size: CubeSize,
+  x: Index,
+  y: Index,
+  z: Index,
+) {
+  require not is_surface(triangles, size, x, y, z)
+  claim centre_winding(triangles, size, x, y, z) == winding(triangles, size, x, y, z)
+
+  prove every t in triangles {
+    if sign_of(t, size, x, y) != 0 {
+      meets_above_centre(t, size, x, y, z) == meets_above(t, size, x, y, z)
+    }
+  } by {
+    p = rules.meeting(rules.ray_down(size, x, y), t)
+    prove p.is_valid() and size * p.total() > 0
+    prove not rules.is_in_cube(p, t, size, x, y, z)
+  }
+}
+
+internal proof fn blocks_are_between_the_kinds(
+  triangles: [Triangle],
+  size: CubeSize,
+  x: Index,
+  y: Index,
+  z: Index,
+) {
+  spec kind = kind_of(triangles, size, x, y, z)
+  claim kind == :surface or is_block(triangles, size, x, y, z) == (kind == :interior)
+
+  if not is_surface(triangles, size, x, y, z) {
+    an_untouched_cube_counts_as_its_centre(triangles, size, x, y, z)
+  }
+}
+
+spec fn are_in_space(runs: [BlockRun], size: Int) -> Bool {
+  every x: Index, y: Index, z: Index {
+    if has_block(runs, x, y, z) {
+      is_in_space(x, size) and is_in_space(y, size) and is_in_space(z, size)
+    }
+  }
+}
+
+proof fn the_blocks_are_sound(found: centres.Filled, triangles: [Triangle], size: CubeSize) {
+  require found.is_right(triangles, size, last_index)
+  claim are_in_space(found.runs, size)
+  claim not is_closed(triangles) or found.unbalanced.is_empty()
+  claim every place: Column, z: Index {
+    not (found.unbalanced.has(place) and has_block(found.runs, place.x, place.y, z))
+  }
+
+  prove every x: Index, y: Index, z: Index {
+    if is_block(triangles, size, x, y, z) {
+      is_in_space(x, size) and is_in_space(y, size) and is_in_space(z, size)
+    }
+  } by {
+    blocks_are_between_the_kinds(triangles, size, x, y, z)
+    marked_cubes_are_in_space(triangles, size, x, y, z)
+  }
+
+  if is_closed(triangles) and found.unbalanced.first() is some(place) {
+    crossing.a_closed_mesh_balances(rules.ray_down(size, place.x, place.y), triangles)
+    prove found.unbalanced.has(place) and balance(triangles, size, place.x, place.y) == 0
+  }
+}
+
+// The same cubes, as runs that the lemmas about Voxels apply to.
+spec fn as_interior(runs: [BlockRun]) -> [Run] {
+  require are_compact(runs)
+  claim is_compact(result) and cubes_of(result, :interior) == length_of(runs)
+  claim every x: Int, y: Int, z: Int {
+    covers(result, x, y, z, :interior) == has_block(runs, x, y, z)
+  }
+
+  runs.map(run => Run { x: run.x, y: run.y, bottom: run.bottom, top: run.top, kind: :interior })
+}
+
+proof fn the_estimate_fits(blocks: Blocks) {
+  spec cube = blocks.cube_size * blocks.cube_size * blocks.cube_size
+  claim 0 <= length_of(blocks.runs) * cube <= 1 << 100 and 0 < cube <= 1 << 100
+
+  (half, runs) = (reach(blocks.cube_size), as_interior(blocks.runs))
+  prove every run in runs { is_within(run, half) } by {
+    prove covers(runs, run.x, run.y, run.bottom, :interior)
+      and covers(runs, run.x, run.y, run.top, :interior)
+  }
+
+  the_marked_cubes_are_few(runs, half)
+  prove length_of(blocks.runs) == runs.sum(run => run.top - run.bottom + 1)
+  space_fits(length_of(blocks.runs), half, blocks.cube_size)
+  space_fits(1, half, blocks.cube_size)
+}
+
+spec fn come_before(earlier: [Column], later: [Column]) -> Bool {
+  every a in earlier {
+    every b in later { (a.x, a.y) < (b.x, b.y) }
+  }
+}
