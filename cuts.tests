@@ -1,5 +1,4 @@
 // Cuts solids into pieces, often through centres, and checks that the pieces share out the blocks.
-import arrays
 import random
 import ./model
 import ./shapes {
@@ -44,7 +43,8 @@ test "the pieces of a tetrahedron share out its blocks, and each has the centres
   var rng = random.new(seed)
 
   // With multiples of eight, each of three cuts is exact.
-  corners = arrays.map(fat_corners(edit rng, 3), p => at(8 * p.x, 8 * p.y, 8 * p.z))
+  var corners = fat_corners(edit rng, 3)
+  for edit p in corners { p = at(8 * p.x, 8 * p.y, 8 * p.z) }
   size = [4, 5, 8, 16][rng.below(4)]
   meshes = halved(edit rng, corners, 3)
   pieces =
