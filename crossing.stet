@@ -26,6 +26,10 @@ pub fn Ray.crossing(self, triangle: Triangle) -> Sign {
   claim if result == 1 { is_right_of_none(self, triangle.a, triangle.b, triangle.c) }
   claim if result == -1 { is_right_of_none(self, triangle.a, triangle.c, triangle.b) }
 
+  // One that's on an edge counts as if it were a hair toward +y, and a far finer hair toward +x.
+  claim (result == 1) == passes_left_of_all(self, triangle.a, triangle.b, triangle.c)
+  claim (result == -1) == passes_left_of_all(self, triangle.a, triangle.c, triangle.b)
+
   Triangle { a, b, c } = triangle
   @turn(a, b) + @turn(b, c) + @turn(c, a)
 }
@@ -54,6 +58,15 @@ spec fn is_left_of_all(ray: Ray, a: Point, b: Point, c: Point) -> Bool {
 
 spec fn is_right_of_none(ray: Ray, a: Point, b: Point, c: Point) -> Bool {
   side(ray, a, b) >= 0 and side(ray, b, c) >= 0 and side(ray, c, a) >= 0
+}
+
+// Moving a ray toward +y changes its side in proportion to q.x - p.x, and toward +x to p.y - q.y.
+spec fn passes_left(ray: Ray, p: Point, q: Point) -> Bool {
+  (side(ray, p, q), q.x - p.x, p.y - q.y) > (0, 0, 0)
+}
+
+spec fn passes_left_of_all(ray: Ray, a: Point, b: Point, c: Point) -> Bool {
+  passes_left(ray, a, b) and passes_left(ray, b, c) and passes_left(ray, c, a)
 }
 
 // Cutting a triangle into three around any point changes no count, even for a ray that goes through

@@ -1,14 +1,18 @@
-// The rules that a user relies on, as claims about what voxelize returns.
+// The rules that a user relies on, as claims about what voxelize and blocks_of return.
 import ./crossing { a_closed_mesh_balances, is_closed }
 import ./geometry { CubeSize, Index, Triangle }
+import ./proofs/cuts { a_cut_keeps_the_count }
 import ./proofs/turning { alike_parts_stay, outer_parts_add_up, turning_changes_only_the_fill }
 import ./proofs/watertight { neighbors_count_the_same }
 import ./rules {
-  Weights, balance, is_in_cube, is_mixed, is_outer, is_surface, kind_of, oriented, part_of,
-  ray_down, winding, wound,
+  Cut, Weights, balance, centre_winding, is_in_cube, is_mixed, is_outer, is_surface, kind_of,
+  oriented, part_of, ray_down, winding, wound,
 }
 import ./sweep { order_of_triangles_is_ignored }
-import ./voxels { Mesh, the_interior_is_covered, voxelize }
+import ./voxels {
+  Blocks, Column, Mesh, blocks_are_between_the_kinds, blocks_of, the_estimate_is_bounded,
+  the_interior_is_covered, voxelize,
+}
 
 // A cube is surface exactly when it holds some point of a triangle.
 pub proof fn the_surface_is_what_is_touched(
@@ -154,6 +158,104 @@ pub proof fn closed_parts_fill_as_their_union(
 // A limit never changes an answer: the call is refused, or gives what it gives with no limit.
 pub proof fn a_limit_changes_no_answer(mesh: Mesh, size: Int, limit: i128) {
   claim if voxelize(mesh, size, limit) returns limited { identical(limited, voxelize(mesh, size)) }
+}
+
+// Nor does a limit change a mesh's blocks.
+pub proof fn a_limit_changes_no_blocks(mesh: Mesh, size: Int, limit: i128) {
+  claim if blocks_of(mesh, size, limit) returns limited {
+    identical(limited, blocks_of(mesh, size))
+  }
+}
+
+// Every interior cube is a block, and every block is an interior or a surface cube.
+pub proof fn blocks_are_the_interior_and_some_surface(
+  mesh: Mesh,
+  size: CubeSize,
+  x: Index,
+  y: Index,
+  z: Index,
+) {
+  claim if voxelize(mesh, size) returns solid and blocks_of(mesh, size) returns blocks {
+    if blocks.has(x, y, z) {
+      solid.kind_at(x, y, z) is not none
+    } else {
+      solid.kind_at(x, y, z) != :interior
+    }
+  } by {
+    blocks_are_between_the_kinds(oriented(mesh.shape()), size, x, y, z)
+  }
+}
+
+// A mesh's estimate is never outside its bounds, even if it has holes.
+pub proof fn the_estimate_is_within_the_bounds(mesh: Mesh, size: CubeSize) {
+  claim if voxelize(mesh, size) returns solid and blocks_of(mesh, size) returns blocks {
+    solid.volume().lower <= blocks.estimate() <= solid.volume().upper
+  }
+
+  if voxelize(mesh, size) returns solid and blocks_of(mesh, size) returns blocks {
+    prove every x: Index, y: Index, z: Index { blocks.agrees_with(solid, x, y, z) } by {
+      blocks_are_between_the_kinds(oriented(mesh.shape()), size, x, y, z)
+    }
+
+    the_estimate_is_bounded(blocks, solid)
+  }
+}
+
+// If a closed solid is cut into two closed pieces, each of its blocks belongs to exactly one, and
+// they have no others, even where the cut goes through centres. This leaves out a centre that the
+// whole counts more than once, or that a piece counts negatively.
+pub proof fn pieces_share_out_the_blocks(
+  whole: Mesh,
+  a: Mesh,
+  b: Mesh,
+  cut: Cut,
+  size: CubeSize,
+  x: Index,
+  y: Index,
+  z: Index,
+) {
+  require whole.is_valid(), a.is_valid(), b.is_valid()
+  require is_closed(whole.shape()), is_closed(a.shape()), is_closed(b.shape())
+
+  spec of_whole = oriented(whole.shape())
+  spec of_a = oriented(a.shape())
+  spec of_b = oriented(b.shape())
+
+  require cut.divides(of_whole, of_a + of_b), centre_winding(of_whole, size, x, y, z) <= 1
+  require centre_winding(of_a, size, x, y, z) >= 0, centre_winding(of_b, size, x, y, z) >= 0
+
+  claim if blocks_of(whole, size) returns all
+      and blocks_of(a, size) returns first
+      and blocks_of(b, size) returns second {
+    Int(first.has(x, y, z)) + Int(second.has(x, y, z)) == Int(all.has(x, y, z))
+  }
+
+  a_cut_keeps_the_count(cut, of_whole, of_a + of_b, size, x, y, z)
+  prove centre_winding(of_whole, size, x, y, z)
+    == centre_winding(of_a, size, x, y, z) + centre_winding(of_b, size, x, y, z)
+  a_closed_mesh_is_its_count(whole, size, x, y, z)
+  a_closed_mesh_is_its_count(a, size, x, y, z)
+  a_closed_mesh_is_its_count(b, size, x, y, z)
+}
+
+// Cutting one set out of another loses no block and makes up none: outside the unbalanced columns,
+// each block of the first is either left or in both, and no other cube is.
+pub proof fn cutting_out_loses_nothing(a: Blocks, b: Blocks, x: Index, y: Index, z: Index) {
+  require not b.unbalanced.has(Column { x, y })
+  claim if a.without(b) returns left and a.intersection(b) returns removed {
+    Int(left.has(x, y, z)) + Int(removed.has(x, y, z)) == Int(a.has(x, y, z))
+      and not (left.has(x, y, z) and b.has(x, y, z))
+  }
+}
+
+proof fn a_closed_mesh_is_its_count(mesh: Mesh, size: CubeSize, x: Index, y: Index, z: Index) {
+  require mesh.is_valid() and is_closed(mesh.shape())
+
+  spec faces = oriented(mesh.shape())
+  claim rules.is_block(faces, size, x, y, z) == (centre_winding(faces, size, x, y, z) != 0)
+
+  every_column_balances(mesh, size)
+  turning_changes_only_the_fill(mesh.shape(), size)
 }
 
 proof fn counts_add_up(

@@ -245,3 +245,32 @@ pub spec fn oriented(mesh: [Triangle]) -> [Triangle] {
   opaque
   if is_closed(mesh) { mesh.map(t => as_counted(mesh, t)) } else { mesh }
 }
+
+pub spec fn flipped(t: Triangle) -> Triangle { Triangle { a: t.a, b: t.c, c: t.b } }
+
+pub spec fn has_no_area(t: Triangle) -> Bool {
+  Triangle { a, b, c } = t
+  (b.x - a.x) * (c.y - a.y) == (b.y - a.y) * (c.x - a.x)
+    and (b.y - a.y) * (c.z - a.z) == (b.z - a.z) * (c.y - a.y)
+    and (b.z - a.z) * (c.x - a.x) == (b.x - a.x) * (c.z - a.z)
+}
+
+// Some faces, and the plane where u * x + v * y + w * z == d.
+pub spec data Sheet { faces: List<Triangle>, u: Int, v: Int, w: Int, d: Int }
+
+pub spec fn Sheet.has(self, p: Point) -> Bool { @u * p.x + @v * p.y + @w * p.z == @d }
+
+pub spec fn Sheet.is_flat(self) -> Bool {
+  (@u, @v, @w) != (0, 0, 0) and every t in @faces { @has(t.a) and @has(t.b) and @has(t.c) }
+}
+
+pub spec data Cut { sheets: List<Sheet>, slivers: List<Triangle> }
+
+// Whether some faces are those of the whole, cut up. Then they make flat closed sheets with the
+// whole's faces turned round: each side of a cut closes the other, and each old face closes the new
+// ones that cover it. Slivers with no area join up faces that meet partway along an edge.
+pub spec fn Cut.divides(self, whole: [Triangle], pieces: [Triangle]) -> Bool {
+  is_permutation(pieces + whole.map(flipped) + @slivers, @sheets.flat_map(sheet => sheet.faces))
+    and (every sheet in @sheets { sheet.is_flat() and is_closed(sheet.faces) })
+    and every t in @slivers { has_no_area(t) }
+}

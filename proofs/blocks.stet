@@ -98,6 +98,28 @@ proof fn the_estimate_fits(blocks: Blocks) {
   space_fits(1, half, blocks.cube_size)
 }
 
+// Whether a cube is marked if it's a block, and otherwise isn't interior.
+internal spec fn Blocks.agrees_with(self, solid: Voxels, x: Int, y: Int, z: Int) -> Bool {
+  if has_block(@runs, x, y, z) {
+    covers(solid.runs, x, y, z, :interior) or covers(solid.runs, x, y, z, :surface)
+  } else {
+    not covers(solid.runs, x, y, z, :interior)
+  }
+}
+
+internal proof fn the_estimate_is_bounded(blocks: Blocks, solid: Voxels) {
+  require blocks.cube_size == solid.cube_size
+  require every x: Index, y: Index, z: Index { blocks.agrees_with(solid, x, y, z) }
+  claim solid.volume().lower <= blocks.estimate() <= solid.volume().upper
+
+  (inside, marked) = (solid.cubes(:interior), solid.cubes(:interior) + solid.cubes(:surface))
+  pigeonhole(inside, cube => cube, blocks.cubes())
+  pigeonhole(blocks.cubes(), cube => cube, marked)
+  one_cube = solid.cube_size * solid.cube_size * solid.cube_size
+  mul_monotonic(inside.size, blocks.cubes().size, one_cube)
+  mul_monotonic(blocks.cubes().size, marked.size, one_cube)
+}
+
 spec fn come_before(earlier: [Column], later: [Column]) -> Bool {
   every a in earlier {
     every b in later { (a.x, a.y) < (b.x, b.y) }

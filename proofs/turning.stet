@@ -5,9 +5,9 @@ import ../crossing {
 }
 import ../geometry { CubeSize, Edge, Index, Triangle }
 import ../rules {
-  Weights, are_joined, as_counted, balance, has_edge, is_cavity, is_in_cube, is_mixed, is_outer,
-  is_surface, is_turned, meeting, meets_above, oriented, part_of, ray_down, sign_of, touches,
-  winding, wound,
+  Weights, are_joined, as_counted, balance, flipped, has_edge, is_cavity, is_in_cube, is_mixed,
+  is_outer, is_surface, is_turned, meeting, meets_above, oriented, part_of, ray_down, sign_of,
+  touches, winding, wound,
 }
 
 pub proof fn turning_changes_only_the_fill(mesh: [Triangle], size: CubeSize) {
@@ -52,8 +52,6 @@ pub proof fn alike_parts_stay(mesh: [Triangle]) {
   require not is_closed(mesh) or not is_mixed(mesh)
   claim oriented(mesh) == mesh
 }
-
-spec fn flipped(t: Triangle) -> Triangle { Triangle { a: t.a, b: t.c, c: t.b } }
 
 proof fn both_sides_touch(t: Triangle, size: CubeSize, x: Index, y: Index, z: Index) {
   claim if touches(t, size, x, y, z) { touches(flipped(t), size, x, y, z) }
