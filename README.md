@@ -1,6 +1,7 @@
 # voxels
 A Stet package that converts a triangle mesh into the grid cubes that its surface touches, and those
-that it encloses. It uses integers throughout, so there's no tolerance to tune.
+that it encloses. It also finds the blocks to build a mesh from, and cuts one model out of another.
+It uses integers throughout, so there's no tolerance to tune.
 
 Add it to your program with `stet add PATH/TO/THIS/FOLDER shapes/voxels`. Then:
 
@@ -51,6 +52,61 @@ demo/main.stet draws a slice through two overlapping parts, with and without a h
 | `count(kind)` | The number of cubes of one kind. |
 | `volume()` | `lower` is the interior's volume, and `upper` adds the surface's. `upper` counts an unbalanced column at the model's whole height. |
 
+## Blocks
+A mesh's *blocks* are the cubes whose centres are inside it. This cuts one model out of another:
+
+```stet
+import shapes/voxels { Mesh, Point }
+
+fn tetrahedron(start: i32, length: i32) -> Mesh {
+  Mesh {
+    vertices: [
+      Point { x: start, y: start, z: start },
+      Point { x: start + length, y: start, z: start },
+      Point { x: start, y: start + length, z: start },
+      Point { x: start, y: start, z: start + length },
+    ],
+    faces: [[0, 2, 1], [0, 1, 3], [1, 2, 3], [2, 0, 3]],
+  }
+}
+
+fn main() {
+  solid = voxels.blocks_of(tetrahedron(0, 600), 10)
+  cavity = voxels.blocks_of(tetrahedron(50, 300), 10)
+  shell = solid.without(cavity)
+  if not shell.is_closed { Log.line("a mesh has open edges, so don't rely on the estimate") }
+
+  Console.print("{shell.count()} blocks, with a volume of about {shell.estimate()}")
+}
+```
+```text
+31495 blocks, with a volume of about 31495000
+```
+
+| Name | What it is |
+|-|-|
+| `blocks_of(mesh, cube_size)` | Returns the `Blocks`. It takes a `work_limit` and fails just as `voxelize` does. |
+| `cube_size` | The size that they were found at. |
+| `runs` | Vertical runs of blocks, from `bottom` to `top` including both, in order of x, y and z. No two overlap or could be joined. |
+| `unbalanced` | The columns whose crossings didn't add up to zero, in order of x and y. They have no blocks. |
+| `is_closed` | Whether the mesh has no open edge. |
+| `has(x, y, z)` | Whether one cube is a block. |
+| `count()` | The number of blocks. |
+| `estimate()` | That number times one cube's volume, exactly. |
+| `a.union(b)`, `a.intersection(b)`, `a.without(b)` | A new set, of the blocks that are in either, in both, or in `a` and not `b`. They fail with `DifferentSizes { first, second }` if the cube sizes differ. |
+
+- A cube is a block when its column balances and the crossings above its centre don't add up to
+  zero. The ray, and the rule for solids and cavities, are those below.
+- A centre that's exactly on a face, edge or vertex counts as if it were a hair higher, a far finer
+  hair toward +y, and a finer one still toward +x. Nothing is rounded, even for an odd cube size.
+- A column that's unbalanced in either set is listed in a combination, and has no blocks there. A
+  combination is closed only when both sets are.
+
+Nothing reports these limits:
+
+- The estimate is no bound, and the true volume may be more or less. For bounds, use `volume()`.
+- A wall that's thinner than a cube can fall between the centres and vanish.
+
 ## How a mesh is read
 - Coordinates are `i32`s. Cube (x, y, z) reaches from `x * cube_size` to `(x + 1) * cube_size`, and
   likewise in y and z. It includes its boundary, so a face in a grid plane marks both sides.
@@ -84,7 +140,9 @@ The volume bounds are for closed meshes, as this rule reads them. Nothing report
   empty. Likewise a mesh that has every face in both windings has no interior.
 - A cavity is a solid if its bounding box equals its solid's, or sticks out of it, and no other part
   holds it.
-- A cavity is filled where it's inside two solids, overlaps another cavity or is in no solid.
+- A cavity is filled where it's inside two solids, overlaps another cavity or is in no solid. To cut
+  cavities that overlap, give each a mesh of its own, facing either way, and subtract their blocks,
+  as in `solid.without(first).without(second)`.
 
 ## Cost
 Time and memory grow with the number of columns that each triangle touches, and not with their
@@ -109,8 +167,12 @@ on one core:
 A million faces in 250,000 small parts that are wound both ways take 1 to 3 s. Finding which parts
 hold others isn't counted as work, and is slowest where many bounding boxes overlap.
 
+A run of blocks takes 32 bytes. For a million faces at 1,024 cubes across, `blocks_of` takes about
+half as long as `voxelize`. Combining takes time in proportion to the runs and columns that the two
+sets list, and `has` is a binary search.
+
 ## What's proved
-These hold for every mesh and cube size. The claims are in voxels.stet, proved.stet and
+These hold for every mesh and cube size. The claims are in voxels.stet, blocks.stet, proved.stet and
 crossing.stet, and rules.stet defines their words. A *closed* mesh is one whose faces walk each edge
 as often one way as the other.
 
@@ -128,7 +190,8 @@ as often one way as the other.
 - Runs and reported columns are in order. No cube or column is listed twice, and no two runs could
   be joined.
 - A ray that's inside a triangle crosses it once, with the sign of the way that it faces, and one
-  that's outside doesn't. Cutting a triangle into three around a point, or cutting a quadrilateral
+  that's outside doesn't. One that's on an edge counts as if it were a hair toward +y, and a far
+  finer hair toward +x. Cutting a triangle into three around a point, or cutting a quadrilateral
   along its other diagonal, changes no count, even for a ray through the shared vertex or edge.
 - A closed mesh has no reported column, and none of its interior cubes shares a face with an empty
   one.
@@ -143,6 +206,27 @@ as often one way as the other.
   less than the volume of all the marked cubes.
 - No call overflows, panics or runs forever, though one can run out of memory.
 
+And of blocks:
+
+- `blocks_of` fails just when `voxelize` would, and its problems say the same things. A limit never
+  changes its answer.
+- A cube is a block exactly when its column balances and the crossings above its centre, counted by
+  the rule for solids and cavities, don't add up to zero. A crossing at the centre isn't above it.
+- A mesh's blocks list just the columns that don't balance, and are closed exactly when it is.
+- In any set, runs and columns are in order, none is listed twice, and no two runs could be joined.
+  A listed column has no blocks, and a closed set lists none.
+- `has` says whether a run has the cube, `count` counts each block once, and `estimate` is exactly
+  that count times one cube's volume.
+- Every interior cube is a block, and every block is an interior or a surface cube. A mesh's
+  estimate is never outside its bounds, even if it has holes.
+- If a closed solid is cut into two closed pieces, each of its blocks belongs to exactly one, and
+  they have no others, even where the cut goes through centres. Each mesh is taken as the rule for
+  solids and cavities reads it, and they have to face the same way. That leaves out a centre that
+  the whole counts more than once, or that a piece counts negatively.
+- A combination lists just the columns that either set does, and is closed just when both are.
+  Outside those columns it has exactly the blocks that it should. It fails just when the cube sizes
+  differ, and then gives both.
+
 Some of the proof that nothing panics rests on the other claims, so a program that adds the package
 proves those again. That takes about 40 s the first time. Your own function that calls the package
 can have `claim never panics` and `claim terminates`, and your program can have `must terminate` and
@@ -156,10 +240,13 @@ calls of `voxelize` and `volume`.
 - That a part which doesn't pass through itself has no count against its winding, as the proofs of a
   union need. Overlapping tetrahedra are compared with a model that uses no rays, and with the same
   ones turned inside out.
-- Which way a ray counts when it's exactly on the rim of a hole. The claims take that from the code.
+- That a solid which faces outward and doesn't pass through itself counts each centre once or not
+  at all, as the proof of a cut needs, and that real cuts meet that proof's definition of one. Wedges,
+  hollow boxes and tetrahedra in eight pieces, wound either way, are checked to share out their
+  blocks.
 - That a mesh whose faces meet exactly partway along an edge balances, and fills like a closed one
   that's counted as given. It has open edges, so the proofs about closed meshes don't cover it.
 - The wording of a problem's message.
 
-`voxelize` is also compared with a model, cube by cube, on meshes of about 300 faces, at many scales
-and out to the corners of space.
+`voxelize` and `blocks_of` are also compared with a model, cube by cube, on meshes of about 300
+faces, at many scales and out to the corners of space. The times under Cost are only measured.
