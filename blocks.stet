@@ -179,8 +179,9 @@ fn merged(first: [Column], second: [Column]) -> List<Column> {
 
   var columns = List<Column>(), i = 0, j = 0
   while first.get(i) is some(a) and second.get(j) is some(b) {
-    invariant 0 <= i <= first.size and 0 <= j <= second.size and are_in_order(columns)
     invariant come_before(columns, first[i..]) and come_before(columns, second[j..])
+
+    // It has just the columns that have been passed.
     invariant every place: Column {
       columns.has(place) == (first[..i].has(place) or second[..j].has(place))
     }

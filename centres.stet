@@ -29,7 +29,7 @@ pub fn fill(take triangles: List<Triangle>, size: CubeSize) -> Filled {
   while rows.advance() is some(x) {
     invariant rows.triangles == sorted and rows.size == size and rows.x == done <= last_index
     invariant filled.is_in_order() and filled.ends_by(done, last_index)
-    invariant filled.is_right(sorted, size, done)
+    invariant filled.is_right(sorted, size, done)  // The rows so far are finished.
     decreases last_index - rows.x
 
     proof empty_rows_add_nothing(filled, sorted, size, done, x - 1)
@@ -41,7 +41,7 @@ pub fn fill(take triangles: List<Triangle>, size: CubeSize) -> Filled {
     spec done = x
   }
 
-  proof empty_rows_add_nothing(filled, sorted, size, done, last_index)
+  proof empty_rows_add_nothing(filled, sorted, size, done, last_index)  // The rest of the rows.
   proof any_order_is_right(filled, sorted, old triangles, size)
   filled
 }
@@ -53,8 +53,6 @@ fn gather(edit crossings: List<Crossing>, active: [Active], x: Index, size: Cube
 
   crossings.clear()
   for at, each in active {
-    invariant every y: Index { stand_for(crossings, triangles_in(active[..at]), size, x, y) }
-
     spec before = crossings
     add_crossings(each, edit crossings, x, size)
     proof crossings_add_up(
@@ -101,9 +99,8 @@ fn Filled.add_row(edit self, x: Index, edit crossings: [Crossing]) {
   spec var done = first_index - 1
   for at, each in crossings {
     invariant 0 <= start <= at and (start == at or at < crossings.size)
-    invariant every i in 0..start { crossings[i].y <= done }
+    invariant every i in 0..start { crossings[i].y <= done }  // These columns are finished.
     invariant every i in start..crossings.size { crossings[i].y > done }
-    invariant start == at or crossings[start].y == crossings[at].y
     invariant @is_in_order() and @ends_by(x, done)
     invariant @adds_row(old self, x, done, crossings)
 
@@ -116,7 +113,6 @@ fn Filled.add_row(edit self, x: Index, edit crossings: [Crossing]) {
   }
 
   proof a_stretch_is_a_column(crossings, start, start, done, last_index + 1)
-  prove @adds_row(old self, x, last_index, crossings)
   proof order_is_ignored(crossings, old crossings)
 }
 
@@ -160,8 +156,6 @@ fn Filled.add_column(edit self, x: Index, y: Index, crossings: [Crossing]) {
 
     winding -= each.sign
   }
-
-  proof the_count_is_of_the_rest(crossings, y, crossings.size)
 }
 
 // The lowest cube whose centre isn't below the point where a column's ray crosses a triangle. So a

@@ -231,8 +231,8 @@ pub proof fn pieces_share_out_the_blocks(
   }
 
   a_cut_keeps_the_count(cut, of_whole, of_a + of_b, size, x, y, z)
-  prove centre_winding(of_whole, size, x, y, z)
-    == centre_winding(of_a, size, x, y, z) + centre_winding(of_b, size, x, y, z)
+
+  // All three balance, so their counts alone decide their blocks.
   a_closed_mesh_is_its_count(whole, size, x, y, z)
   a_closed_mesh_is_its_count(a, size, x, y, z)
   a_closed_mesh_is_its_count(b, size, x, y, z)
@@ -254,7 +254,6 @@ proof fn a_closed_mesh_is_its_count(mesh: Mesh, size: CubeSize, x: Index, y: Ind
   spec faces = oriented(mesh.shape())
   claim rules.is_block(faces, size, x, y, z) == (centre_winding(faces, size, x, y, z) != 0)
 
-  every_column_balances(mesh, size)
   turning_changes_only_the_fill(mesh.shape(), size)
 }
 

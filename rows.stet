@@ -33,7 +33,6 @@ pub fn Rows.new(take triangles: List<Triangle>, size: CubeSize) -> Rows {
 
   // A triangle's first row never comes before that of one which starts further left.
   triangles.sort_by_int(t => min(t.a.x, min(t.b.x, t.c.x)))
-  proof first_rows_rise(triangles, size)
   Rows { size, triangles, next: 0, x: first_index - 1, active: [] }
 }
 

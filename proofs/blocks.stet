@@ -20,7 +20,6 @@ proof fn an_untouched_cube_counts_as_its_centre(
     }
   } by {
     p = rules.meeting(rules.ray_down(size, x, y), t)
-    prove p.is_valid() and size * p.total() > 0
     prove not rules.is_in_cube(p, t, size, x, y, z)
   }
 }
@@ -93,9 +92,7 @@ proof fn the_estimate_fits(blocks: Blocks) {
   }
 
   the_marked_cubes_are_few(runs, half)
-  prove length_of(blocks.runs) == runs.sum(run => run.top - run.bottom + 1)
   space_fits(length_of(blocks.runs), half, blocks.cube_size)
-  space_fits(1, half, blocks.cube_size)
 }
 
 // Whether a cube is marked if it's a block, and otherwise isn't interior.
@@ -117,7 +114,6 @@ internal proof fn the_estimate_is_bounded(blocks: Blocks, solid: Voxels) {
   pigeonhole(blocks.cubes(), cube => cube, marked)
   one_cube = solid.cube_size * solid.cube_size * solid.cube_size
   mul_monotonic(inside.size, blocks.cubes().size, one_cube)
-  mul_monotonic(blocks.cubes().size, marked.size, one_cube)
 }
 
 spec fn come_before(earlier: [Column], later: [Column]) -> Bool {

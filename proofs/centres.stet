@@ -167,12 +167,6 @@ proof fn empty_rows_add_nothing(
   } by {
     nothing_is_in_row(triangles, size, x)
   }
-
-  prove every x: Index, y: Index {
-    if done < x <= last { balance(triangles, size, x, y) == 0 }
-  } by {
-    nothing_is_in_row(triangles, size, x)
-  }
 }
 
 // The crossings of the active triangles are those of the whole mesh.
@@ -183,7 +177,6 @@ proof fn no_triangle_is_missed(crossings: [Crossing], rows: Rows, size: CubeSize
 
   (active, others) = (triangles_in(rows.active), rows.others(x))
   nothing_is_in_row(others, size, x)
-  crossings_add_up(crossings, [], active, others, size, x)
   order_of_triangles_is_ignored(active + others, rows.triangles, size)
 }
 
@@ -213,6 +206,4 @@ proof fn the_row_is_right(
 proof fn any_order_is_right(filled: Filled, a: [Triangle], b: [Triangle], size: CubeSize) {
   require is_permutation(a, b), filled.is_right(a, size, last_index)
   claim filled.is_right(b, size, last_index)
-
-  order_of_triangles_is_ignored(a, b, size)
 }

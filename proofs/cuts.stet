@@ -23,11 +23,8 @@ pub proof fn a_cut_keeps_the_count(
   claim centre_winding(pieces, size, x, y, z) == centre_winding(whole, size, x, y, z)
 
   sheets_count_nothing(cut.sheets, size, x, y, z)
-  prove every t in cut.slivers { sign_of(t, size, x, y) == 0 } by {
-    a_wall_is_not_crossed(t, size, x, y)
-  }
+  prove every t in cut.slivers { sign_of(t, size, x, y) == 0 }
 
-  prove centre_winding(cut.slivers, size, x, y, z) == 0
   turning_round_negates(whole, size, x, y, z)
   prove centre_winding(pieces + whole.map(flipped) + cut.slivers, size, x, y, z) == 0
 }
@@ -52,7 +49,6 @@ proof fn sheets_count_nothing(sheets: [Sheet], size: CubeSize, x: Index, y: Inde
   rest = sheets[..sheets.size - 1]
   sheets_count_nothing(rest, size, x, y, z)
   a_sheet_counts_nothing(last, size, x, y, z)
-  prove sheets.flat_map(sheet => sheet.faces) == rest.flat_map(sheet => sheet.faces) + last.faces
 }
 
 proof fn a_sheet_counts_nothing(sheet: Sheet, size: CubeSize, x: Index, y: Index, z: Index) {
@@ -67,9 +63,6 @@ proof fn a_sheet_counts_nothing(sheet: Sheet, size: CubeSize, x: Index, y: Index
   } by {
     a_face_is_with_its_sheet(sheet, t, size, x, y, z)
   }
-
-  prove centre_winding(sheet.faces, size, x, y, z)
-    == if is_above { balance(sheet.faces, size, x, y) } else { 0 }
 }
 
 // Whether a sheet's plane passes above a cube's centre.
@@ -93,17 +86,17 @@ proof fn a_face_is_with_its_sheet(
   claim meets_above_centre(t, size, x, y, z) == is_above_centre(sheet, size, x, y, z)
 
   if sheet.w == 0 {
-    prove sheet.u * shadow(t) == 0 and sheet.v * shadow(t) == 0
     a_wall_is_not_crossed(t, size, x, y)
     return
   }
 
   ray = ray_down(size, x, y)
   p = meeting(ray, t)
-  prove p.is_valid()
   height = p.a * t.a.z + p.b * t.b.z + p.c * t.c.z
   centre = z * size + (z + 1) * size
   gap = 2 * sheet.d - sheet.u * ray.x - sheet.v * ray.y - sheet.w * centre
+
+  // The meeting is in the plane, so its height over the centre is in proportion to the gap.
   prove sheet.w * (2 * height - centre * p.total()) == gap * p.total()
   signs_agree(sheet.w, 2 * height - centre * p.total(), gap, p.total())
 }
@@ -121,10 +114,6 @@ spec fn shadow(t: Triangle) -> Int {
 proof fn a_wall_is_not_crossed(t: Triangle, size: CubeSize, x: Index, y: Index) {
   require shadow(t) == 0
   claim sign_of(t, size, x, y) == 0
-
-  ray = ray_down(size, x, y)
-  prove side(ray, t.b, t.c) + side(ray, t.c, t.a) + side(ray, t.a, t.b) == 0
-  prove not meeting(ray, t).is_valid()
 }
 
 spec fn face(a: Point, b: Point, c: Point) -> Triangle { Triangle { a, b, c } }

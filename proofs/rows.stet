@@ -4,22 +4,12 @@ part of rows
 
 spec fn first_row(t: Triangle, size: CubeSize) -> Int { overlap.rows(t, size).first }
 
-spec fn left_end(t: Triangle) -> Int { min(t.a.x, min(t.b.x, t.c.x)) }
-
 spec fn start_in_order(triangles: [Triangle], size: CubeSize) -> Bool {
   every j in 0..triangles.size {
     every i in 0..j {
       first_row(triangles[i], size) <= first_row(triangles[j], size)
     }
   }
-}
-
-proof fn first_rows_rise(triangles: [Triangle], size: CubeSize) {
-  require every j in 0..triangles.size {
-    every i in 0..j { left_end(triangles[i]) <= left_end(triangles[j]) }
-  }
-
-  claim start_in_order(triangles, size)
 }
 
 spec fn last_row(t: Triangle, size: CubeSize) -> Int { overlap.rows(t, size).last }
