@@ -231,7 +231,7 @@ Some of the proof that nothing panics rests on the other claims, so a program th
 proves those again. That takes about 40 s the first time. Your own function that calls the package
 can have `claim never panics` and `claim terminates`, and your program can have `must terminate` and
 `must only panic explicitly`. But its `must not panic` doesn't use a package's claims, and refuses
-calls of `voxelize` and `volume`.
+calls of `voxelize`, `volume`, `blocks_of` and `estimate`.
 
 ## What's only tested
 - That a closed mesh's true volume is between the bounds, since no claim defines a true volume. It's
