@@ -1,10 +1,10 @@
 # Notes
 
 ## Open questions about the spec
-- **Should a piece that's cut from a solid keep the reading that its parts had in the whole?** The
-  rule for solids and cavities reads each mesh alone. So a mirrored part can be a solid in the whole,
-  and a cavity in a piece where another part holds what's left of it. Here that rule stands, and rule
-  12 is about the pieces as it reads them.
+- **Should the surface cubes of an unbalanced column become blocks?** Rule 4 says that such a column
+  has no blocks, so a set that's made from surface cubes lists the column and leaves them out. A mesh
+  with a hole loses its floor under the hole, and a level sheet with no thickness loses nearly all of
+  its cubes. Keeping them would take an exception to rule 4. A closed mesh has no such column.
 
 ## Settled
 - Grazing counts as touching: a cube includes its faces, edges and corners.
@@ -13,6 +13,7 @@
 - Coordinates and the cube size have 32 bits.
 - When every outer part is inside out, no part is turned, even if another has no volume. Blocks
   follow that too.
+- Each piece of a cut is read alone, by the rule for solids and cavities.
 
 ## Rules that must always hold
 1. A cube is marked as surface exactly when a triangle touches it.
@@ -21,8 +22,8 @@
 3. A closed mesh of outer parts alone, none passing through itself, fills as their union, however
    each is wound. Pieces that share an edge and are wound opposite ways are one part, which passes
    through itself there.
-4. A column that doesn't balance is reported and left unfilled. It has no blocks, in its own set or
-   in any combination with that set.
+4. A column that doesn't balance is reported and left unfilled. It has no blocks, in the mesh's own
+   set, in one that's made from the mesh's cubes, or in any combination with those.
 5. For a closed mesh, the volume of the space whose count isn't zero, by README.md's rule for solids
    and cavities, is never outside the bounds that I'm given. Under rule 3, that space is the union.
 6. No cube is listed twice, and no two runs could be joined into one.
@@ -30,12 +31,16 @@
 8. No mesh makes a call overflow, panic or run forever.
 9. No open edge is listed exactly when the mesh is closed, and then no column is unbalanced.
 10. A limit never changes an answer: the call is refused, or gives what it gives with no limit.
-11. Every interior cube is a block, and every block is an interior or a surface cube, so a mesh's
-    estimate is never outside its bounds.
-12. If a closed solid is cut into closed pieces, each of its blocks belongs to exactly one piece, and
-    the pieces have no others, even where a cut goes through centres.
+11. Every interior cube is one of the mesh's own blocks, and each of those is an interior or a
+    surface cube, so their estimate is never outside the mesh's bounds.
+12. If a closed solid is cut into closed pieces, each of its own blocks belongs to exactly one piece,
+    and the pieces have no others, even where a cut goes through centres.
 13. Outside the unbalanced columns, a combination has exactly the blocks that it should, cube by
     cube.
+14. For a closed mesh, the interior's set has exactly the interior cubes, and the surface's has
+    exactly the surface cubes. The set of both is their union.
+15. For a closed mesh, the estimate of the interior's set is the lower bound on volume, and that of
+    both kinds is the upper bound.
 
 ## Other rules
 - A triangle with no area is a segment or a point. It marks the cubes that it touches, and no ray
