@@ -84,6 +84,29 @@ pub fn blocks_of(mesh: Mesh, cube_size: Int, work_limit: i128? = none) -> Blocks
   Blocks { cube_size, runs: found.runs, unbalanced: found.unbalanced, is_closed: has_no_open_edge }
 }
 
+// Which of a mesh's cubes to make blocks of.
+pub type Choice = surface | interior | both
+
+// Makes a set of blocks from the surface cubes, the interior cubes or both. As in any set, a column
+// that's unbalanced is listed and has no blocks, so its surface cubes are left out.
+pub fn Voxels.blocks(self, choice: Choice) -> Blocks {
+  skipped = Set.of(@unbalanced)
+  var runs = List<BlockRun>()
+  for run in @runs {
+    if includes(choice, run.kind) and not skipped.has(Column { x: run.x, y: run.y }) {
+      block_runs.add(edit runs, BlockRun { x: run.x, y: run.y, bottom: run.bottom, top: run.top })
+    }
+  }
+
+  Blocks { cube_size: @cube_size, runs, unbalanced: @unbalanced, is_closed: @open_edges.is_empty() }
+}
+
+table includes(choice: Choice, kind: Kind) -> Bool {
+  :surface or :both  | :surface  => true
+  :interior or :both | :interior => true
+  _                  | _         => false
+}
+
 // Whether cube (x, y, z) is a block. This is a binary search.
 pub fn Blocks.has(self, x: Int, y: Int, z: Int) -> Bool {
   claim result == has_block(@runs, x, y, z)
