@@ -280,7 +280,7 @@ test "the surface cubes under a hole give no blocks, and their columns are liste
 }
 
 // A few small boxes in the same nine columns, so that runs often meet or tie. One may have a hole.
-fn random_blocks(edit rng: random.Rng) -> Blocks {
+fn random_boxes(edit rng: random.Rng) -> Mesh {
   count = rng.below(6)
   var mesh = joined(List.filled_by(count, _ => {
     low = at(i32(rng.below(2) - 1), i32(rng.below(2) - 1), i32(rng.below(9) - 5))
@@ -295,13 +295,17 @@ fn random_blocks(edit rng: random.Rng) -> Blocks {
   }))
 
   if count > 0 and rng.below(3) == 0 { _ = mesh.faces.remove(rng.below(mesh.faces.size)) }
-  blocks_of(mesh, 1)
+  mesh
 }
 
 test "any sets, and their combinations, combine cube by cube" (seed: u64) {
   var rng = random.new(seed)
-  var sets = List.filled_by(3, _ => random_blocks(edit rng))
-  for _ in 0..6 {
+  var sets = List.filled_by(3, _ => blocks_of(random_boxes(edit rng), 1))
+  for choice in Choice.all {
+    sets.push(voxelize(random_boxes(edit rng), 1).blocks(choice))
+  }
+
+  for _ in 0..12 {
     (a, b, way) = (sets[rng.below(sets.size)], sets[rng.below(sets.size)], rng.below(3))
     combined = [a.union(b), a.intersection(b), a.without(b)][way]
     unbalanced = Set.of(a.unbalanced + b.unbalanced).keys().sorted_by(place => (place.x, place.y))

@@ -6,7 +6,7 @@ import ./model
 import ./shapes {
   SmallPoint, SmallSize, at, fat_corners, joined, scattered, tetrahedron, triangles_of,
 }
-import ./voxels { BlockRun, Blocks, Mesh, Voxels, blocks_of, voxelize }
+import ./voxels { BlockRun, Blocks, Choice, Mesh, Voxels, blocks_of, voxelize }
 
 // The triangles that aren't wholly to one side of a column.
 fn near_column(triangles: [Triangle], size: Int, x: Int, y: Int) -> List<Triangle> {
@@ -55,6 +55,16 @@ fn plain_runs(
   }
 
   runs
+}
+
+// The runs of the blocks that these cubes give, asking about each in turn.
+fn plain_chosen_runs(runs: [Run], unbalanced: Set<Column>, reach: Int) -> List<BlockRun> {
+  var cubes = Set<(Int, Int, Int)>()
+  for run in runs {
+    for z in run.bottom..=run.top { cubes.add((run.x, run.y, z)) }
+  }
+
+  model.block_runs(reach, (x, y, z) => cubes.has((x, y, z)) and not unbalanced.has(Column { x, y }))
 }
 
 // A way to magnify a mesh along with its grid, and then move it by x, y and z whole cubes. The
@@ -115,6 +125,18 @@ fn expect_model(edit rng: random.Rng, mesh: Mesh, size: Int, reach: Int) {
       and not unbalanced.has(Column { x, y })
   })
 
+  chosen_runs = [
+    (
+      Choice.surface,
+      plain_chosen_runs(runs.filter(run => run.kind == :surface), unbalanced, reach),
+    ),
+    (
+      Choice.interior,
+      plain_chosen_runs(runs.filter(run => run.kind == :interior), unbalanced, reach),
+    ),
+    (Choice.both, plain_chosen_runs(runs, unbalanced, reach)),
+  ]
+
   for move in [Move {}, random_move(edit rng, mesh, size)] {
     moved = move.mesh(mesh, size)
     found = voxelize(moved, size * move.scale)
@@ -127,6 +149,17 @@ fn expect_model(edit rng: random.Rng, mesh: Mesh, size: Int, reach: Int) {
     expect blocks.is_closed == found.open_edges.is_empty() and blocks.unbalanced == found.unbalanced
     expect blocks.runs == block_runs.map(run => move.block_run(run))
     expect_block_readings(blocks, found)
+
+    for (choice, expected) in chosen_runs {
+      chosen = found.blocks(choice)
+      expect chosen.runs == expected.map(run => move.block_run(run))
+      expect chosen.cube_size == found.cube_size and chosen.unbalanced == found.unbalanced
+      expect chosen.is_closed == found.open_edges.is_empty()
+    }
+
+    expect found.blocks(:surface).union(found.blocks(:interior)) == found.blocks(:both)
+    expect found.blocks(:interior).estimate() == found.volume().lower
+    expect not blocks.is_closed or found.blocks(:both).estimate() == found.volume().upper
   }
 }
 
