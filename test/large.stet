@@ -1,6 +1,6 @@
 // Runs large meshes through the package, checks what comes back, and prints how long each took.
 import math { pi, tau }
-import voxels { Mesh, Point }
+import voxels { Mesh, Point, Voxels }
 
 const radius = 1_000_000_000
 
@@ -58,7 +58,20 @@ fn check(rings: Int, across: Int) {
   is_close = 6 * (volume.upper - volume.lower) * across <= 10 * exact
   is_sound = solid.open_edges.is_empty() and solid.unbalanced.is_empty()
   if not (is_sound and is_bounded and is_close) { fail Wrong { name } }
+  check_chosen_blocks(solid)
   check_blocks(mesh, across, exact)
+}
+
+fn check_chosen_blocks(solid: Voxels) {
+  start = Clock.monotonic()
+  both = solid.blocks(:both)
+  Console.print("  both kinds: {both.runs.size.with_commas()} runs in {Clock.monotonic() - start}")
+
+  (interior, volume) = (solid.blocks(:interior), solid.volume())
+  is_measured = interior.estimate() == volume.lower and both.estimate() == volume.upper
+  if not (is_measured and solid.blocks(:surface).union(interior) == both) {
+    fail Wrong { name: "the blocks from cubes" }
+  }
 }
 
 fn check_blocks(mesh: Mesh, across: Int, exact: i128) {
