@@ -90,9 +90,25 @@ pub type Choice = surface | interior | both
 // Makes a set of blocks from the surface cubes, the interior cubes or both. As in any set, a column
 // that's unbalanced is listed and has no blocks, so its surface cubes are left out.
 pub fn Voxels.blocks(self, choice: Choice) -> Blocks {
+  claim result.cube_size == @cube_size and result.unbalanced == @unbalanced
+  claim result.is_closed == @open_edges.is_empty()
+  claim every x: Index, y: Index, z: Index {
+    has_block(result.runs, x, y, z)
+      == (is_chosen(@runs, choice, x, y, z) and not @unbalanced.has(Column { x, y }))
+  }
+
   skipped = Set.of(@unbalanced)
   var runs = List<BlockRun>()
-  for run in @runs {
+  for at, run in @runs {
+    invariant are_compact(runs)
+    invariant at == 0
+      or block_runs.end_by(runs, (@runs[at - 1].x, @runs[at - 1].y, @runs[at - 1].top + 1))
+    invariant at > 0 or runs.is_empty()
+    invariant every x: Index, y: Index, z: Index {
+      has_block(runs, x, y, z)
+        == (is_chosen(@runs[..at], choice, x, y, z) and not @unbalanced.has(Column { x, y }))
+    }
+
     if includes(choice, run.kind) and not skipped.has(Column { x: run.x, y: run.y }) {
       block_runs.add(edit runs, BlockRun { x: run.x, y: run.y, bottom: run.bottom, top: run.top })
     }
@@ -234,6 +250,15 @@ spec fn Blocks.cubes(self) -> [(Int, Int, Int)] {
 }
 
 spec fn length_of(runs: [BlockRun]) -> Int { runs.sum(run => run.top - run.bottom + 1) }
+
+// Whether cube (x, y, z) is of a kind that's chosen.
+spec fn is_chosen(runs: [Run], choice: Choice, x: Int, y: Int, z: Int) -> Bool {
+  match choice {
+    :surface => covers(runs, x, y, z, :surface)
+    :interior => covers(runs, x, y, z, :interior)
+    :both => covers(runs, x, y, z, :surface) or covers(runs, x, y, z, :interior)
+  }
+}
 
 // Whether it's the combination of two sets that keeps the cubes which `keeps` does.
 spec fn Blocks.is_made_of(self, a: Blocks, b: Blocks, keeps: fn(Bool, Bool) -> Bool) -> Bool {

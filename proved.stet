@@ -10,8 +10,8 @@ import ./rules {
 }
 import ./sweep { order_of_triangles_is_ignored }
 import ./voxels {
-  Blocks, Column, Mesh, blocks_are_between_the_kinds, blocks_of, the_estimate_is_bounded,
-  the_interior_is_covered, voxelize,
+  Blocks, Column, Mesh, blocks_are_between_the_kinds, blocks_of, both_kinds_are_the_upper_bound,
+  the_estimate_is_bounded, the_interior_is_covered, the_interior_is_the_lower_bound, voxelize,
 }
 
 // A cube is surface exactly when it holds some point of a triangle.
@@ -246,6 +246,59 @@ pub proof fn cutting_out_loses_nothing(a: Blocks, b: Blocks, x: Index, y: Index,
     Int(left.has(x, y, z)) + Int(removed.has(x, y, z)) == Int(a.has(x, y, z))
       and not (left.has(x, y, z) and b.has(x, y, z))
   }
+}
+
+// For a closed mesh, the interior's set has exactly the interior cubes, the surface's has exactly
+// the surface cubes, and the set of both is their union.
+pub proof fn a_closed_mesh_keeps_the_chosen_cubes(
+  mesh: Mesh,
+  size: CubeSize,
+  x: Index,
+  y: Index,
+  z: Index,
+) {
+  require mesh.is_valid() and is_closed(mesh.shape())
+  claim if voxelize(mesh, size) returns solid {
+    (interior, surface) = (solid.blocks(:interior), solid.blocks(:surface))
+    interior.has(x, y, z) == (solid.kind_at(x, y, z) == :interior)
+      and surface.has(x, y, z) == (solid.kind_at(x, y, z) == :surface)
+      and solid.blocks(:both).has(x, y, z) == (interior.has(x, y, z) or surface.has(x, y, z))
+  }
+}
+
+// For a closed mesh, the estimate of the interior's set is the lower bound on volume, and that of
+// both kinds is the upper.
+pub proof fn the_chosen_cubes_give_the_bounds(mesh: Mesh, size: CubeSize) {
+  require mesh.is_valid() and is_closed(mesh.shape())
+  claim if voxelize(mesh, size) returns solid {
+    solid.blocks(:interior).estimate() == solid.volume().lower
+      and solid.blocks(:both).estimate() == solid.volume().upper
+  }
+
+  if voxelize(mesh, size) returns solid {
+    the_interior_is_the_lower_bound(solid.blocks(:interior), solid)
+    both_kinds_are_the_upper_bound(solid.blocks(:both), solid)
+  }
+}
+
+// No wall of a closed mesh vanishes from its surface's set, however thin it is: a cube that holds
+// any point of any face is a block.
+pub proof fn no_wall_vanishes(
+  mesh: Mesh,
+  size: CubeSize,
+  t: Triangle,
+  p: Weights,
+  x: Index,
+  y: Index,
+  z: Index,
+) {
+  require mesh.is_valid() and is_closed(mesh.shape())
+  require mesh.shape().has(t) and is_in_cube(p, t, size, x, y, z)
+  claim if voxelize(mesh, size) returns solid {
+    solid.blocks(:surface).has(x, y, z) and solid.blocks(:both).has(x, y, z)
+  }
+
+  the_surface_is_what_is_touched(mesh, size, x, y, z)
 }
 
 proof fn a_closed_mesh_is_its_count(mesh: Mesh, size: CubeSize, x: Index, y: Index, z: Index) {

@@ -67,6 +67,8 @@ pub type Voxels {
 }
   // No cube or column is listed twice, and no two runs could be joined.
   claim is_compact(@runs) and are_in_order(@unbalanced)
+  // A closed mesh lists no column.
+  claim not @open_edges.is_empty() or @unbalanced.is_empty()
   // These keep the volume from overflowing.
   claim 1 <= @cube_size <= 0x7fff_ffff
   claim every run in @runs { is_run_in_space(run, @cube_size) }
@@ -129,6 +131,7 @@ pub fn voxelize(mesh: Mesh, cube_size: Int, work_limit: i128? = none) -> Voxels 
   found = sweep.sweep(triangles, size)
   proof turning_changes_only_the_fill(mesh.shape(), size)
   proof all_is_in_space(found, oriented(mesh.shape()), size)
+  proof only_an_open_mesh_is_reported(found, oriented(mesh.shape()), size)
   Voxels { cube_size, runs: found.runs, unbalanced: found.unbalanced, open_edges }
 }
 

@@ -116,6 +116,30 @@ internal proof fn the_estimate_is_bounded(blocks: Blocks, solid: Voxels) {
   mul_monotonic(inside.size, blocks.cubes().size, one_cube)
 }
 
+// Whether it has just the cubes of the chosen kinds.
+internal spec fn Blocks.is_just(self, solid: Voxels, choice: Choice) -> Bool {
+  @cube_size == solid.cube_size and every x: Index, y: Index, z: Index {
+    has_block(@runs, x, y, z) == is_chosen(solid.runs, choice, x, y, z)
+  }
+}
+
+internal proof fn the_interior_is_the_lower_bound(blocks: Blocks, solid: Voxels) {
+  require blocks.is_just(solid, :interior)
+  claim blocks.estimate() == solid.volume().lower
+
+  pigeonhole(solid.cubes(:interior), cube => cube, blocks.cubes())
+  pigeonhole(blocks.cubes(), cube => cube, solid.cubes(:interior))
+}
+
+internal proof fn both_kinds_are_the_upper_bound(blocks: Blocks, solid: Voxels) {
+  require blocks.is_just(solid, :both), solid.unbalanced.is_empty()
+  claim blocks.estimate() == solid.volume().upper
+
+  marked = solid.cubes(:interior) + solid.cubes(:surface)
+  pigeonhole(marked, cube => cube, blocks.cubes())
+  pigeonhole(blocks.cubes(), cube => cube, marked)
+}
+
 spec fn come_before(earlier: [Column], later: [Column]) -> Bool {
   every a in earlier {
     every b in later { (a.x, a.y) < (b.x, b.y) }
