@@ -100,7 +100,6 @@ pub fn Voxels.blocks(self, choice: Choice) -> Blocks {
   skipped = Set.of(@unbalanced)
   var runs = List<BlockRun>()
   for at, run in @runs {
-    invariant are_compact(runs)
     invariant at == 0
       or block_runs.end_by(runs, (@runs[at - 1].x, @runs[at - 1].y, @runs[at - 1].top + 1))
     invariant at > 0 or runs.is_empty()

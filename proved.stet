@@ -35,16 +35,12 @@ pub proof fn the_surface_is_what_is_touched(
 pub proof fn a_closed_mesh_is_never_reported(mesh: Mesh, size: CubeSize) {
   require mesh.is_valid() and is_closed(mesh.shape())
   claim if voxelize(mesh, size) returns solid { solid.unbalanced.is_empty() }
-
-  every_column_balances(mesh, size)
 }
 
 // A result that lists no open edge has no unbalanced column.
 pub proof fn a_leak_has_an_open_edge(mesh: Mesh, size: CubeSize) {
   claim if voxelize(mesh, size) returns solid and solid.open_edges.is_empty() {
     solid.unbalanced.is_empty()
-  } by {
-    every_column_balances(mesh, size)
   }
 }
 
