@@ -2,9 +2,10 @@
 
 ## Open questions about the spec
 - **Should the surface cubes of an unbalanced column become blocks?** Rule 4 says that such a column
-  has no blocks, so a set that's made from surface cubes lists the column and leaves them out. A mesh
-  with a hole loses its floor under the hole, and a level sheet with no thickness loses nearly all of
-  its cubes. Keeping them would take an exception to rule 4. A closed mesh has no such column.
+  has no blocks, so a set that's made from surface cubes lists the column and leaves them out. A
+  mesh with a hole loses its floor under the hole, and a level sheet with no thickness loses nearly
+  all of its cubes. Keeping them would take an exception to rule 4. A closed mesh has no such
+  column.
 
 ## Settled
 - Grazing counts as touching: a cube includes its faces, edges and corners.
@@ -33,8 +34,8 @@
 10. A limit never changes an answer: the call is refused, or gives what it gives with no limit.
 11. Every interior cube is one of the mesh's own blocks, and each of those is an interior or a
     surface cube, so their estimate is never outside the mesh's bounds.
-12. If a closed solid is cut into closed pieces, each of its own blocks belongs to exactly one piece,
-    and the pieces have no others, even where a cut goes through centres.
+12. If a closed solid is cut into closed pieces, each of its own blocks belongs to exactly one
+    piece, and the pieces have no others, even where a cut goes through centres.
 13. Outside the unbalanced columns, a combination has exactly the blocks that it should, cube by
     cube.
 14. For a closed mesh, the interior's set has exactly the interior cubes, and the surface's has

@@ -51,9 +51,10 @@ demo/main.stet draws a slice through two overlapping parts, with and without a h
 | `kind_at(x, y, z)` | What one cube is, or none if it's empty. |
 | `count(kind)` | The number of cubes of one kind. |
 | `volume()` | `lower` is the interior's volume, and `upper` adds the surface's. `upper` counts an unbalanced column at the model's whole height. |
+| `blocks(choice)` | The `:surface` cubes, the `:interior` cubes or `:both`, as a set of blocks. See Blocks from cubes. |
 
 ## Blocks
-A mesh's *blocks* are the cubes whose centres are inside it. This cuts one model out of another:
+A mesh's own *blocks* are the cubes whose centres are inside it. This cuts one model out of another:
 
 ```stet
 import shapes/voxels { Mesh, Point }
@@ -102,10 +103,50 @@ fn main() {
 - A column that's unbalanced in either set is listed in a combination, and has no blocks there. A
   combination is closed only when both sets are.
 
-Nothing reports these limits:
+Nothing reports these limits of a mesh's own blocks:
 
 - The estimate is no bound, and the true volume may be more or less. For bounds, use `volume()`.
-- A wall that's thinner than a cube can fall between the centres and vanish.
+- A wall that's thinner than a cube can fall between the centres and vanish. To keep it, make blocks
+  from the mesh's cubes, as below, with `:both` or `:surface`. The wall then comes out too thick.
+
+## Blocks from cubes
+`blocks(choice)` makes a set of blocks from what `voxelize` returned. The `Choice` is `:surface`,
+`:interior` or `:both`. It doesn't need the mesh, and can't fail. This sliver is 4 thick at most:
+
+```stet
+import shapes/voxels { Mesh, Point }
+
+fn main() {
+  sliver = Mesh {
+    vertices: [
+      Point { x: 1, y: 1, z: 6 },
+      Point { x: 98, y: 1, z: 6 },
+      Point { x: 1, y: 98, z: 6 },
+      Point { x: 1, y: 1, z: 10 },
+    ],
+    faces: [[0, 2, 1], [0, 1, 3], [1, 2, 3], [2, 0, 3]],
+  }
+
+  own = voxels.blocks_of(sliver, 10)
+  kept = voxels.voxelize(sliver, 10).blocks(:both)
+  if not kept.is_closed { Log.line("the mesh has open edges, so some columns may have no blocks") }
+
+  Console.print("{own.count()} blocks of its own, and {kept.count()} from its cubes")
+}
+```
+```text
+0 blocks of its own, and 56 from its cubes
+```
+
+- It's a set like any other, and combines with any of the same cube size. It has the result's cube
+  size, and is closed when the result lists no open edge.
+- With `:both`, surface and interior cubes that stand on each other are in one run.
+- For a closed mesh, the estimate of `:interior` is the lower bound on volume, and that of `:both`
+  is the upper.
+- As in any set, an unbalanced column is listed and has no blocks, so its surface cubes are left
+  out. A level sheet with no thickness loses nearly all of them. Make it a closed plate to keep it.
+- Every cube that a face touches is a whole block. So two models that only come near each other can
+  have blocks in common.
 
 ## How a mesh is read
 - Coordinates are `i32`s. Cube (x, y, z) reaches from `x * cube_size` to `(x + 1) * cube_size`, and
@@ -169,7 +210,8 @@ hold others isn't counted as work, and is slowest where many bounding boxes over
 
 A run of blocks takes 32 bytes. For a million faces at 1,024 cubes across, `blocks_of` takes about
 half as long as `voxelize`. Combining takes time in proportion to the runs and columns that the two
-sets list, and `has` is a binary search.
+sets list, and `has` is a binary search. `blocks(choice)` takes time in proportion to the runs and
+columns that the result lists, which is about 0.1 s for 10 million runs.
 
 ## What's proved
 These hold for every mesh and cube size. The claims are in voxels.stet, blocks.stet, proved.stet and
@@ -206,19 +248,20 @@ as often one way as the other.
   less than the volume of all the marked cubes.
 - No call overflows, panics or runs forever, though one can run out of memory.
 
-And of blocks:
+And of a mesh's own blocks, and of any set:
 
 - `blocks_of` fails just when `voxelize` would, and its problems say the same things. A limit never
   changes its answer.
-- A cube is a block exactly when its column balances and the crossings above its centre, counted by
-  the rule for solids and cavities, don't add up to zero. A crossing at the centre isn't above it.
+- A cube is a block of the mesh's own exactly when its column balances and the crossings above its
+  centre, counted by the rule for solids and cavities, don't add up to zero. A crossing at the
+  centre isn't above it.
 - A mesh's blocks list just the columns that don't balance, and are closed exactly when it is.
 - In any set, runs and columns are in order, none is listed twice, and no two runs could be joined.
   A listed column has no blocks, and a closed set lists none.
 - `has` says whether a run has the cube, `count` counts each block once, and `estimate` is exactly
   that count times one cube's volume.
-- Every interior cube is a block, and every block is an interior or a surface cube. A mesh's
-  estimate is never outside its bounds, even if it has holes.
+- Every interior cube is one of the mesh's own blocks, and each of those is an interior or a surface
+  cube. Their estimate is never outside the mesh's bounds, even if it has holes.
 - If a closed solid is cut into two closed pieces, each of its blocks belongs to exactly one, and
   they have no others, even where the cut goes through centres. Each mesh is taken as the rule for
   solids and cavities reads it, and they have to face the same way. That leaves out a centre that
@@ -226,6 +269,16 @@ And of blocks:
 - A combination lists just the columns that either set does, and is closed just when both are.
   Outside those columns it has exactly the blocks that it should. It fails just when the cube sizes
   differ, and then gives both.
+
+And of blocks from cubes:
+
+- The set has exactly the cubes of the chosen kinds that aren't in an unbalanced column. It has the
+  result's cube size and unbalanced columns, and is closed exactly when no open edge is listed.
+- For a closed mesh, the interior's set has exactly the interior cubes, the surface's has exactly
+  the surface cubes, and the set of both is their union. So no wall vanishes from the last two:
+  every cube that holds a point of a face is a block.
+- For a closed mesh, the estimate of the interior's set is the lower bound on volume, and that of
+  both kinds is the upper.
 
 Some of the proof that nothing panics rests on the other claims, so a program that adds the package
 proves those again. That takes about 40 s the first time. Your own function that calls the package
@@ -248,5 +301,6 @@ calls of `voxelize`, `volume`, `blocks_of` and `estimate`.
   that's counted as given. It has open edges, so the proofs about closed meshes don't cover it.
 - The wording of a problem's message.
 
-`voxelize` and `blocks_of` are also compared with a model, cube by cube, on meshes of about 300
-faces, at many scales and out to the corners of space. The times under Cost are only measured.
+`voxelize`, `blocks_of` and `blocks` are also compared with a model, cube by cube, on meshes of
+about 300 faces, at many scales and out to the corners of space. The times under Cost are only
+measured.

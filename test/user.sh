@@ -17,7 +17,7 @@ cd app
 stet add "$package" shapes/voxels > ../added.txt 2>&1 || { cat ../added.txt; exit 1; }
 if grep -E 'unproved|may not terminate' ../added.txt; then exit 1; fi
 
-for n in 1 2; do
+for n in 1 2 3; do
   block stet $n > src/main.stet
   stet run src/main.stet > ../printed.txt
   block text $n | diff - ../printed.txt
