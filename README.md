@@ -211,7 +211,8 @@ hold others isn't counted as work, and is slowest where many bounding boxes over
 A run of blocks takes 32 bytes. For a million faces at 1,024 cubes across, `blocks_of` takes about
 half as long as `voxelize`. Combining takes time in proportion to the runs and columns that the two
 sets list, and `has` is a binary search. `blocks(choice)` takes time in proportion to the runs and
-columns that the result lists, which is about 0.1 s for 10 million runs.
+columns that the result lists: about 0.1 s for 10 million runs, and 1 s more for 10 million
+unbalanced columns.
 
 ## What's proved
 These hold for every mesh and cube size. The claims are in voxels.stet, blocks.stet, proved.stet and
