@@ -177,6 +177,7 @@ A mesh that has an open edge, or whose outer parts are all wound alike, is count
 The volume bounds are for closed meshes, as this rule reads them. Nothing reports these limits:
 
 - A mirrored part that another holds is a cavity. To make it a solid, swap two corners of each face.
+- Likewise an ordinary part is a cavity if a mirrored outer part holds it, even if they don't touch.
 - A mirrored part that shares an edge with its original is one part with it, so their overlap is
   empty. Likewise a mesh that has every face in both windings has no interior.
 - A cavity is a solid if its bounding box equals its solid's, or sticks out of it, and no other part
@@ -206,7 +207,8 @@ on one core:
 | 16,000,000 | 4,096 | 40,000,000 | 60 s |
 
 A million faces in 250,000 small parts that are wound both ways take 1 to 3 s. Finding which parts
-hold others isn't counted as work, and is slowest where many bounding boxes overlap.
+hold others isn't counted as work, and is slowest where many bounding boxes overlap. A million faces
+can then take over a minute, even with a `work_limit` that's as low as their number.
 
 A run of blocks takes 32 bytes. For a million faces at 1,024 cubes across, `blocks_of` takes about
 half as long as `voxelize`. Combining takes time in proportion to the runs and columns that the two
@@ -219,31 +221,38 @@ These hold for every mesh and cube size. The claims are in voxels.stet, blocks.s
 crossing.stet, and rules.stet defines their words. A *closed* mesh is one whose faces walk each edge
 as often one way as the other.
 
+The proofs read a mesh by the rule for solids and cavities, so they share the limits that are listed
+there. They don't show that the true volume is between the bounds, which is only tested, or that a
+call is quick, even with a `work_limit`.
+
 - `voxelize` fails just when the size is out of range, a face uses a missing vertex or the work is
-  over the limit, and then it has looked for no cube. Its problem names a size or a vertex that's
-  bad, if there is one, and otherwise the exact work and the limit.
+  over the limit. It fails before it looks for any cube. Its problem names the bad size or vertex,
+  if there is one, and otherwise gives the exact work and the limit.
 - A limit never changes an answer: the call is refused, or gives what it gives with no limit.
 - A cube is surface exactly when it holds a point of some triangle.
-- Any other cube is interior exactly when its column balances and the crossings above it, counted by
-  the rule for solids and cavities, don't add up to zero. It then has a surface cube somewhere above
-  it, and one below.
-- A column is reported exactly when its crossings don't add up to zero, and then it has no interior.
-- Just the open edges are listed, each once and in order. None is listed exactly when the mesh is
-  closed, and then no column is reported.
-- Runs and reported columns are in order. No cube or column is listed twice, and no two runs could
+- Any other cube is interior exactly when its column balances and the crossings above it don't add
+  up to zero. It then has a surface cube somewhere above it, and one below.
+- A column is listed as unbalanced exactly when its crossings don't add up to zero, and then it has
+  no interior.
+- Just the open edges are listed, each once and in order. That list is empty exactly when the mesh
+  is closed.
+- Runs and unbalanced columns are in order. No cube or column is listed twice, and no two runs could
   be joined.
-- A ray that's inside a triangle crosses it once, with the sign of the way that it faces, and one
-  that's outside doesn't. One that's on an edge counts as if it were a hair toward +y, and a far
-  finer hair toward +x. Cutting a triangle into three around a point, or cutting a quadrilateral
-  along its other diagonal, changes no count, even for a ray through the shared vertex or edge.
-- A closed mesh has no reported column, and none of its interior cubes shares a face with an empty
+- A ray that goes through a triangle crosses it once, as 1 if the triangle faces up and -1 if it
+  faces down. One that misses it doesn't cross it. One that's on an edge counts as if it were a hair
+  toward +y, and a far finer hair toward +x.
+- A shared edge or vertex is counted once: cutting a triangle into three around a point, or a
+  quadrilateral along its other diagonal, doesn't change what a ray's crossings add up to.
+- A closed mesh has no unbalanced column, and none of its interior cubes shares a face with an empty
   one.
-- A closed mesh of outer parts alone fills as their union, however each is wound. That leaves out a
-  cube where a part's own count is against that part's winding.
+- A closed mesh of outer parts alone fills as their union, however each is wound. That doesn't cover
+  a place where a part is inside out compared with the rest of itself, as when it passes through
+  itself or shares an edge with its mirror image.
 - A mesh that has an open edge, or whose outer parts are wound alike, is counted as it's given.
-- Two closed meshes in one give just the cubes that either gives alone, whatever the order of their
-  faces, if the outer parts are wound alike in each of the three. That leaves out a cube where one's
-  count is positive and the other's is negative, as in a cavity.
+- Two closed meshes that are joined into one give just the cubes that either gives alone, whatever
+  the order of their faces. That's proved if the outer parts are wound alike in each mesh and in the
+  joined one. It doesn't cover a place that both enclose with opposite windings, as when one is a
+  cavity in the other.
 - `kind_at` gives the kind of the run that has the cube, or none if there isn't one, and `count`
   counts each cube once. `volume` is worked out as the table above says, so its upper bound is never
   less than the volume of all the marked cubes.
@@ -254,19 +263,18 @@ And of a mesh's own blocks, and of any set:
 - `blocks_of` fails just when `voxelize` would, and its problems say the same things. A limit never
   changes its answer.
 - A cube is a block of the mesh's own exactly when its column balances and the crossings above its
-  centre, counted by the rule for solids and cavities, don't add up to zero. A crossing at the
-  centre isn't above it.
-- A mesh's blocks list just the columns that don't balance, and are closed exactly when it is.
+  centre don't add up to zero. A crossing at the centre isn't above it.
+- A mesh's own set lists just the columns that don't balance, and is closed just when the mesh is.
 - In any set, runs and columns are in order, none is listed twice, and no two runs could be joined.
   A listed column has no blocks, and a closed set lists none.
 - `has` says whether a run has the cube, `count` counts each block once, and `estimate` is exactly
   that count times one cube's volume.
-- Every interior cube is one of the mesh's own blocks, and each of those is an interior or a surface
-  cube. Their estimate is never outside the mesh's bounds, even if it has holes.
+- A mesh's own blocks include every interior cube, and the rest are surface cubes. Their estimate is
+  never outside what `volume` gives, even if the mesh has holes.
 - If a closed solid is cut into two closed pieces, each of its blocks belongs to exactly one, and
-  they have no others, even where the cut goes through centres. Each mesh is taken as the rule for
-  solids and cavities reads it, and they have to face the same way. That leaves out a centre that
-  the whole counts more than once, or that a piece counts negatively.
+  they have no others, even where the cut goes through centres. That doesn't cover a place where the
+  solid's parts overlap, or where a piece is inside out. Each piece is read alone, so blocks can be
+  lost if a mirrored part is a solid in the whole and a cavity in a piece.
 - A combination lists just the columns that either set does, and is closed just when both are.
   Outside those columns it has exactly the blocks that it should. It fails just when the cube sizes
   differ, and then gives both.
@@ -291,13 +299,11 @@ calls of `voxelize`, `volume`, `blocks_of` and `estimate`.
 - That a closed mesh's true volume is between the bounds, since no claim defines a true volume. It's
   compared with exact volumes for tetrahedra, overlapping boxes, solids with cavities and large
   globes.
-- That a part which doesn't pass through itself has no count against its winding, as the proofs of a
-  union need. Overlapping tetrahedra are compared with a model that uses no rays, and with the same
-  ones turned inside out.
-- That a solid which faces outward and doesn't pass through itself counts each centre once or not
-  at all, as the proof of a cut needs, and that real cuts meet that proof's definition of one. Wedges,
-  hollow boxes and tetrahedra in eight pieces, wound either way, are checked to share out their
-  blocks.
+- That a part which doesn't pass through itself is nowhere inside out compared with the rest of
+  itself, as the proofs of a union need. Overlapping tetrahedra are compared with a model that uses
+  no rays, and with the same ones turned inside out.
+- That ordinary solids and real cuts meet the conditions of the proof about cuts. Wedges, hollow
+  boxes and tetrahedra in eight pieces, wound either way, are checked to share out their blocks.
 - That a mesh whose faces meet exactly partway along an edge balances, and fills like a closed one
   that's counted as given. It has open edges, so the proofs about closed meshes don't cover it.
 - The wording of a problem's message.
