@@ -82,3 +82,68 @@ All of it went through a separate program that adds the package.
   problem's message, and `kind_at` and `has` at the ends of Int.
 - An importer's `claim never panics`, `claim terminates`, `must terminate` and
   `must only panic explicitly` are proved, as README.md says.
+
+## 2027-01-08, of 26bcae9
+A second review of the same code, which looks where the first didn't. One more bug, in the memory
+that a call takes. No answer broke the rules in README.md. The bug above is still open.
+
+### Bug: a model that lies along y can take gigabytes, where along x it takes megabytes
+**Input.** A wall of n slats, at cube size 10. For each i from 0 to n - 1, the box from
+(1, 1, 10i + 2) to (8, 40958, 10i + 5), facing outward. To lay it along x, swap x and y in those two
+corners. Either way the mesh is closed, its work is the same, and the answer is 4,096 runs.
+
+**Right answer.** Those runs, in about 12 MB for 1,000 slats and 48 MB for 4,000. README.md's Cost
+gives 40 bytes for a run, about 1 KB for each face that reaches the row, and about 100 bytes a face
+for the edges. Along x, that's what it takes.
+
+**What it did.** It gave that many runs, at these peaks of resident memory:
+
+| Call | Slats | Faces | Along x | Along y |
+|-|-:|-:|-:|-:|
+| `voxelize` | 1,000 | 12,000 | 13 MB | 2,065 MB |
+| `voxelize` | 4,000 | 48,000 | 44 MB | 8,247 MB |
+| `blocks_of` | 1,000 | 12,000 | 13 MB | 400 MB |
+| `blocks_of` | 4,000 | 48,000 | 44 MB | 1,591 MB |
+
+A round rod does the same in `voxelize`. One with 1,024 sides and 4,096 faces, inside one line of
+10,000 cubes, took 4 MB along x and 1,286 MB along y. At 100,000 cubes, it took 8 MB and 12,807 MB.
+
+README.md does say that memory grows with the columns that each triangle touches, and a `work_limit`
+can refuse these meshes. But none of its figures covers this, which is about 64 bytes for each unit
+of work, so a caller can't choose a limit from them. Running out of memory ends the program. It
+takes long faces that share a row, as in an extrusion, and I didn't let any run get that far.
+
+### For the owner to decide
+These go on from the list above, with the same cube size and units. Both follow the rule for solids
+and cavities, and list no open edge and no unbalanced column. In both, the mesh would be right if it
+were counted as given, and turning a part is what makes it wrong.
+
+9. **Mirroring half of a hollow model fills the original's cavity.** Take the box from the origin to
+   (1000, 1000, 1000), with the cavity from (105, 105, 105) to (895, 895, 895), and a copy of both
+   with x negated. Nothing overlaps. The volume is 1,014, but the bounds are 1,333 to 1,627, and its
+   own blocks give 1,507. The original's cavity is interior, and the copy's is empty. With the
+   halves one unit apart, or the original's shell one unit longer, the bounds are 868 to 1,153. So
+   it's exact symmetry that fails: the two shells are one part with no signed volume, which holds
+   nothing. Unlike case 3, it needs no third part, and no limit in README.md warns of it.
+10. **A cavity that spans two solids is filled, though nothing is mirrored.** The boxes from the
+    origin to (600, 1000, 1000) and from (600, 1, 1) to (1200, 999, 999) face outward, and the
+    cavity from (105, 105, 105) to (1095, 895, 895) is wholly inside the two. The volume is 580, and
+    the bounds are 1,071 to 1,245. With the second box flush with the first, they're 487 to 685.
+    README.md does warn of a cavity that sticks out of its solid's bounding box.
+
+### Tried, with no fault found
+All but the last went through a separate program that adds the package.
+
+- 300 random sets of blocks, made into meshes and read back. They had cavities, cubes that meet only
+  at an edge or a corner, buried faces, faces through the centres, either winding, and the ends of
+  space. Each gave back its own blocks, and had its volume between the bounds.
+- A hollow ring linked with a mirrored one, in all 48 turns and reflections, at two cube sizes. The
+  surface and the interior turned with it.
+- Two open meshes of 100,000 faces that reach the ends of space. Their 46,667 and 285,359 open edges
+  matched a count in Python, in order. These three checks passed in a plain build and in a release.
+- Times for a million faces: unbalanced columns at strides of powers of two, one face repeated,
+  faces round one edge, points, upright segments, a strip in three orders, and crossing beams with
+  half of them mirrored. Each call took 6 s or less.
+- An importer can't build a `Blocks`, or reorder, edit or take the runs of a result. It can print
+  runs, write them as JSON, combine a set with itself, and call the package through `tasks.map`.
+- The demo builds and runs, and the tests of voxels.tests pass as JavaScript and as Wasm.
