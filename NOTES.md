@@ -42,6 +42,8 @@
     exactly the surface cubes. The set of both is their union.
 15. For a closed mesh, the estimate of the interior's set is the lower bound on volume, and that of
     both kinds is the upper bound.
+16. A call's memory is in proportion to the mesh's size plus what the result lists, however many
+    faces share a column or a line of columns.
 
 ## Other rules
 - A triangle with no area is a segment or a point. It marks the cubes that it touches, and no ray

@@ -13,3 +13,8 @@ for call in cubes blocks; do
   [ "$y" -le $((2 * x)) ]
   [ "$both" -le $((4 * x)) ]
 done
+
+stet build test/memory/bundle.stet -o "$built/bundle"
+for call in cubes blocks; do
+  for seed in 0 1 2 3 4 5 6 7 8 9 10 11 12 13; do "$built/bundle" $call $seed; done
+done
