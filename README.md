@@ -187,8 +187,9 @@ The volume bounds are for closed meshes, as this rule reads them. Nothing report
   as in `solid.without(first).without(second)`.
 
 ## Cost
-Time and memory grow with the number of columns that each triangle touches, and not with their
-height. Running out of memory ends the program, so if the mesh comes from a stranger, give a
+Time grows with the number of columns that each triangle touches, and not with their height. Memory
+is in proportion to the mesh's size plus what the result lists, whichever way the model lies.
+Running out of memory ends the program, so if the mesh comes from a stranger, give a
 `work_limit`. A call without one has no limit.
 
 A face's *work* is the number of columns that its bounding box touches, grazing included, and a
@@ -196,8 +197,8 @@ mesh's work is the sum over its faces. If that's more than the limit, the call f
 is found. A bad cube size or a missing vertex is reported first.
 
 A run takes 40 bytes, and each face that reaches the row of cubes being worked on takes about 1 KB.
-Matching up a closed mesh's edges first takes about 100 bytes a face. These are times for a globe,
-on one core:
+Matching up a closed mesh's edges and parts first takes about 200 bytes a face. So a wall of 12,000
+long faces takes about 13 MB along x, and 16 MB along y. These are times for a globe, on one core:
 
 | Faces | Cubes across | Runs | Time |
 |-:|-:|-:|-:|

@@ -6,9 +6,10 @@ must not panic
 part proofs/centres
 
 import ./block_runs { BlockRun, are_compact, end_by, has_block }
+import ./columns { Columns, Reach, are_alike, are_of_row, faces_of, in_column }
 import ./crossing { Ray, Sign, side }
 import ./geometry { CubeSize, Index, Point, Triangle, first_index, is_in_space, last_index }
-import ./rows { Active, Rows, all_miss_row, triangles_in }
+import ./rows { Rows, all_miss_row }
 import ./rules {
   balance, centre_winding, is_block, meeting, meets_above_centre, ray_down, sign_of, touches,
 }
@@ -17,11 +18,11 @@ import ./sweep { Column, are_in_order, crossed_cube }
 // Both lists are in order of x and then y, and a column's runs go from the bottom up.
 pub data Filled { runs: List<BlockRun> = [], unbalanced: List<Column> = [] }
 
-// The ray down the column at y crosses a triangle above the centre of each cube below this level.
-data Crossing { y: Index, level: Index, sign: Sign }
+// A column's ray crosses a triangle above the centre of each cube below this level.
+data Crossing { level: Index, sign: Sign }
 
 pub fn fill(take triangles: List<Triangle>, size: CubeSize) -> Filled {
-  claim result.is_in_order() and result.is_right(triangles, size, last_index)
+  claim result.is_in_order() and result.is_right(triangles, size, last_index, last_index)
 
   var rows = Rows(triangles, size), filled = Filled {}, crossings = List<Crossing>()
   spec sorted = rows.triangles
@@ -29,15 +30,11 @@ pub fn fill(take triangles: List<Triangle>, size: CubeSize) -> Filled {
   while rows.advance() is some(x) {
     invariant rows.triangles == sorted and rows.size == size and rows.x == done <= last_index
     invariant filled.is_in_order() and filled.ends_by(done, last_index)
-    invariant filled.is_right(sorted, size, done)  // The rows so far are finished.
+    invariant filled.is_right(sorted, size, done, last_index)  // The rows so far are finished.
     decreases last_index - rows.x
 
     proof empty_rows_add_nothing(filled, sorted, size, done, x - 1)
-    gather(edit crossings, rows.active, x, size)
-    spec (before, gathered) = (filled, crossings)
-    filled.add_row(x, edit crossings)
-    proof no_triangle_is_missed(gathered, rows, size, x)
-    proof the_row_is_right(before, filled, gathered, sorted, size, x)
+    filled.add_row(rows, x, edit crossings)
     spec done = x
   }
 
@@ -46,92 +43,71 @@ pub fn fill(take triangles: List<Triangle>, size: CubeSize) -> Filled {
   filled
 }
 
-// Replaces the crossings with those of row x.
-fn gather(edit crossings: List<Crossing>, active: [Active], x: Index, size: CubeSize) {
-  proved require every each in active { each.outline.is_of(each.triangle, size) }
-  claim every y: Index { stand_for(crossings, triangles_in(active), size, x, y) }
+// Each column's crossings go in the same list in turn.
+fn Filled.add_row(edit self, rows: Rows, x: Index, edit crossings: List<Crossing>) {
+  spec triangles = rows.triangles
+  proved require rows.x == x and @is_in_order() and @ends_by(x - 1, last_index)
+  proved require @is_right(triangles, rows.size, x - 1, last_index)
+  claim @is_in_order() and @ends_by(x, last_index)
+  claim @is_right(triangles, rows.size, x, last_index)
+
+  var columns = Columns(rows, x)
+  spec reaches = columns.reaches
+  spec var done = Int(columns.y)
+  while columns.advance() is some(y) {
+    invariant columns.reaches == reaches and columns.y == done <= last_index
+    invariant @is_in_order() and @ends_by(x, done)
+    invariant @is_right(triangles, rows.size, x, done)
+    decreases last_index - columns.y
+
+    proof empty_columns_add_nothing(self, reaches, triangles, rows.size, x, done, y - 1)
+    gather(edit crossings, columns.active, x, y, rows.size)
+    spec before = self
+    @add_column(x, y, crossings)
+    proof the_column_is_right(before, self, crossings, reaches, triangles, rows.size, x, y)
+    spec done = y
+  }
+
+  proof empty_columns_add_nothing(self, reaches, triangles, rows.size, x, done, last_index)
+}
+
+// Replaces the crossings with those of the column at x and y, from the bottom up.
+fn gather(edit crossings: List<Crossing>, active: [Reach], x: Index, y: Index, size: CubeSize) {
+  claim is_sorted(crossings) and stand_for(crossings, faces_of(active), size, x, y)
 
   crossings.clear()
   for at, each in active {
+    invariant stand_for(crossings, faces_of(active[..at]), size, x, y)
+
     spec before = crossings
-    add_crossings(each, edit crossings, x, size)
-    proof crossings_add_up(
+    triangle = each.face.triangle
+    sign = Ray(x, y, size).crossing(triangle)
+    if sign != 0 {
+      crossings.push(Crossing { level: level(triangle, size, x, y), sign })
+    }
+
+    proof a_crossing_is_added(
       before,
       crossings[before.size..],
-      triangles_in(active[..at]),
-      [each.triangle],
+      faces_of(active[..at]),
+      triangle,
       size,
       x,
+      y,
     )
   }
-}
 
-// A ray can only cross a triangle in a column that the triangle touches, so no other is tried.
-fn add_crossings(active: Active, edit crossings: List<Crossing>, x: Index, size: CubeSize) {
-  proved require active.outline.is_of(active.triangle, size)
-  spec start = old crossings.size
-  claim crossings.size >= start and crossings[..start] == old crossings
-  claim every y: Index { stand_for(crossings[start..], [active.triangle], size, x, y) }
-
-  proof other_columns_are_missed(active, size, x)
-  ys = active.outline.columns_at(x) else return
-  for y in ys.first..ys.last + 1 {
-    invariant crossings.size >= start and crossings[..start] == old crossings
-    invariant are_crossings_of(crossings[start..], active.triangle, size, x, y)
-
-    spec before = crossings[start..]
-    sign = Ray(x, y, size).crossing(active.triangle)
-    if sign != 0 {
-      crossings.push(Crossing { y, level: level(active.triangle, size, x, y), sign })
-    }
-
-    proof a_column_is_added(before, crossings[start + before.size..], active.triangle, size, x, y)
-  }
-}
-
-fn Filled.add_row(edit self, x: Index, edit crossings: [Crossing]) {
-  proved require @is_in_order() and @ends_by(x - 1, last_index)
-  claim @is_in_order() and @ends_by(x, last_index)
-  claim @adds_row(old self, x, last_index, old crossings)
-
-  crossings.sort_by(each => (each.y, each.level))
-  var start = 0
-  spec var done = first_index - 1
-  for at, each in crossings {
-    invariant 0 <= start <= at and (start == at or at < crossings.size)
-    invariant every i in 0..start { crossings[i].y <= done }  // These columns are finished.
-    invariant every i in start..crossings.size { crossings[i].y > done }
-    invariant @is_in_order() and @ends_by(x, done)
-    invariant @adds_row(old self, x, done, crossings)
-
-    if crossings.get(at + 1)?.y != each.y {
-      proof a_stretch_is_a_column(crossings, start, at + 1, done, each.y)
-      @add_column(x, each.y, crossings[start..at + 1])
-      start = at + 1
-      spec done = each.y
-    }
-  }
-
-  proof a_stretch_is_a_column(crossings, start, start, done, last_index + 1)
-  proof order_is_ignored(crossings, old crossings)
+  spec unsorted = crossings
+  crossings.sort_by_int(each => each.level)
+  proof order_is_ignored(crossings, unsorted)
 }
 
 fn Filled.add_column(edit self, x: Index, y: Index, crossings: [Crossing]) {
-  proved require is_sorted(crossings) and every each in crossings { each.y == y }
-  proved require @is_in_order() and @ends_by(x, y - 1)
+  proved require is_sorted(crossings) and @is_in_order() and @ends_by(x, y - 1)
   claim @is_in_order() and @ends_by(x, y)
-  claim every i: Index, j: Index, z: Index {
-    has_block(@runs, i, j, z)
-      == (has_block(old @runs, i, j, z) or (i == x and j == y and fills(crossings, y, z)))
-  }
+  claim @adds_column(old self, x, y, crossings)
 
-  claim every place: Column {
-    @unbalanced.has(place)
-      == ((old @unbalanced).has(place)
-        or (place.x == x and place.y == y and total(crossings, y) != 0))
-  }
-
-  proof the_count_is_of_the_rest(crossings, y, 0)
+  proof the_count_is_of_the_rest(crossings, 0)
   if crossings.sum(each => each.sign) != 0 {
     @unbalanced.push(Column { x, y })
     return
@@ -145,10 +121,10 @@ fn Filled.add_column(edit self, x: Index, y: Index, crossings: [Crossing]) {
     invariant every i: Index, j: Index, z: Index {
       has_block(@runs, i, j, z)
         == (has_block(old @runs, i, j, z)
-          or (i == x and j == y and z < reached(crossings, at) and fills(crossings, y, z)))
+          or (i == x and j == y and z < reached(crossings, at) and fills(crossings, z)))
     }
 
-    proof the_count_is_of_the_rest(crossings, y, at)
+    proof the_count_is_of_the_rest(crossings, at)
     if winding != 0 and crossings[at - 1].level < each.level {
       (bottom, top) = (crossings[at - 1].level, each.level - 1)
       block_runs.add(edit @runs, BlockRun { x, y, bottom, top })
@@ -199,15 +175,23 @@ fn area(ray: Ray, p: Point, q: Point) -> Area {
 
 pub spec fn Filled.is_in_order(self) -> Bool { are_compact(@runs) and are_in_order(@unbalanced) }
 
-// Whether it has just the blocks and the reports that it should in the rows up to `last`.
-pub spec fn Filled.is_right(self, triangles: [Triangle], size: CubeSize, last: Int) -> Bool {
+// Whether it has just the blocks and the reports that it should as far as one column.
+pub spec fn Filled.is_right(
+  self,
+  triangles: [Triangle],
+  size: CubeSize,
+  last_x: Int,
+  last_y: Int,
+) -> Bool {
   opaque
   blocks = every x: Index, y: Index, z: Index {
-    has_block(@runs, x, y, z) == (x <= last and is_block(triangles, size, x, y, z))
+    has_block(@runs, x, y, z) == ((x, y) <= (last_x, last_y) and is_block(triangles, size, x, y, z))
   }
 
   reports = every place: Column {
-    @unbalanced.has(place) == (place.x <= last and balance(triangles, size, place.x, place.y) != 0)
+    @unbalanced.has(place)
+      == ((place.x, place.y) <= (last_x, last_y)
+        and balance(triangles, size, place.x, place.y) != 0)
   }
 
   blocks and reports
@@ -219,36 +203,36 @@ spec fn Filled.ends_by(self, x: Int, y: Int) -> Bool {
     and every place in @unbalanced { (place.x, place.y) <= (x, y) }
 }
 
-// Whether it has what was found before, and what the crossings of row x give as far as column y.
-spec fn Filled.adds_row(self, before: Filled, x: Int, y: Int, crossings: [Crossing]) -> Bool {
+// Whether it has what was found before, and what the crossings of the column at x and y give.
+spec fn Filled.adds_column(self, before: Filled, x: Int, y: Int, crossings: [Crossing]) -> Bool {
   (every i: Index, j: Index, z: Index {
     has_block(@runs, i, j, z)
-      == (has_block(before.runs, i, j, z) or (i == x and j <= y and fills(crossings, j, z)))
+      == (has_block(before.runs, i, j, z) or (i == x and j == y and fills(crossings, z)))
   })
     and every place: Column {
       @unbalanced.has(place)
         == (before.unbalanced.has(place)
-          or (place.x == x and place.y <= y and total(crossings, place.y) != 0))
+          or (place.x == x and place.y == y and total(crossings) != 0))
     }
 }
 
-// The sum of a row's crossings in the column at y.
-spec fn total(crossings: [Crossing], y: Int) -> Int {
+// The sum of a column's crossings.
+spec fn total(crossings: [Crossing]) -> Int {
   opaque
-  crossings.sum(each => if each.y == y { each.sign } else { 0 })
+  crossings.sum(each => each.sign)
 }
 
 // The sum of those that are above the centre of cube z.
-spec fn above(crossings: [Crossing], y: Int, z: Int) -> Int {
+spec fn above(crossings: [Crossing], z: Int) -> Int {
   opaque
-  crossings.sum(each => if each.y == y and z < each.level { each.sign } else { 0 })
+  crossings.sum(each => if z < each.level { each.sign } else { 0 })
 }
 
-spec fn fills(crossings: [Crossing], y: Int, z: Int) -> Bool {
-  total(crossings, y) == 0 and above(crossings, y, z) != 0
+spec fn fills(crossings: [Crossing], z: Int) -> Bool {
+  total(crossings) == 0 and above(crossings, z) != 0
 }
 
-// Whether a row's crossings give the same counts in one column as these triangles.
+// Whether a column's crossings give the same counts as these triangles.
 spec fn stand_for(
   crossings: [Crossing],
   triangles: [Triangle],
@@ -257,7 +241,7 @@ spec fn stand_for(
   y: Index,
 ) -> Bool {
   opaque
-  total(crossings, y) == balance(triangles, size, x, y) and every z: Index {
-    above(crossings, y, z) == centre_winding(triangles, size, x, y, z)
+  total(crossings) == balance(triangles, size, x, y) and every z: Index {
+    above(crossings, z) == centre_winding(triangles, size, x, y, z)
   }
 }

@@ -14,8 +14,8 @@ pub data Run { x: Index, y: Index, bottom: Index, top: Index, kind: Kind } where
 
 pub fn Run.length(self) -> Int { @top - @bottom + 1 }
 
-// The cubes that one triangle touches in the column at y, and how that column's ray crosses it.
-pub data Hit { y: Index, zs: Span, sign: Sign }
+// The cubes that one triangle touches in a column, and how that column's ray crosses it.
+pub data Hit { zs: Span, sign: Sign }
 
 // Whether the ray leaves as often as it enters.
 pub fn balances(hits: [Hit]) -> Bool { hits.sum(hit => hit.sign) == 0 }

@@ -1,7 +1,6 @@
 fn runs_of(hits: [(Index, Index, Sign)]) -> Text {
   var runs = List<Run>()
   add_runs(edit runs, 0, 0, hits.map(((first, last, sign)) => Hit {
-    y: 0,
     zs: Span { first, last },
     sign,
   }))

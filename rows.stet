@@ -14,7 +14,7 @@ import ./sweep { crossed_cube }
 pub data Active { triangle: Triangle, outline: Outline }
 
 // A row, or the place just before the first or after the last.
-type Position = Int where first_index - 1 <= it <= last_index + 1
+pub type Position = Int where first_index - 1 <= it <= last_index + 1
 
 pub type Rows {
   pub readonly size: CubeSize,

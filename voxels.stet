@@ -79,9 +79,10 @@ pub type Voxels {
 // These are in the mesh's units, cubed.
 pub data VolumeBounds { lower: i128, upper: i128 }
 
-// Finds a mesh's surface and interior cubes. The time and memory that it takes grow with the number
-// of columns that each triangle touches, and not with their height. `work_limit` refuses a mesh
-// whose faces' bounding boxes touch more columns than that, added up face by face.
+// Finds a mesh's surface and interior cubes. Its time grows with the number of columns that each
+// triangle touches, and not with their height, and its memory with the sizes of the mesh and the
+// result. `work_limit` refuses a mesh whose faces' bounding boxes touch more columns than that,
+// added up face by face.
 pub fn voxelize(mesh: Mesh, cube_size: Int, work_limit: i128? = none) -> Voxels fails Problem {
   // Only bad input or too much work is refused, before any cube is found, and the problem says why.
   spec is_good_size = 1 <= cube_size <= 0x7fff_ffff

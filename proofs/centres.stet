@@ -34,70 +34,27 @@ proof fn the_height_decides(
   }
 }
 
-proof fn other_columns_are_missed(active: Active, size: CubeSize, x: Index) {
-  require active.outline.is_of(active.triangle, size)
-  claim every y: Index {
-    active.outline.has_column(x, y) or sign_of(active.triangle, size, x, y) == 0
-  } by {
-    if sign_of(active.triangle, size, x, y) != 0 {
-      prove touches(active.triangle, size, x, y, crossed_cube(active.triangle, size, x, y))
-    }
-  }
-}
-
-// Whether these are a triangle's crossings in the columns before `end`.
-spec fn are_crossings_of(
-  crossings: [Crossing],
-  t: Triangle,
-  size: CubeSize,
-  x: Index,
-  end: Int,
-) -> Bool {
-  every y: Index {
-    if y < end {
-      stand_for(crossings, [t], size, x, y)
-    } else {
-      stand_for(crossings, [], size, x, y)
-    }
-  }
-}
-
-proof fn a_column_is_added(
+proof fn a_crossing_is_added(
   before: [Crossing],
   added: [Crossing],
+  triangles: [Triangle],
   t: Triangle,
   size: CubeSize,
   x: Index,
   y: Index,
 ) {
-  require are_crossings_of(before, t, size, x, y), added.size == Int(sign_of(t, size, x, y) != 0)
+  require stand_for(before, triangles, size, x, y), added.size == Int(sign_of(t, size, x, y) != 0)
   require every each in added {
-    each.y == y
-      and each.sign == sign_of(t, size, x, y)
+    each.sign == sign_of(t, size, x, y)
       and every z: Index { meets_above_centre(t, size, x, y, z) == (z < each.level) }
   }
 
-  claim are_crossings_of(before + added, t, size, x, y + 1)
-}
-
-proof fn crossings_add_up(
-  a: [Crossing],
-  b: [Crossing],
-  of_a: [Triangle],
-  of_b: [Triangle],
-  size: CubeSize,
-  x: Index,
-) {
-  require every y: Index { stand_for(a, of_a, size, x, y) }
-  require every y: Index { stand_for(b, of_b, size, x, y) }
-  claim every y: Index { stand_for(a + b, of_a + of_b, size, x, y) }
+  claim stand_for(before + added, triangles + [t], size, x, y)
 }
 
 spec fn is_sorted(crossings: [Crossing]) -> Bool {
   every j in 0..crossings.size {
-    every i in 0..j {
-      (crossings[i].y, crossings[i].level) <= (crossings[j].y, crossings[j].level)
-    }
+    every i in 0..j { crossings[i].level <= crossings[j].level }
   }
 }
 
@@ -106,46 +63,20 @@ spec fn reached(crossings: [Crossing], count: Int) -> Int {
   crossings.get(count - 1)?.level else first_index
 }
 
-proof fn the_count_is_of_the_rest(crossings: [Crossing], y: Index, at: Int) {
-  require 0 <= at <= crossings.size, is_sorted(crossings), every each in crossings { each.y == y }
-  claim total(crossings, y) == crossings.sum(each => each.sign)
+proof fn the_count_is_of_the_rest(crossings: [Crossing], at: Int) {
+  require 0 <= at <= crossings.size, is_sorted(crossings)
+  claim total(crossings) == crossings.sum(each => each.sign)
   claim every z: Index {
     if reached(crossings, at) <= z and (at == crossings.size or z < crossings[at].level) {
-      above(crossings, y, z)
+      above(crossings, z)
         == crossings.sum(each => each.sign) - crossings[..at].sum(each => each.sign)
     }
   }
 }
 
-// Once a row is sorted, a column's crossings are together, and the columns in a gap have none.
-proof fn a_stretch_is_a_column(crossings: [Crossing], start: Int, end: Int, done: Int, y: Int) {
-  require 0 <= start <= end <= crossings.size, done < y
-  require every each in crossings[..start] { each.y <= done }
-  require every each in crossings[start..end] { each.y == y }
-  require every each in crossings[end..] { each.y > y }
-  claim total(crossings, y) == total(crossings[start..end], y)
-  claim every z: Index { above(crossings, y, z) == above(crossings[start..end], y, z) }
-  claim every j: Index {
-    if done < j < y { total(crossings, j) == 0 }
-  }
-
-  claim every j: Index, z: Index {
-    if done < j < y { above(crossings, j, z) == 0 }
-  }
-
-  prove crossings == crossings[..start] + crossings[start..end] + crossings[end..]
-}
-
 proof fn order_is_ignored(a: [Crossing], b: [Crossing]) {
   require is_permutation(a, b)
-  claim every y: Index { total(a, y) == total(b, y) }
-  claim every y: Index, z: Index { above(a, y, z) == above(b, y, z) }
-}
-
-proof fn nothing_is_in_row(triangles: [Triangle], size: CubeSize, x: Index) {
-  require all_miss_row(triangles, size, x)
-  claim every y: Index { balance(triangles, size, x, y) == 0 }
-  claim every y: Index, z: Index { centre_winding(triangles, size, x, y, z) == 0 }
+  claim total(a) == total(b) and every z: Index { above(a, z) == above(b, z) }
 }
 
 proof fn empty_rows_add_nothing(
@@ -155,55 +86,69 @@ proof fn empty_rows_add_nothing(
   done: Int,
   last: Int,
 ) {
-  require done <= last, filled.is_right(triangles, size, done)
+  require done <= last, filled.is_right(triangles, size, done, last_index)
   require every x: Index {
     if done < x <= last { all_miss_row(triangles, size, x) }
   }
 
-  claim filled.is_right(triangles, size, last)
+  claim filled.is_right(triangles, size, last, last_index)
 
-  prove every x: Index, y: Index, z: Index {
-    if done < x <= last { not is_block(triangles, size, x, y, z) }
+  prove every x: Index, y: Index {
+    if done < x <= last { is_empty(triangles, size, x, y) }
   } by {
-    nothing_is_in_row(triangles, size, x)
+    columns.nothing_is_in_row(triangles, size, x)
   }
 }
 
-// The crossings of the active triangles are those of the whole mesh.
-proof fn no_triangle_is_missed(crossings: [Crossing], rows: Rows, size: CubeSize, x: Index) {
-  require rows.size == size, rows.x == x
-  require every y: Index { stand_for(crossings, triangles_in(rows.active), size, x, y) }
-  claim every y: Index { stand_for(crossings, rows.triangles, size, x, y) }
-
-  (active, others) = (triangles_in(rows.active), rows.others(x))
-  nothing_is_in_row(others, size, x)
-  order_of_triangles_is_ignored(active + others, rows.triangles, size)
-}
-
-proof fn order_of_triangles_is_ignored(a: [Triangle], b: [Triangle], size: CubeSize) {
-  require is_permutation(a, b)
-  claim every x: Index, y: Index { balance(a, size, x, y) == balance(b, size, x, y) }
-  claim every x: Index, y: Index, z: Index {
-    centre_winding(a, size, x, y, z) == centre_winding(b, size, x, y, z)
-  }
-}
-
-proof fn the_row_is_right(
-  before: Filled,
-  after: Filled,
-  crossings: [Crossing],
+proof fn empty_columns_add_nothing(
+  filled: Filled,
+  reaches: [Reach],
   triangles: [Triangle],
   size: CubeSize,
   x: Index,
+  done: Int,
+  last: Int,
 ) {
-  require before.is_right(triangles, size, x - 1), after.adds_row(before, x, last_index, crossings)
-  require every y: Index { stand_for(crossings, triangles, size, x, y) }
-  claim after.is_right(triangles, size, x)
+  require done <= last, filled.is_right(triangles, size, x, done)
+  require are_of_row(reaches, triangles, size, x),
+    every y: Index {
+      if done < y <= last { in_column(reaches, y).is_empty() }
+    }
 
-  prove every y: Index, z: Index { fills(crossings, y, z) == is_block(triangles, size, x, y, z) }
+  claim filled.is_right(triangles, size, x, last)
+
+  prove every y: Index {
+    if done < y <= last { is_empty(triangles, size, x, y) }
+  } by {
+    prove are_alike([], triangles, size, x, y)
+  }
+}
+
+spec fn is_empty(triangles: [Triangle], size: CubeSize, x: Index, y: Index) -> Bool {
+  balance(triangles, size, x, y) == 0 and every z: Index { not is_block(triangles, size, x, y, z) }
+}
+
+proof fn the_column_is_right(
+  before: Filled,
+  after: Filled,
+  crossings: [Crossing],
+  reaches: [Reach],
+  triangles: [Triangle],
+  size: CubeSize,
+  x: Index,
+  y: Index,
+) {
+  require before.is_right(triangles, size, x, y - 1), after.adds_column(before, x, y, crossings)
+  require are_of_row(reaches, triangles, size, x)
+  require stand_for(crossings, faces_of(in_column(reaches, y)), size, x, y)
+  claim after.is_right(triangles, size, x, y)
+
+  prove are_alike(faces_of(in_column(reaches, y)), triangles, size, x, y)
+  prove stand_for(crossings, triangles, size, x, y)
+  prove every z: Index { fills(crossings, z) == is_block(triangles, size, x, y, z) }
 }
 
 proof fn any_order_is_right(filled: Filled, a: [Triangle], b: [Triangle], size: CubeSize) {
-  require is_permutation(a, b), filled.is_right(a, size, last_index)
-  claim filled.is_right(b, size, last_index)
+  require is_permutation(a, b), filled.is_right(a, size, last_index, last_index)
+  claim filled.is_right(b, size, last_index, last_index)
 }

@@ -61,7 +61,7 @@ proof fn marked_cubes_are_in_space(
 }
 
 proof fn all_is_in_space(found: sweep.Found, triangles: [Triangle], size: CubeSize) {
-  require found.is_right(triangles, size, last_index)
+  require found.is_right(triangles, size, last_index, last_index)
   claim every run in found.runs { is_run_in_space(run, size) } by {
     prove covers(found.runs, run.x, run.y, run.bottom, run.kind)
     prove covers(found.runs, run.x, run.y, run.top, run.kind)
@@ -78,7 +78,7 @@ proof fn all_is_in_space(found: sweep.Found, triangles: [Triangle], size: CubeSi
 }
 
 proof fn only_an_open_mesh_is_reported(found: sweep.Found, triangles: [Triangle], size: CubeSize) {
-  require found.is_right(triangles, size, last_index)
+  require found.is_right(triangles, size, last_index, last_index)
   claim not is_closed(triangles) or found.unbalanced.is_empty()
 
   if is_closed(triangles) and found.unbalanced.first() is some(place) {
