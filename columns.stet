@@ -54,8 +54,9 @@ pub fn Columns.new(rows: Rows, x: Index) -> Columns {
 // Moves to the next column that a triangle reaches and returns its y, or none if there are no more.
 pub fn Columns.advance(edit self) -> Index? {
   require @y <= last_index
-  claim @y > old @y and result == Index.of(@y) and @reaches == old @reaches
-  claim @active == in_column(@reaches, @y)
+  claim @y > old @y
+  claim result == Index.of(@y)
+  claim @reaches == old @reaches and @active == in_column(@reaches, @y)
   claim every y: Index {
     if old @y < y < @y { in_column(@reaches, y).is_empty() }
   }
@@ -66,7 +67,10 @@ pub fn Columns.advance(edit self) -> Index? {
 
   // The columns between parts are skipped, since there may be billions of them.
   @y += 1
-  if @active.is_empty() { @y = @reaches.get(@next)?.ys.first else last_index + 1 }
+  if @active.is_empty() {
+    @y = max(@y, @reaches.get(@next)?.ys.first else last_index + 1)
+  }
+
   proof reaching_further(@reaches[..@next], done + 1, @y)
   while @reaches.get(@next) is some(reach) and reach.ys.first <= @y {
     invariant @next <= @reaches.size and @active == reaching(@reaches[..@next], @y)
