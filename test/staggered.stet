@@ -1,0 +1,42 @@
+// Times a crowd of overlapping parts, each of which starts and ends one unit further along an axis
+// than the one before, so that none holds another.
+import voxels
+import ./crowds/crowd { Call, Wrong, check, crowd, cube_size, time_of, turned }
+
+fn staggered(i: Int, axis: Int) -> [Int; 6] {
+  low = [i, 1 + 1000 * (i * i % 499_979), 1 + 1000 * (i * i * i % 499_973)]
+  high = [i, 1000 * (i * i % 499_969), 1000 * (i * i * i % 499_957)]
+  var corners = [0; 6]
+  for n in 0..3 {
+    corners[(n + axis) % 3] = low[n]
+    corners[(n + axis) % 3 + 3] = 1_000_000_000 + high[n]
+  }
+
+  corners
+}
+
+fn main() {
+  for axis, name in ["x", "y", "z"] {
+    plain = crowd(i => staggered(i, axis))
+    for call in Call.all {
+      plain_time = time_of(call, plain)
+      check("along {name}, one inside out", call, turned(copy plain, i => i == 1), plain_time)
+      if axis == 0 {
+        check(
+          "along {name}, half inside out",
+          call,
+          turned(copy plain, i => i % 2 == 1),
+          plain_time,
+        )
+      }
+    }
+  }
+
+  mesh = turned(crowd(i => staggered(i, 0)), i => i == 1)
+  _ = voxels.voxelize(mesh, cube_size, work_limit: 999_999) catch e {
+    if e is :too_much_work(1_000_000, 999_999) { return }
+    fail e
+  }
+
+  fail Wrong { name: "the limit" }
+}
