@@ -44,6 +44,8 @@
     both kinds is the upper bound.
 16. A call's memory is in proportion to the mesh's size plus what the result lists, however many
     faces share a column or a line of columns.
+17. A million faces with a work of a million take seconds, not minutes, however their parts lie and
+    are wound. With any parts inside out, they take at most ten times as long as with none.
 
 ## Other rules
 - A triangle with no area is a segment or a point. It marks the cubes that it touches, and no ray
