@@ -208,8 +208,9 @@ long faces takes about 13 MB along x, and 16 MB along y. These are times for a g
 | 16,000,000 | 4,096 | 40,000,000 | 60 s |
 
 A million faces in 250,000 small parts that are wound both ways take 1 to 3 s. Finding which parts
-hold others isn't counted as work, and is slowest where many bounding boxes overlap. A million faces
-can then take over a minute, even with a `work_limit` that's as low as their number.
+hold others isn't counted as work, and is slowest where many bounding boxes overlap and few hold
+another. Of about 90 such arrangements of a million faces, with a work of a million, the slowest
+took 5 s. None took over four times as long as with no part inside out.
 
 A run of blocks takes 32 bytes. For a million faces at 1,024 cubes across, `blocks_of` takes about
 half as long as `voxelize`. Combining takes time in proportion to the runs and columns that the two

@@ -3,10 +3,11 @@
 part proofs/parts
 
 import graph { UnionFind }
-import ./bounds { Bounds, Forest }
+import ./bounds { Bounds }
 import ./crossing { Sign, is_closed }
 import ./edges { are_numbered, meet }
 import ./geometry { Triangle }
+import ./holders { held_boxes }
 import ./rules {
   Group, are_joined, are_within, cone, is_mixed, is_outer, is_turned, oriented, part_of,
   share_an_edge, wound,
@@ -21,10 +22,7 @@ pub fn orient(edit triangles: List<Triangle>, numbers: [[u32; 3]]) {
 
   labels = label(numbers)
   proof components_are_parts(triangles, numbers, labels)
-  var parts = measure(triangles, labels)
-
-  // This order only makes the searches for holders fast.
-  parts.sort_with((a, b) => a.box.is_before(b.box))
+  parts = measure(triangles, labels)
   proof the_right_parts_turn(triangles, labels, parts)
   turned = labels_of(parts_to_turn(parts))
   prove every i, t in triangles { turned.has(labels[i]) == is_turned(triangles, t) }
@@ -147,32 +145,28 @@ fn cone_of(t: Triangle) -> i128 {
 // Turning every part of a mesh would change how they add up with one that has no volume. So none is
 // turned if the outer ones are wound alike.
 fn parts_to_turn(parts: [Part]) -> List<Part> {
+  proved require every part in parts { part.winding != 0 }
   claim every part: Part { result.has(part) == (parts.has(part) and part.turns(parts)) }
 
   if not has_both_windings(parts) { return [] }
-  (outer, held) = outer_and_held(parts)
+  (outer, held) = free_and_held(parts, parts)
+  prove every part in parts { outer.has(part) == part.is_outer(parts) }
   prove has_both_windings(outer) == are_mixed(parts)
   if not has_both_windings(outer) { return [] }
-  (positive, negative) = (boxes_wound(outer, 1), boxes_wound(outer, -1))
-  var wrong = outer.filter(part => part.winding != 1)
+
+  // A positive part is turned if it's a cavity, and a negative one if it's a solid.
+  (outer_positive, outer_negative) = by_winding(outer)
+  (positive, negative) = by_winding(held)
+  (_, cavities) = free_and_held(positive, outer_negative)
+  (solids, _) = free_and_held(negative, outer_positive)
   prove every part in outer { not part.is_cavity(parts) }
-  for at, part in held {
-    invariant every each: Part {
-      wrong.has(each) == ((outer.has(each) or held[..at].has(each)) and each.turns(parts))
-    }
+  prove every part in positive { cavities.has(part) == part.is_cavity(parts) }
+  prove every part in negative { solids.has(part) == not part.is_cavity(parts) }
+  outer_negative + solids + cavities
+}
 
-    is_positive = part.winding == 1
-    is_cavity = if is_positive {
-      negative.any_holds(part.box)
-    } else {
-      positive.any_holds(part.box)
-    }
-
-    prove is_cavity == part.is_cavity(parts)
-    if is_cavity == is_positive { wrong.push(part) }
-  }
-
-  wrong
+fn by_winding(parts: [Part]) -> (List<Part>, List<Part>) {
+  (parts.filter(part => part.winding == 1), parts.filter(part => part.winding == -1))
 }
 
 fn labels_of(parts: [Part]) -> Set<Size> {
@@ -187,39 +181,16 @@ fn has_both_windings(parts: [Part]) -> Bool {
   parts.any(part => part.winding == 1) and parts.any(part => part.winding == -1)
 }
 
-fn outer_and_held(parts: [Part]) -> (List<Part>, List<Part>) {
+// The parts that none of the others holds, and those that one does.
+fn free_and_held(parts: [Part], others: [Part]) -> (List<Part>, List<Part>) {
   claim every part: Part {
-    result.0.has(part) == (parts.has(part) and part.is_outer(parts))
+    result.0.has(part) == (parts.has(part) and not part.is_held(others))
   }
 
   claim every part: Part {
-    result.1.has(part) == (parts.has(part) and not part.is_outer(parts))
+    result.1.has(part) == (parts.has(part) and part.is_held(others))
   }
 
-  all = boxes_of(parts)
-  var outer = List<Part>(), held = List<Part>()
-  for at, part in parts {
-    invariant outer == parts[..at].filter(each => each.is_outer(parts))
-    invariant held == parts[..at].filter(each => not each.is_outer(parts))
-
-    if all.any_holds(part.box) { held.push(part) } else { outer.push(part) }
-  }
-
-  (outer, held)
-}
-
-fn boxes_wound(parts: [Part], winding: Sign) -> Forest {
-  claim every box: Bounds {
-    result.any_holds(box) == any part in parts { part.winding == winding and part.box.holds(box) }
-  }
-
-  boxes_of(parts.filter(part => part.winding == winding))
-}
-
-fn boxes_of(parts: [Part]) -> Forest {
-  claim every box: Bounds {
-    result.any_holds(box) == any part in parts { part.box.holds(box) }
-  }
-
-  Forest(parts.map(part => part.box))
+  held = held_boxes(parts.map(part => part.box), others.map(part => part.box))
+  (parts.filter(part => not held.has(part.box)), parts.filter(part => held.has(part.box)))
 }

@@ -172,6 +172,11 @@ proof fn a_group_is_a_part(mesh: [Triangle], labels: [Size], part: Part) {
 
 // These say of a list of parts what rules.stet says of a mesh.
 
+spec fn Part.is_held(self, others: [Part]) -> Bool {
+  opaque
+  any other in others { other.box.holds(@box) }
+}
+
 spec fn Part.is_outer(self, parts: [Part]) -> Bool {
   opaque
   not any other in parts { other.box.holds(@box) }
