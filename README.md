@@ -174,12 +174,16 @@ Mirroring a part turns it inside out, and a mesh can't always tell that from a c
 
 A mesh that has an open edge, or whose outer parts are all wound alike, is counted as it's given.
 
-The volume bounds are for closed meshes, as this rule reads them. Nothing reports these limits:
+The volume bounds are for closed meshes, as this rule reads them. To avoid the trouble with mirrored
+parts, swap two corners of each face whenever you mirror one. Nothing reports these limits:
 
-- A mirrored part that another holds is a cavity. To make it a solid, swap two corners of each face.
+- A mirrored part that another holds is a cavity.
 - Likewise an ordinary part is a cavity if a mirrored outer part holds it, even if they don't touch.
 - A mirrored part that shares an edge with its original is one part with it, so their overlap is
   empty. Likewise a mesh that has every face in both windings has no interior.
+- Mirroring half of a hollow model can fill the original half's cavity, though nothing overlaps, and
+  then even the lower bound can be above the true volume. If the two shells share an edge, they're
+  one part whose signed volume is zero. That holds nothing, so the cavities are read as outer parts.
 - A cavity is a solid if its bounding box equals its solid's, or sticks out of it, and no other part
   holds it.
 - A cavity is filled where it's inside two solids, overlaps another cavity or is in no solid. To cut

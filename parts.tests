@@ -47,6 +47,20 @@ test "a hollow box and its mirror image fill their overlap, and keep their cavit
   expect found.kind_at(6, 5, 5) is none and found.kind_at(-7, 5, 5) is none
 }
 
+test "mirroring half of a hollow model fills the original's cavity, unless corners are swapped" {
+  half = joined([cube(0, 1000), inside_out(cube(105, 895))])
+  mirrored = Mesh { vertices: half.vertices.map(p => at(-p.x, p.y, p.z)), faces: half.faces }
+  wrong = voxelize(joined([half, mirrored]), 10)
+  expect wrong.open_edges.is_empty() and wrong.unbalanced.is_empty()
+  expect wrong.volume() == VolumeBounds { lower: 1_332_936_000, upper: 1_627_056_000 }
+  expect wrong.kind_at(50, 50, 50) == :interior and wrong.kind_at(-51, 50, 50) is none
+
+  // The true volume is 1,013,922,000.
+  right = voxelize(joined([half, inside_out(mirrored)]), 10)
+  expect right.volume() == VolumeBounds { lower: 858_384_000, upper: 1_152_504_000 }
+  expect right.kind_at(50, 50, 50) is none and right.kind_at(-51, 50, 50) is none
+}
+
 test "a cavity may reach its solid's boundary, and is a solid once it's past that" {
   flush = joined([cube(5, 105), inside_out(box(at(45, 25, 25), at(105, 85, 85)))])
   expect expect_cubes(flush, 771, 435).kind_at(6, 5, 5) is none
