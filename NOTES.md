@@ -35,7 +35,10 @@
 11. Every interior cube is one of the mesh's own blocks, and each of those is an interior or a
     surface cube, so their estimate is never outside the mesh's bounds.
 12. If a closed solid is cut into closed pieces, each of its own blocks belongs to exactly one
-    piece, and the pieces have no others, even where a cut goes through centres.
+    piece, and the pieces have no others, even where a cut goes through centres. The one exception
+    is a centre inside two parts whose counts add up in the whole and cancel in their piece, or the
+    reverse, since each piece is read alone. A mirrored part that's a solid in the whole and a
+    cavity in a piece can lose blocks there, and a cavity that's a solid in a piece can gain them.
 13. Outside the unbalanced columns, a combination has exactly the blocks that it should, cube by
     cube.
 14. For a closed mesh, the interior's set has exactly the interior cubes, and the surface's has

@@ -280,7 +280,8 @@ And of a mesh's own blocks, and of any set:
 - If a closed solid is cut into two closed pieces, each of its blocks belongs to exactly one, and
   they have no others, even where the cut goes through centres. That doesn't cover a place where the
   solid's parts overlap, or where a piece is inside out. Each piece is read alone, so blocks can be
-  lost if a mirrored part is a solid in the whole and a cavity in a piece.
+  lost where a part is a solid in the whole and a cavity in a piece, and gained where it's the
+  reverse.
 - A combination lists just the columns that either set does, and is closed just when both are.
   Outside those columns it has exactly the blocks that it should. It fails just when the cube sizes
   differ, and then gives both.
@@ -310,6 +311,8 @@ calls of `voxelize`, `volume`, `blocks_of` and `estimate`.
   no rays, and with the same ones turned inside out.
 - That ordinary solids and real cuts meet the conditions of the proof about cuts. Wedges, hollow
   boxes and tetrahedra in eight pieces, wound either way, are checked to share out their blocks.
+  So are overlapping boxes, except inside two that add up in the whole and cancel in a piece, or the
+  reverse.
 - That a mesh whose faces meet exactly partway along an edge balances, and fills like a closed one
   that's counted as given. It has open edges, so the proofs about closed meshes don't cover it.
 - The wording of a problem's message.

@@ -1,6 +1,6 @@
 // Cuts solids into pieces, often through centres, and checks that the pieces share out the blocks.
 import random
-import ./model
+import ./model { Block }
 import ./shapes {
   at, box, cube, fat_corners, inside_out, joined, reflected, tetrahedron, triangles_of, wedge,
 }
@@ -70,4 +70,89 @@ test "the pieces of a hollow box share out its blocks, wherever its cavity is cu
   (z, size) = (i32(each(3..=9)), each(1..=4))
   pieces = [slice_of_hollow(0, z), slice_of_hollow(z, 12)].map(mesh => blocks_of(mesh, size))
   expect_shared_out(blocks_of(slice_of_hollow(0, 12), size), pieces)
+}
+
+// Boxes that face outward, or are inside out.
+data Wound { block: Block, is_inside_out: Bool }
+
+fn mesh_of(boxes: [Wound]) -> Mesh {
+  joined(boxes.map(each => {
+    mesh = box(each.block.low, each.block.high)
+    if each.is_inside_out { inside_out(mesh) } else { mesh }
+  }))
+}
+
+// What's left of each box between two heights, wound as it was.
+fn between(boxes: [Wound], bottom: i32, top: i32) -> List<Wound> {
+  var pieces = copy boxes
+  for edit each in pieces {
+    each.block.low.z = max(each.block.low.z, bottom)
+    each.block.high.z = min(each.block.high.z, top)
+  }
+
+  pieces.filter(each => each.block.low.z < each.block.high.z)
+}
+
+test "a mirrored pin is a solid in the whole and a cavity in a piece, which loses its blocks" {
+  boxes = [
+    Wound { block: Block { low: at(0, 0, 0), high: at(100, 100, 100) }, is_inside_out: false },
+    Wound { block: Block { low: at(20, 20, 20), high: at(80, 80, 150) }, is_inside_out: true },
+  ]
+
+  expect blocks_of(mesh_of(boxes), 10).count() == 1180
+  expect blocks_of(mesh_of(between(boxes, 0, 60)), 10).count() == 456
+  expect blocks_of(mesh_of(between(boxes, 60, 150)), 10).count() == 580
+}
+
+test "a cavity in the whole is a solid in a piece that it sticks out of, which gains blocks" {
+  (top, cavity) = (at(0, 0, 300), Block { low: at(10, 10, 50), high: at(250, 250, 150) })
+  whole = tetrahedron([at(0, 0, 0), at(300, 0, 0), at(0, 300, 0), top])
+  upper = tetrahedron([at(0, 0, 100), at(200, 0, 100), at(0, 200, 100), top])
+  boxes = [Wound { block: cavity, is_inside_out: true }]
+  expect not blocks_of(joined([whole, mesh_of(boxes)]), 10).has(2, 2, 12)
+  expect blocks_of(joined([upper, mesh_of(between(boxes, 100, 300))]), 10).has(2, 2, 12)
+}
+
+// Each box, and whether the model counts it negatively in a mesh of them all.
+fn as_counted(boxes: [Wound]) -> List<Wound> {
+  given = triangles_of(mesh_of(boxes))
+  counted = model.oriented(given)
+  List.filled_by(boxes.size, i => Wound {
+    block: boxes[i].block,
+    is_inside_out: boxes[i].is_inside_out == (counted[12 * i] == given[12 * i]),
+  })
+}
+
+// Whether each box that has this centre is inside out. One on a box's low side is in it.
+fn windings_at(boxes: [Wound], centre: Point) -> List<Bool> {
+  around = Block { low: centre, high: at(centre.x + 1, centre.y + 1, centre.z + 1) }
+  boxes.filter(each => each.block.holds(around)).map(each => each.is_inside_out)
+}
+
+test "any boxes share out their blocks, except inside two that a piece winds differently" (
+  seed: u64,
+) {
+  var rng = random.new(seed)
+  boxes = List.filled_by(2 + rng.below(3), _ => {
+    ends = List.filled_by(6, _ => i32(1 + rng.below(5)))
+    block = Block { low: at(-ends[0], -ends[1], -ends[2]), high: at(ends[3], ends[4], ends[5]) }
+    Wound { block, is_inside_out: rng.below(2) == 0 }
+  })
+
+  cut = i32(rng.below(7) - 3)
+  pieces = [between(boxes, -5, cut), between(boxes, cut, 5)]
+  (whole, shares) =
+    (blocks_of(mesh_of(boxes), 2), pieces.map(piece => blocks_of(mesh_of(piece), 2)))
+  (in_whole, in_pieces) = (as_counted(boxes), pieces.flat_map(as_counted))
+  for x in -3..3 {
+    for y in -3..3 {
+      for z in -3..3 {
+        centre = at(i32(2 * x + 1), i32(2 * y + 1), i32(2 * z + 1))
+        (before, after) = (windings_at(in_whole, centre), windings_at(in_pieces, centre))
+        if after == before or after == before.map(each => not each) {
+          expect shares.count(share => share.has(x, y, z)) == Int(whole.has(x, y, z))
+        }
+      }
+    }
+  }
 }
