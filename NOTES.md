@@ -1,11 +1,7 @@
 # Notes
 
 ## Open questions about the spec
-- **Should the surface cubes of an unbalanced column become blocks?** Rule 4 says that such a column
-  has no blocks, so a set that's made from surface cubes lists the column and leaves them out. A
-  mesh with a hole loses its floor under the hole, and a level sheet with no thickness loses nearly
-  all of its cubes. Keeping them would take an exception to rule 4. A closed mesh has no such
-  column.
+None.
 
 ## Settled
 - Grazing counts as touching: a cube includes its faces, edges and corners.
@@ -15,6 +11,8 @@
 - When every outer part is inside out, no part is turned, even if another has no volume. Blocks
   follow that too.
 - Each piece of a cut is read alone, by the rule for solids and cavities.
+- The surface cubes of an unbalanced column stay out of every set. A combination has no blocks there
+  either, even a union with a sound model.
 
 ## Rules that must always hold
 1. A cube is marked as surface exactly when a triangle touches it.

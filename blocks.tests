@@ -267,6 +267,14 @@ test "blocks that are made from cubes reach the ends of space" {
   expect both.count() == 64 and both.estimate() == 633_825_299_228_670_985_622_609_985_472
 }
 
+test "a union with a level sheet takes a sound model's blocks out of the sheet's columns" {
+  corners = [at(-50, -50, 500), at(150, -50, 500), at(150, 150, 500), at(-50, 150, 500)]
+  sheet = voxelize(Mesh { vertices: corners, faces: [[0, 1, 2], [0, 2, 3]] }, 10).blocks(:both)
+  both = sheet.union(chosen_blocks(cube(0, 100), :both))
+  expect both.count() == 168 and both.runs.size == 84
+  expect both.unbalanced.size == 400 and not both.is_closed
+}
+
 test "the surface cubes under a hole give no blocks, and their columns are listed" {
   solid = voxelize(holed_box(), 10)
   choice = each(Choice.all)
