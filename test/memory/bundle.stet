@@ -35,8 +35,8 @@ fn bundle(edit rng: random.Rng, along: [Int; 3], across: [Int; 3]) -> Mesh {
 }
 
 fn main() {
-  [call, number] = Env.args() else panic("memory.sh gives two arguments")
-  seed = number.to_u64() else panic("memory.sh gives a seed")
+  [call, number] = Env.args() else panic("bundles.sh gives two arguments")
+  seed = number.to_u64() else panic("bundles.sh gives a seed")
   var rng = random.new(seed)
 
   // Each way comes up in turn, as a rod and then as a plate, and is tilted a little.
