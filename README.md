@@ -229,7 +229,7 @@ as often one way as the other.
 
 The proofs read a mesh by the rule for solids and cavities, so they share the limits that are listed
 there. They don't show that the true volume is between the bounds, which is only tested, or that a
-call is quick, even with a `work_limit`.
+call is quick or takes little memory, even with a `work_limit`.
 
 - `voxelize` fails just when the size is out of range, a face uses a missing vertex or the work is
   over the limit. It fails before it looks for any cube. Its problem names the bad size or vertex,
@@ -315,6 +315,10 @@ calls of `voxelize`, `volume`, `blocks_of` and `estimate`.
   reverse.
 - That a mesh whose faces meet exactly partway along an edge balances, and fills like a closed one
   that's counted as given. It has open edges, so the proofs about closed meshes don't cover it.
+- That memory is in proportion to the mesh and the result. It's measured for walls, rods and plates
+  that lie in many directions.
+- That a million faces in overlapping parts take at most ten times as long with some of those inside
+  out. Nine arrangements are timed.
 - The wording of a problem's message.
 
 `voxelize`, `blocks_of` and `blocks` are also compared with a model, cube by cube, on meshes of
