@@ -57,7 +57,7 @@ fn Filled.add_row(edit self, rows: Rows, x: Index, edit crossings: List<Crossing
   while columns.advance() is some(y) {
     invariant columns.reaches == reaches and columns.y == done <= last_index
     invariant @is_in_order() and @ends_by(x, done)
-    invariant @is_right(triangles, rows.size, x, done)
+    invariant @is_right(triangles, rows.size, x, done)  // The columns so far are finished.
     decreases last_index - columns.y
 
     proof empty_columns_add_nothing(self, reaches, triangles, rows.size, x, done, y - 1)

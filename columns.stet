@@ -31,6 +31,7 @@ pub fn Columns.new(rows: Rows, x: Index) -> Columns {
 
   var reaches = List<Reach>()
   for at, face in rows.active {
+    // The reaches so far stand for the faces so far.
     invariant are_of_row(reaches, triangles_in(rows.active[..at]), rows.size, x)
 
     spec before = reaches

@@ -130,9 +130,7 @@ fn Search.divided(self, split: Split) -> List<Search> {
     @finds(box) == any search in result { search.finds(box) }
   }
 
-  claim steps_for(result) < steps_of(self) by {
-    prove steps_for(result) == steps_of(result[0]) + steps_of(result[1]) + steps_of(result[2])
-  }
+  claim steps_for(result) < steps_of(self)
 
   (outer_boxes, inner_boxes) = split.outer_and_inner(@boxes)
   (outer_holders, inner_holders) = split.outer_and_inner(@holders)

@@ -151,7 +151,6 @@ fn parts_to_turn(parts: [Part]) -> List<Part> {
   if not has_both_windings(parts) { return [] }
   (outer, held) = free_and_held(parts, parts)
   prove every part in parts { outer.has(part) == part.is_outer(parts) }
-  prove has_both_windings(outer) == are_mixed(parts)
   if not has_both_windings(outer) { return [] }
 
   // A positive part is turned if it's a cavity, and a negative one if it's a solid.
@@ -159,7 +158,6 @@ fn parts_to_turn(parts: [Part]) -> List<Part> {
   (positive, negative) = by_winding(held)
   (_, cavities) = free_and_held(positive, outer_negative)
   (solids, _) = free_and_held(negative, outer_positive)
-  prove every part in outer { not part.is_cavity(parts) }
   prove every part in positive { cavities.has(part) == part.is_cavity(parts) }
   prove every part in negative { solids.has(part) == not part.is_cavity(parts) }
   outer_negative + solids + cavities

@@ -142,10 +142,6 @@ proof fn the_column_is_right(
   require are_of_row(reaches, triangles, size, x)
   require stand_for(crossings, faces_of(in_column(reaches, y)), size, x, y)
   claim after.is_right(triangles, size, x, y)
-
-  prove are_alike(faces_of(in_column(reaches, y)), triangles, size, x, y)
-  prove stand_for(crossings, triangles, size, x, y)
-  prove every z: Index { fills(crossings, z) == is_block(triangles, size, x, y, z) }
 }
 
 proof fn any_order_is_right(filled: Filled, a: [Triangle], b: [Triangle], size: CubeSize) {

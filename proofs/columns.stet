@@ -20,10 +20,6 @@ proof fn the_begun_are_in_the_column(reaches: [Reach], next: Int, y: Int) {
   require every each in reaches[..next] { each.ys.first <= y }
   require every each in reaches[next..] { each.ys.first > y }
   claim in_column(reaches, y) == reaching(reaches[..next], y)
-
-  prove reaches == reaches[..next] + reaches[next..]
-  prove in_column(reaches[next..], y).is_empty()
-  prove in_column(reaches[..next], y) == reaching(reaches[..next], y)
 }
 
 // Whether the triangles neither touch nor cross a column.
@@ -94,7 +90,6 @@ proof fn a_face_is_added(
   } by {
     (earlier, later) = (faces_of(in_column(before, y)), faces_of(in_column(added, y)))
     if not face.outline.has_column(x, y) { other_columns_are_missed(face, size, x, y) }
-    prove later == if face.outline.has_column(x, y) { [face.triangle] } else { [] }
     alike_lists_add_up(earlier, later, triangles, [face.triangle], size, x, y)
     prove faces_of(in_column(before + added, y)) == earlier + later
   }
@@ -113,8 +108,6 @@ proof fn no_triangle_is_missed(sorted: [Reach], reaches: [Reach], rows: Rows, x:
     are_alike(faces_of(in_column(sorted, y)), rows.triangles, size, x, y)
   } by {
     (these, those) = (in_column(sorted, y), in_column(reaches, y))
-    permutation_filter(sorted, reaches, each => each.ys.first <= y <= each.ys.last)
-    permutation_map(these, those, each => each.face.triangle)
     any_order_is_alike(faces_of(these), faces_of(those), size)
     alike_lists_add_up(faces_of(those), [], active, others, size, x, y)
     likeness_carries_over(faces_of(those), active + others, rows.triangles, size, x, y)

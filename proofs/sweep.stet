@@ -51,20 +51,6 @@ proof fn a_hit_is_added(
   claim stand_for(before + added, triangles + [t], size, x, y)
 
   no_crossing_is_lost(added, t, size, x, y)
-  columns_add_up(before, added, triangles, [t], size, x, y)
-}
-
-proof fn columns_add_up(
-  a: [Hit],
-  b: [Hit],
-  of_a: [Triangle],
-  of_b: [Triangle],
-  size: CubeSize,
-  x: Index,
-  y: Index,
-) {
-  require stand_for(a, of_a, size, x, y), stand_for(b, of_b, size, x, y)
-  claim stand_for(a + b, of_a + of_b, size, x, y)
 }
 
 proof fn order_is_ignored(
@@ -154,7 +140,6 @@ proof fn the_column_is_right(
   claim after.is_right(triangles, size, x, y)
 
   prove are_alike(faces_of(in_column(reaches, y)), triangles, size, x, y)
-  prove stand_for(hits, triangles, size, x, y)
   prove every z: Index, kind: Kind {
     gives(hits, z, kind) == (kind_of(triangles, size, x, y, z) == kind)
   }
