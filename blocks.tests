@@ -1,12 +1,11 @@
 import random
 import ./model
-import ./shapes { at, box, cube, inside_out, joined, tetrahedron }
+import ./shapes {
+  at, bow, box, cube, high_end, inside_out, joined, low_end, overlapping_boxes, tetrahedron, tube,
+}
 import ./voxels {
   BlockRun, Blocks, Choice, Column, DifferentSizes, Mesh, Point, blocks_of, voxelize,
 }
-
-const lowest: i32 = -0x8000_0000
-const highest: i32 = 0x7fff_ffff
 
 // The blocks of a closed mesh.
 fn closed_blocks(mesh: Mesh, size: Int = 10) -> Blocks {
@@ -94,14 +93,14 @@ test "blocks are refused just as cubes are" {
 }
 
 test "a tower of the greatest height has one run in each column" {
-  tower = closed_blocks(box(at(0, 0, lowest), at(2, 2, highest)), 1)
-  expect tower.runs == runs_between(at(0, 0, lowest), at(1, 1, highest - 1))
+  tower = closed_blocks(box(at(0, 0, low_end), at(2, 2, high_end)), 1)
+  expect tower.runs == runs_between(at(0, 0, low_end), at(1, 1, high_end - 1))
 }
 
 test "parts at opposite corners of space cost no more than their columns" {
-  mesh = joined([cube(highest - 1, highest), cube(lowest, lowest + 1)])
+  mesh = joined([cube(high_end - 1, high_end), cube(low_end, low_end + 1)])
   expect closed_blocks(mesh, 1).runs
-    == [lowest, highest - 1].map(n => BlockRun { x: n, y: n, bottom: n, top: n })[..]
+    == [low_end, high_end - 1].map(n => BlockRun { x: n, y: n, bottom: n, top: n })[..]
 }
 
 test "a box's blocks can be asked about, counted and measured" {
@@ -118,29 +117,27 @@ test "a mesh with no faces has no blocks" {
 }
 
 test "counts and estimates are exact out to the ends of space" {
-  expect closed_blocks(box(at(0, 0, lowest), at(2, 2, highest)), 1).count() == 17_179_869_180
-  space = closed_blocks(cube(lowest, highest), highest)
+  expect closed_blocks(box(at(0, 0, low_end), at(2, 2, high_end)), 1).count() == 17_179_869_180
+  space = closed_blocks(cube(low_end, high_end), high_end)
   expect space.count() == 8 and space.estimate() == 79_228_162_403_583_873_202_826_248_184
   corner = tetrahedron([
-    at(lowest, lowest, lowest),
-    at(highest, lowest, lowest),
-    at(lowest, highest, lowest),
-    at(lowest, lowest, highest),
+    at(low_end, low_end, low_end),
+    at(high_end, low_end, low_end),
+    at(low_end, high_end, low_end),
+    at(low_end, low_end, high_end),
   ])
   blocks = closed_blocks(corner, 268_435_456)
   expect blocks.count() == 680 and blocks.runs.size == 120
 }
 
 test "the overlap of two cavities is blocks" {
-  cavities = joined([box(at(15, 25, 25), at(65, 85, 85)), box(at(45, 25, 25), at(95, 85, 85))])
+  cavities = joined(overlapping_boxes())
   blocks = closed_blocks(joined([cube(5, 105), inside_out(cavities)]))
   expect blocks.count() == 784 and blocks.has(5, 5, 5)
 }
 
 test "no part is turned when every outer one is inside out, even if another has no volume" {
-  // These share an edge, so they're one part.
-  bow = joined([cube(5, 55), inside_out(box(at(55, 55, 5), at(105, 105, 55)))])
-  blocks = closed_blocks(joined([bow, inside_out(cube(-15, 125))]))
+  blocks = closed_blocks(joined([bow(), inside_out(cube(-15, 125))]))
   expect not blocks.has(2, 2, 2) and blocks.has(7, 7, 2)
 }
 
@@ -151,8 +148,8 @@ test "the union of boxes that stand on each other has no seam" {
 
 test "cavities that overlap can be cut out one after the other" {
   a = closed_blocks(cube(5, 105))
-  p = closed_blocks(box(at(15, 25, 25), at(65, 85, 85)))
-  q = closed_blocks(box(at(45, 25, 25), at(95, 85, 85)))
+  cavities = overlapping_boxes()
+  (p, q) = (closed_blocks(cavities[0]), closed_blocks(cavities[1]))
   expect p.union(q).count() == 288 and p.intersection(q).count() == 72
   hollow = a.without(p).without(q)
   expect hollow.count() == 712 and hollow.runs.size == 148 and not hollow.has(5, 5, 5)
@@ -172,9 +169,7 @@ test "a column that's unbalanced in either set is listed, and has no blocks" {
 }
 
 test "a mesh with open edges makes a combination open, even if it balances" {
-  var mesh = cube(5, 105)
-  mesh.faces = copy mesh.faces[2..10]
-  walls = blocks_of(mesh, 10)
+  walls = blocks_of(tube(5, 105), 10)
   expect walls.runs.is_empty() and walls.unbalanced.is_empty() and not walls.is_closed
   rest = closed_blocks(cube(5, 105)).without(walls)
   expect rest.count() == 1000 and rest.unbalanced.is_empty() and not rest.is_closed
@@ -192,7 +187,7 @@ test "different cube sizes are refused, even with no blocks" {
 }
 
 test "one block can be cut out of the tallest tower" {
-  tower = closed_blocks(box(at(0, 0, lowest), at(2, 2, highest)), 1)
+  tower = closed_blocks(box(at(0, 0, low_end), at(2, 2, high_end)), 1)
   one = closed_blocks(cube(0, 1), 1)
   rest = tower.without(one)
   expect rest.count() == 17_179_869_179 and rest.runs.size == 5
@@ -241,9 +236,7 @@ test "a cavity stays empty, whichever cubes are chosen" {
 }
 
 test "upright walls give blocks from their surface, in a set that isn't closed" {
-  var mesh = cube(5, 105)
-  mesh.faces = copy mesh.faces[2..10]
-  walls = voxelize(mesh, 10)
+  walls = voxelize(tube(5, 105), 10)
   (surface, interior) = (walls.blocks(:surface), walls.blocks(:interior))
   expect surface.count() == 440 and surface.runs.size == 40 and not surface.is_closed
   expect surface.runs.all(run => run.bottom == 0 and run.top == 10)
@@ -257,13 +250,13 @@ test "a mesh with no faces gives no blocks, whichever cubes are chosen" {
 }
 
 test "blocks that are made from cubes reach the ends of space" {
-  tower = chosen_blocks(box(at(0, 0, lowest), at(2, 2, highest)), :both, 1)
+  tower = chosen_blocks(box(at(0, 0, low_end), at(2, 2, high_end)), :both, 1)
   expect tower.count() == 68_719_476_752 and tower.runs.size == 16
-  expect tower.runs.all(run => run.bottom == Int(lowest) - 1 and run.top == highest)
-  space = cube(lowest, highest)
-  expect chosen_blocks(space, :interior, highest).runs
+  expect tower.runs.all(run => run.bottom == Int(low_end) - 1 and run.top == high_end)
+  space = cube(low_end, high_end)
+  expect chosen_blocks(space, :interior, high_end).runs
     == runs_between(at(-1, -1, -1), at(-1, -1, -1))
-  both = chosen_blocks(space, :both, highest)
+  both = chosen_blocks(space, :both, high_end)
   expect both.count() == 64 and both.estimate() == 633_825_299_228_670_985_622_609_985_472
 }
 

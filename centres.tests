@@ -1,5 +1,5 @@
 import ./model
-import ./shapes { SmallPoint, SmallSize, at, triangle }
+import ./shapes { SmallPoint, SmallSize, at, high_end, low_end, triangle }
 
 fn level_of_floor(z: i32, size: CubeSize) -> Index {
   level(triangle(at(0, 0, z), at(99, 0, z), at(0, 99, z)), size, 0, 0)
@@ -15,13 +15,14 @@ test "an odd cube's centre is between whole units" {
 }
 
 test "the largest triangle's height is exact" {
-  (low, high) = (i32(-0x8000_0000), i32(0x7fff_ffff))
-  (a, b) =
-    each((at(high, low, low), at(low, high, high)), (at(low, high, high), at(high, low, low)))
+  (a, b) = each(
+    (at(high_end, low_end, low_end), at(low_end, high_end, high_end)),
+    (at(low_end, high_end, high_end), at(high_end, low_end, low_end)),
+  )
   y = each(-0x8000_0000, -1, 0, 0x7fff_fffd)
 
   // This is in the plane z = y, so it goes through a centre in every column.
-  expect level(triangle(at(low, low, low), a, b), 1, low, y) == y
+  expect level(triangle(at(low_end, low_end, low_end), a, b), 1, low_end, y) == y
 }
 
 test "levels agree with a centre that's really moved" (points: [SmallPoint; 3], size: SmallSize) {

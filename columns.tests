@@ -1,4 +1,4 @@
-import ./shapes { at, triangle }
+import ./shapes { at, high_end, low_end, triangle }
 
 // Each column of row 0 that's visited, and the number of triangles that reach it.
 fn visited(ends: [(i32, i32)], size: CubeSize) -> List<(Int, Int)> {
@@ -16,7 +16,6 @@ test "a column has just the triangles that reach it, in whatever order they're g
 }
 
 test "the columns between parts are skipped, out to the ends of space" {
-  (low, high) = (i32(-0x8000_0000), i32(0x7fff_ffff))
-  expect visited([(high, high), (low, low)], 1)
+  expect visited([(high_end, high_end), (low_end, low_end)], 1)
     == [(first_index, 1), (first_index + 1, 1), (last_index - 1, 1), (last_index, 1)]
 }

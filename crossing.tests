@@ -1,5 +1,5 @@
 import ./model
-import ./shapes { SmallPoint, SmallSize, at, triangle }
+import ./shapes { SmallPoint, SmallSize, at, high_end, low_end, triangle }
 
 test "a ray enters a triangle that faces up, and leaves by one that faces down" {
   (a, b, c) = (at(0, 0, 0), at(9, 0, 3), at(0, 9, 5))
@@ -29,8 +29,7 @@ test "a ray through a shared edge or vertex crosses just one triangle of a fan" 
 }
 
 test "the largest triangle's edge is exact to half a unit" {
-  (low, high) = (i32(-0x8000_0000), i32(0x7fff_ffff))
-  half = triangle(at(low, low, 0), at(high, low, 0), at(high, high, 0))
+  half = triangle(at(low_end, low_end, 0), at(high_end, low_end, 0), at(high_end, high_end, 0))
   expect Ray(0x7fff_fffe, 0x7fff_fffd, 1).crossing(half) == 1
   expect Ray(0x7fff_fffd, 0x7fff_fffe, 1).crossing(half) == 0
 }

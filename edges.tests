@@ -1,13 +1,13 @@
 import random
 import ./geometry { Edge }
 import ./model
-import ./shapes { SmallSize, at, cube, inside_out, joined, triangles_of, unshared }
-import ./voxels { Mesh, VolumeBounds, voxelize }
+import ./shapes {
+  Faces, SmallSize, at, cube, inside_out, joined, on_cube, triangles_of, tube, unshared,
+}
+import ./voxels { VolumeBounds, voxelize }
 
 test "a box with no lid or floor has its two rims listed, though every column balances" {
-  var tube = cube(5, 105)
-  tube.faces = copy tube.faces[2..10]
-  found = voxelize(tube, 10)
+  found = voxelize(tube(5, 105), 10)
   expect found.count(:surface) == 440 and found.count(:interior) == 0
   expect found.unbalanced.is_empty()
   expect found.volume() == VolumeBounds { lower: 0, upper: 440_000 }
@@ -23,17 +23,13 @@ test "a box with no lid or floor has its two rims listed, though every column ba
   ]
 }
 
-// With eight places for a vertex, faces often share an edge, repeat or have no area.
-type Corner = Int where 0 <= it < 8
-type Faces = List<[Corner; 3]> where it.size <= 12
-
 test "open edges are the model's, whatever the cube size and the order of the faces" (
   faces: Faces,
   size: SmallSize,
   seed: u64,
 ) {
   var rng = random.new(seed)
-  var mesh = Mesh { vertices: cube(-2, 3).vertices, faces: faces.map(([a, b, c]) => [a, b, c]) }
+  var mesh = on_cube(faces, -2, 3)
   expected = model.open_edges(triangles_of(mesh))
   rng.shuffle(edit mesh.faces)
   expect voxelize(mesh, size).open_edges == expected

@@ -3,18 +3,14 @@ import ./edges { Tally }
 import ./geometry { Point }
 import ./model
 import ./shapes {
-  at, box, cube, fat_corners, inside_out, joined, tetrahedron, triangle, triangles_of, unshared,
+  Faces, at, bow, box, cube, fat_corners, high_end, inside_out, joined, low_end, mirrored, on_cube,
+  overlapping_boxes, tetrahedron, triangles_of, unshared,
 }
 import ./sweep
 import ./voxels { Kind, Mesh, VolumeBounds, Voxels, voxelize }
 
-// With eight places for a vertex, faces often share an edge or a point, repeat or have no area.
-type Corner = Int where 0 <= it < 8
-type Faces = List<[Corner; 3]> where it.size <= 12
-
 test "faces have one label just when the model puts them in one part" (faces: Faces) {
-  points = cube(0, 1).vertices
-  triangles = faces.map(([a, b, c]) => triangle(points[a], points[b], points[c]))
+  triangles = triangles_of(on_cube(faces, 0, 1))
   labels = label(Tally(triangles).numbers)
 
   // Copies of a face that's a single point share a label. They have no volume, so that never shows.
@@ -41,22 +37,20 @@ test "a box and an inside-out one fill as their union, whether or not faces shar
 test "a hollow box and its mirror image fill their overlap, and keep their cavities" {
   hollow =
     joined([box(at(-25, 5, 5), at(105, 105, 105)), inside_out(box(at(45, 25, 25), at(85, 85, 85)))])
-  mirrored = Mesh { vertices: hollow.vertices.map(p => at(-p.x, p.y, p.z)), faces: hollow.faces }
-  found = expect_cubes(joined([hollow, mirrored]), 1544, 968)
+  found = expect_cubes(joined([hollow, mirrored(hollow)]), 1544, 968)
   expect found.kind_at(0, 5, 5) == :interior
   expect found.kind_at(6, 5, 5) is none and found.kind_at(-7, 5, 5) is none
 }
 
 test "mirroring half of a hollow model fills the original's cavity, unless corners are swapped" {
   half = joined([cube(0, 1000), inside_out(cube(105, 895))])
-  mirrored = Mesh { vertices: half.vertices.map(p => at(-p.x, p.y, p.z)), faces: half.faces }
-  wrong = voxelize(joined([half, mirrored]), 10)
+  wrong = voxelize(joined([half, mirrored(half)]), 10)
   expect wrong.open_edges.is_empty() and wrong.unbalanced.is_empty()
   expect wrong.volume() == VolumeBounds { lower: 1_332_936_000, upper: 1_627_056_000 }
   expect wrong.kind_at(50, 50, 50) == :interior and wrong.kind_at(-51, 50, 50) is none
 
   // The true volume is 1,013,922,000.
-  right = voxelize(joined([half, inside_out(mirrored)]), 10)
+  right = voxelize(joined([half, inside_out(mirrored(half))]), 10)
   expect right.volume() == VolumeBounds { lower: 858_384_000, upper: 1_152_504_000 }
   expect right.kind_at(50, 50, 50) is none and right.kind_at(-51, 50, 50) is none
 }
@@ -69,7 +63,7 @@ test "a cavity may reach its solid's boundary, and is a solid once it's past tha
 }
 
 test "the overlap of two cavities is filled" {
-  cavities = joined([box(at(15, 25, 25), at(65, 85, 85)), box(at(45, 25, 25), at(95, 85, 85))])
+  cavities = joined(overlapping_boxes())
   found = expect_cubes(joined([cube(5, 105), inside_out(cavities)]), 918, 313)
   expect found.kind_at(5, 5, 5) == :interior
   expect found.kind_at(3, 5, 5) is none and found.kind_at(7, 5, 5) is none
@@ -128,33 +122,29 @@ test "a mirror image is a part of its own if it shares only a point, but not if 
 
   // This face has no area, and two corners at the shared point.
   part.faces.push([0, 0, 2])
-  mirrored = Mesh { vertices: part.vertices.map(p => at(-p.x, p.y, p.z)), faces: part.faces }
-  expect voxelize(joined([part, mirrored]), 10).kind_at(0, 10, 10) == overlap
+  expect voxelize(joined([part, mirrored(part)]), 10).kind_at(0, 10, 10) == overlap
 }
 
 test "a part with no volume holds nothing, and is counted as given" {
-  // These share an edge, so they're one part.
-  bow = joined([cube(5, 55), inside_out(box(at(55, 55, 5), at(105, 105, 55)))])
   far = cube(205, 235)
-  expect voxelize(joined([bow, inside_out(cube(15, 45)), far]), 10).kind_at(2, 2, 2) == :interior
+  expect voxelize(joined([bow(), inside_out(cube(15, 45)), far]), 10).kind_at(2, 2, 2) == :interior
 
   // An inside-out box around it is only turned round if another outer part is wound against it.
   around = inside_out(cube(-15, 125))
-  alike = voxelize(joined([bow, around]), 10)
+  alike = voxelize(joined([bow(), around]), 10)
   expect alike.kind_at(2, 2, 2) is none and alike.kind_at(7, 7, 2) == :interior
-  mixed = voxelize(joined([bow, around, far]), 10)
+  mixed = voxelize(joined([bow(), around, far]), 10)
   expect mixed.kind_at(2, 2, 2) == :interior and mixed.kind_at(7, 7, 2) is none
 }
 
 test "an island in a mirrored part's cavity is a solid" {
-  mirrored = inside_out(joined([cube(5, 135), inside_out(cube(25, 115)), cube(45, 95)]))
-  found = voxelize(joined([mirrored, cube(205, 235)]), 10)
+  part = inside_out(joined([cube(5, 135), inside_out(cube(25, 115)), cube(45, 95)]))
+  found = voxelize(joined([part, cube(205, 235)]), 10)
   expect found.kind_at(1, 6, 6) == :interior and found.kind_at(3, 6, 6) is none
   expect found.kind_at(6, 6, 6) == :interior
 }
 
 test "a part's winding is exact for the least and the greatest volumes, at the ends of space" {
-  (low, high) = (i32(-0x8000_0000), i32(0x7fff_ffff))
-  part = each(cube(low, high), cube(low, low + 1), cube(high - 1, high))
+  part = each(cube(low_end, high_end), cube(low_end, low_end + 1), cube(high_end - 1, high_end))
   expect winding_of(triangles_of(part)) == 1 and winding_of(triangles_of(inside_out(part))) == -1
 }

@@ -4,6 +4,10 @@ import ./geometry { Point, Triangle }
 import ./model
 import ./voxels { Mesh }
 
+// The ends of space.
+pub const low_end: i32 = -0x8000_0000
+pub const high_end: i32 = 0x7fff_ffff
+
 // Coordinates are few, so that vertices often coincide, line up, or lie on a grid plane or a ray.
 pub type Small = i32 where -5 <= it <= 5
 pub type SmallSize = Int where 1 <= it <= 4
@@ -11,11 +15,27 @@ pub data SmallPoint { x: Small, y: Small, z: Small }
 
 pub fn SmallPoint.point(self) -> Point { Point { x: @x, y: @y, z: @z } }
 
+// The corners of some loose triangles.
+pub type Soup = List<[SmallPoint; 3]> where it.size <= 6
+
+pub fn loose(soup: Soup) -> Mesh {
+  joined(soup.map(corners => Mesh { vertices: corners.map(p => p.point()), faces: [[0, 1, 2]] }))
+}
+
+// With eight places for a vertex, faces often share an edge or a point, repeat or have no area.
+pub type Corner = Int where 0 <= it < 8
+pub type Faces = List<[Corner; 3]> where it.size <= 12
+
+// Those faces, on the corners of cube(low, high).
+pub fn on_cube(faces: Faces, low: i32, high: i32) -> Mesh {
+  Mesh { vertices: cube(low, high).vertices, faces: faces.map(([a, b, c]) => [a, b, c]) }
+}
+
 pub fn at(x: i32, y: i32, z: i32) -> Point { Point { x, y, z } }
 
 pub fn triangle(a: Point, b: Point, c: Point) -> Triangle { Triangle { a, b, c } }
 
-// A closed box that faces outward. Its last two faces are its lid.
+// A closed box that faces outward. Its first two faces are its floor, and its last two its lid.
 pub fn box(low: Point, high: Point) -> Mesh {
   vertices = List.filled_by(
     8,
@@ -33,6 +53,28 @@ pub fn box(low: Point, high: Point) -> Mesh {
 }
 
 pub fn cube(low: i32, high: i32) -> Mesh { box(at(low, low, low), at(high, high, high)) }
+
+// A cube with no lid.
+pub fn cup(low: i32, high: i32) -> Mesh {
+  whole = cube(low, high)
+  Mesh { vertices: whole.vertices, faces: whole.faces[..10] }
+}
+
+// A cube with no lid or floor.
+pub fn tube(low: i32, high: i32) -> Mesh {
+  whole = cube(low, high)
+  Mesh { vertices: whole.vertices, faces: whole.faces[2..10] }
+}
+
+// Two cubes that are wound opposite ways. They share an edge, so they're one part with no volume.
+pub fn bow() -> Mesh {
+  joined([cube(5, 55), inside_out(box(at(55, 55, 5), at(105, 105, 55)))])
+}
+
+// Two boxes that overlap each other, inside cube(5, 105).
+pub fn overlapping_boxes() -> [Mesh; 2] {
+  [box(at(15, 25, 25), at(65, 85, 85)), box(at(45, 25, 25), at(95, 85, 85))]
+}
 
 pub fn inside_out(mesh: Mesh) -> Mesh {
   Mesh { vertices: mesh.vertices, faces: mesh.faces.map(([a, b, c]) => [a, c, b]) }
@@ -78,6 +120,11 @@ pub fn wedge() -> Mesh {
     ],
     faces: [[0, 2, 1], [3, 4, 5], [0, 1, 4], [0, 4, 3], [1, 2, 5], [1, 5, 4], [2, 0, 3], [2, 3, 5]],
   }
+}
+
+// A mirror image in x, which is inside out.
+pub fn mirrored(mesh: Mesh) -> Mesh {
+  Mesh { vertices: mesh.vertices.map(p => at(-p.x, p.y, p.z)), faces: mesh.faces }
 }
 
 // A mirror image that still faces outward.

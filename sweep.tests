@@ -1,10 +1,9 @@
 // Compares what voxelize and blocks_of return for whole meshes with the model, cube by cube.
 import random
 import ./column { Kind }
-import ./geometry { Point }
 import ./model
 import ./shapes {
-  SmallPoint, SmallSize, at, fat_corners, joined, scattered, tetrahedron, triangles_of,
+  SmallPoint, SmallSize, Soup, at, fat_corners, joined, loose, scattered, tetrahedron, triangles_of,
 }
 import ./voxels { BlockRun, Blocks, Choice, Mesh, Voxels, blocks_of, voxelize }
 
@@ -226,12 +225,9 @@ fn damage(edit rng: random.Rng, edit mesh: Mesh, faces: Int) {
   }
 }
 
-type Soup = List<[SmallPoint; 3]> where it.size <= 6
-
 test "loose triangles give the model's runs and reports" (soup: Soup, size: SmallSize, seed: u64) {
   var rng = random.new(seed)
-  parts = soup.map(corners => Mesh { vertices: corners.map(p => p.point()), faces: [[0, 1, 2]] })
-  expect_model(edit rng, joined(parts), size, 5 / size)
+  expect_model(edit rng, loose(soup), size, 5 / size)
 }
 
 test "solids with holes and flipped faces give the model's runs and reports" (seed: u64) {

@@ -1,6 +1,6 @@
 import random
 import ./model { Block }
-import ./shapes { at, box, cube, fat_corners, inside_out, joined, tetrahedron }
+import ./shapes { at, box, cube, cup, fat_corners, inside_out, joined, tetrahedron, tube }
 
 // A column as text, from z = -1 up to z = 9: # is surface, o is interior and . is empty.
 fn Voxels.drawn(self, x: Int, y: Int) -> Text {
@@ -73,11 +73,9 @@ test "an inside-out part that sticks out of another's bounding box is a solid" {
 }
 
 test "holes that are right above each other balance, but their edges are listed" {
-  var tube = cube(5, 45), cup = cube(5, 35), cap = box(at(5, 5, 65), at(35, 35, 85))
-  tube.faces = copy tube.faces[2..10]
-  cup.faces.truncate(10)
+  var cap = box(at(5, 5, 65), at(35, 35, 85))
   cap.faces.remove_range(0, 2)
-  (mesh, drawing) = each((tube, "..........."), (joined([cup, cap]), ".#ooooooo#."))
+  (mesh, drawing) = each((tube(5, 45), "..........."), (joined([cup(5, 35), cap]), ".#ooooooo#."))
   voxels = voxelize(mesh, 10)
   expect voxels.drawn(2, 2) == drawing and voxels.unbalanced.is_empty()
   expect voxels.open_edges.size == 8
@@ -122,9 +120,7 @@ test "a box's volume is between that of its interior and that of all its cubes" 
 }
 
 test "a box with no lid has no lower bound, and keeps its upper one" {
-  var mesh = cube(5, 45)
-  mesh.faces.truncate(10)
-  expect voxelize(mesh, 10).volume() == VolumeBounds { lower: 0, upper: 125_000 }
+  expect voxelize(cup(5, 45), 10).volume() == VolumeBounds { lower: 0, upper: 125_000 }
 }
 
 test "the volume of all of space is exact" {
@@ -204,10 +200,8 @@ test "an unbalanced column counts once at the whole model's height, whichever pa
 }
 
 test "the volume of all of space is exact, even if it has no lid" {
-  var mesh = cube(-0x8000_0000, 0x7fff_ffff)
-  mesh.faces.truncate(10)
   width = i128(4 * 0x7fff_ffff)
-  expect voxelize(mesh, 0x7fff_ffff).volume()
+  expect voxelize(cup(-0x8000_0000, 0x7fff_ffff), 0x7fff_ffff).volume()
     == VolumeBounds { lower: 0, upper: width * width * width }
 }
 

@@ -1,5 +1,5 @@
 import ./model
-import ./shapes { SmallPoint, SmallSize, at, joined, triangles_of }
+import ./shapes { SmallSize, Soup, at, high_end, loose, low_end, triangles_of }
 import ./voxels { Edge, Mesh, voxelize }
 
 fn doubled_face() -> Mesh {
@@ -25,9 +25,8 @@ test "a bad cube size or a missing vertex is reported before too much work" {
 }
 
 test "the largest triangle is refused at once, with its exact work" {
-  (low, high) = (i32(-0x8000_0000), i32(0x7fff_ffff))
   mesh = Mesh {
-    vertices: [at(low, low, 0), at(high, low, 0), at(low, high, 0)],
+    vertices: [at(low_end, low_end, 0), at(high_end, low_end, 0), at(low_end, high_end, 0)],
     faces: [[0, 1, 2]],
   }
 
@@ -37,13 +36,11 @@ test "the largest triangle is refused at once, with its exact work" {
   )
 }
 
-type Soup = List<[SmallPoint; 3]> where it.size <= 6
-
 test "any mesh is refused at one less than its work, and unchanged at its work" (
   soup: Soup,
   size: SmallSize,
 ) {
-  mesh = joined(soup.map(face => Mesh { vertices: face.map(p => p.point()), faces: [[0, 1, 2]] }))
+  mesh = loose(soup)
   work = triangles_of(mesh).sum(t => model.work(t, size))
   expect voxelize(mesh, size, work_limit: work - 1) fails :too_much_work(work, work - 1)
   expect voxelize(mesh, size, work_limit: work) == voxelize(mesh, size)
