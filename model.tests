@@ -1,6 +1,6 @@
 // Slow, plain answers for the tests to compare with. They call none of the package's code.
-import ./block_runs { BlockRun }
-import ./geometry { Edge, Point, Triangle }
+import ./geometry { Triangle }
+import ./voxels { BlockRun, Column, Edge, Kind, Point, Run }
 
 // The condition that u * self.u + v * self.v <= self.most.
 data Limit { u: i128, v: i128, most: i128 }
@@ -114,6 +114,55 @@ pub fn is_behind(t: Triangle, size: Int, x: Int, y: Int, z: Int) -> Bool {
   determinant(offset(t.a, t.b), offset(t.a, t.c), [w[0], w[1], w[2]]) < 0
 }
 
+// The triangles that aren't wholly to one side of a column.
+pub fn near_column(triangles: [Triangle], size: Int, x: Int, y: Int) -> List<Triangle> {
+  triangles.filter(t => {
+    min(t.a.x, min(t.b.x, t.c.x)) <= (x + 1) * size
+      and max(t.a.x, max(t.b.x, t.c.x)) >= x * size
+      and min(t.a.y, min(t.b.y, t.c.y)) <= (y + 1) * size
+      and max(t.a.y, max(t.b.y, t.c.y)) >= y * size
+  })
+}
+
+// The runs of the cubes that are at most `reach` cubes from the origin, asking about each in turn.
+// is_inside is given the triangles that are near the cube's column.
+pub fn cube_runs(
+  triangles: [Triangle],
+  size: Int,
+  reach: Int,
+  is_inside: fn([Triangle], Int, Int, Int) -> Bool,
+) -> List<Run> {
+  var runs = List<Run>()
+  for x in -reach - 1..=reach {
+    for y in -reach - 1..=reach {
+      near = near_column(triangles, size, x, y)
+      var below: Kind? = none
+      for z in -reach - 1..=reach {
+        is_touched = near.any(each => touches(each, size, x, y, z))
+        here: Kind? = if is_touched {
+          :surface
+        } else if is_inside(near, x, y, z) {
+          :interior
+        } else {
+          none
+        }
+
+        if here is some(kind) {
+          if here == below {
+            runs[runs.size - 1].top = z
+          } else {
+            runs.push(Run { x, y, bottom: z, top: z, kind })
+          }
+        }
+
+        below = here
+      }
+    }
+  }
+
+  runs
+}
+
 // The runs of the blocks that are at most `reach` cubes from the origin, asking about each in turn.
 pub fn block_runs(reach: Int, is_block: fn(Int, Int, Int) -> Bool) -> List<BlockRun> {
   var runs = List<BlockRun>()
@@ -134,6 +183,16 @@ pub fn block_runs(reach: Int, is_block: fn(Int, Int, Int) -> Bool) -> List<Block
   }
 
   runs
+}
+
+// The runs of the blocks that these cubes give, asking about each in turn.
+pub fn chosen_runs(runs: [Run], unbalanced: Set<Column>, reach: Int) -> List<BlockRun> {
+  var cubes = Set<(Int, Int, Int)>()
+  for run in runs {
+    for z in run.bottom..=run.top { cubes.add((run.x, run.y, z)) }
+  }
+
+  block_runs(reach, (x, y, z) => cubes.has((x, y, z)) and not unbalanced.has(Column { x, y }))
 }
 
 fn doubled(point: Point) -> Point { Point { x: 2 * point.x, y: 2 * point.y, z: 2 * point.z } }

@@ -1,70 +1,11 @@
 // Compares what voxelize and blocks_of return for whole meshes with the model, cube by cube.
 import random
-import ./column { Kind }
 import ./model
 import ./shapes {
   SmallPoint, SmallSize, Soup, at, fat_corners, joined, loose, scattered, tetrahedron, triangles_of,
 }
-import ./voxels { BlockRun, Blocks, Choice, Mesh, Voxels, blocks_of, voxelize }
-
-// The triangles that aren't wholly to one side of a column.
-fn near_column(triangles: [Triangle], size: Int, x: Int, y: Int) -> List<Triangle> {
-  triangles.filter(t => {
-    min(t.a.x, min(t.b.x, t.c.x)) <= (x + 1) * size
-      and max(t.a.x, max(t.b.x, t.c.x)) >= x * size
-      and min(t.a.y, min(t.b.y, t.c.y)) <= (y + 1) * size
-      and max(t.a.y, max(t.b.y, t.c.y)) >= y * size
-  })
-}
-
-// The runs of the cubes that are at most `reach` cubes from the origin, asking about each in turn.
-// is_inside is given the triangles that are near the cube's column.
-fn plain_runs(
-  triangles: [Triangle],
-  size: Int,
-  reach: Int,
-  is_inside: fn([Triangle], Int, Int, Int) -> Bool,
-) -> List<Run> {
-  var runs = List<Run>()
-  for x in -reach - 1..=reach {
-    for y in -reach - 1..=reach {
-      near = near_column(triangles, size, x, y)
-      var below: Kind? = none
-      for z in -reach - 1..=reach {
-        is_touched = near.any(each => model.touches(each, size, x, y, z))
-        here: Kind? = if is_touched {
-          :surface
-        } else if is_inside(near, x, y, z) {
-          :interior
-        } else {
-          none
-        }
-
-        if here is some(kind) {
-          if here == below {
-            runs[runs.size - 1].top = z
-          } else {
-            runs.push(Run { x, y, bottom: z, top: z, kind })
-          }
-        }
-
-        below = here
-      }
-    }
-  }
-
-  runs
-}
-
-// The runs of the blocks that these cubes give, asking about each in turn.
-fn plain_chosen_runs(runs: [Run], unbalanced: Set<Column>, reach: Int) -> List<BlockRun> {
-  var cubes = Set<(Int, Int, Int)>()
-  for run in runs {
-    for z in run.bottom..=run.top { cubes.add((run.x, run.y, z)) }
-  }
-
-  model.block_runs(reach, (x, y, z) => cubes.has((x, y, z)) and not unbalanced.has(Column { x, y }))
-}
+import ./sweep { sweep }
+import ./voxels { BlockRun, Blocks, Choice, Column, Kind, Mesh, Run, Voxels, blocks_of, voxelize }
 
 // A way to magnify a mesh along with its grid, and then move it by x, y and z whole cubes. The
 // model only takes small coordinates, but its answer holds for the moved mesh once it's moved too.
@@ -109,31 +50,28 @@ fn expect_model(edit rng: random.Rng, mesh: Mesh, size: Int, reach: Int) {
   var unbalanced = Set<Column>()
   for x in -reach - 1..=reach {
     for y in -reach - 1..=reach {
-      if near_column(triangles, size, x, y).sum(each => model.crossing(each, size, x, y)) != 0 {
+      if model.near_column(triangles, size, x, y).sum(each => model.crossing(each, size, x, y))
+          != 0 {
         unbalanced.add(Column { x, y })
       }
     }
   }
 
-  runs = plain_runs(triangles, size, reach, (near, x, y, z) => {
+  runs = model.cube_runs(triangles, size, reach, (near, x, y, z) => {
     model.winding(near, size, x, y, z) != 0 and not unbalanced.has(Column { x, y })
   })
 
   block_runs = model.block_runs(reach, (x, y, z) => {
-    model.centre_winding(near_column(triangles, size, x, y), size, x, y, z) != 0
+    model.centre_winding(model.near_column(triangles, size, x, y), size, x, y, z) != 0
       and not unbalanced.has(Column { x, y })
   })
 
+  (surface, interior) =
+    (runs.filter(run => run.kind == :surface), runs.filter(run => run.kind == :interior))
   chosen_runs = [
-    (
-      Choice.surface,
-      plain_chosen_runs(runs.filter(run => run.kind == :surface), unbalanced, reach),
-    ),
-    (
-      Choice.interior,
-      plain_chosen_runs(runs.filter(run => run.kind == :interior), unbalanced, reach),
-    ),
-    (Choice.both, plain_chosen_runs(runs, unbalanced, reach)),
+    (Choice.surface, model.chosen_runs(surface, unbalanced, reach)),
+    (Choice.interior, model.chosen_runs(interior, unbalanced, reach)),
+    (Choice.both, model.chosen_runs(runs, unbalanced, reach)),
   ]
 
   for move in [Move {}, random_move(edit rng, mesh, size)] {
@@ -256,7 +194,7 @@ test "overlapping solids of any scale balance, and fill as their union" (seed: u
   rng.shuffle(edit mesh.faces)
   found = voxelize(mesh, size)
   expect found.unbalanced.is_empty()
-  expect found.runs == plain_runs(triangles_of(mesh), size, 4, (_, x, y, z) => {
+  expect found.runs == model.cube_runs(triangles_of(mesh), size, 4, (_, x, y, z) => {
     // An untouched cube is all on one side of each solid's surface, so any point of it will do.
     corner = at(i32(x * size), i32(y * size), i32(z * size))
     solids.any(solid => model.holds(solid, corner))
