@@ -93,13 +93,3 @@ test "counts and estimates are exact out to the ends of space" {
   blocks = closed_blocks(corner, 268_435_456)
   expect blocks.count() == 680 and blocks.runs.size == 120
 }
-
-test "blocks are refused just as cubes are" {
-  var mesh = cube(0, 100)
-  expect blocks_of(mesh, 10, work_limit: 767) fails :too_much_work(768, 767)
-  expect blocks_of(mesh, 10, work_limit: 768) == blocks_of(mesh, 10)
-  mesh.faces.push([0, 1, 8])
-  expect blocks_of(mesh, 10, work_limit: 1) fails :no_such_vertex(12, 8)
-  size = each(0, -1, 0x8000_0000)
-  expect blocks_of(mesh, size, work_limit: 1) fails :bad_cube_size(size)
-}

@@ -1,6 +1,19 @@
+// Tests when voxelize and blocks_of refuse a mesh, and what they say.
 import ./model
-import ./shapes { SmallSize, Soup, at, high_end, loose, low_end, triangles_of }
-import ./voxels { Edge, Mesh, voxelize }
+import ./shapes { SmallSize, Soup, at, cube, high_end, loose, low_end, triangles_of }
+import ./voxels { Edge, Mesh, Problem, blocks_of, voxelize }
+
+test "a cube size that's out of range is refused" {
+  size = each(0, -1, 0x8000_0000)
+  expect voxelize(cube(0, 9), size) fails :bad_cube_size(size)
+}
+
+test "a face that uses a missing vertex is refused" {
+  vertex = each(-1, 8)
+  var mesh = cube(0, 9)
+  mesh.faces[5][each(0..3)] = vertex
+  expect voxelize(mesh, 1) fails :no_such_vertex(5, vertex)
+}
 
 fn doubled_face() -> Mesh {
   Mesh { vertices: [at(0, 0, 0), at(100, 0, 0), at(0, 100, 0)], faces: [[0, 1, 2], [0, 1, 2]] }
@@ -44,4 +57,20 @@ test "any mesh is refused at one less than its work, and unchanged at its work" 
   work = triangles_of(mesh).sum(t => model.work(t, size))
   expect voxelize(mesh, size, work_limit: work - 1) fails :too_much_work(work, work - 1)
   expect voxelize(mesh, size, work_limit: work) == voxelize(mesh, size)
+}
+
+test "blocks are refused just as cubes are" {
+  var mesh = cube(0, 100)
+  expect blocks_of(mesh, 10, work_limit: 767) fails :too_much_work(768, 767)
+  expect blocks_of(mesh, 10, work_limit: 768) == blocks_of(mesh, 10)
+  mesh.faces.push([0, 1, 8])
+  expect blocks_of(mesh, 10, work_limit: 1) fails :no_such_vertex(12, 8)
+  size = each(0, -1, 0x8000_0000)
+  expect blocks_of(mesh, size, work_limit: 1) fails :bad_cube_size(size)
+}
+
+test "a problem says what to mend" {
+  expect "{Problem.bad_cube_size(0)}" == "the cube size is 0, but has to be from 1 to 2147483647"
+  expect "{Problem.no_such_vertex(5, 8)}" == "face 5 uses vertex 8, which doesn't exist"
+  expect "{Problem.too_much_work(288, 287)}" == "the mesh's work is 288, but the limit is 287"
 }
