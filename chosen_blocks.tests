@@ -1,7 +1,7 @@
 // Tests the sets of blocks that are made from a mesh's surface and interior cubes.
 import ./sample_blocks { chosen_blocks, closed_blocks, holed_box, runs_between, under_the_hole }
 import ./shapes { at, box, cube, high_end, inside_out, joined, low_end, tube }
-import ./voxels { Choice, Column, Mesh, voxelize }
+import ./voxels { Choice, Column, Mesh, Run, VolumeBounds, voxelize }
 
 test "a box's interior and surface are sets of blocks, and both together have no seam" {
   solid = cube(0, 100)
@@ -26,6 +26,15 @@ test "a plate and a pin that fall between the centres keep their surface, and me
   expect rod.count() == 48 and rod.runs == runs_between(at(4, 4, -6), at(5, 5, 5))
   common = wall.intersection(rod)
   expect common.runs == runs_between(at(4, 4, 0), at(5, 5, 1)) and common.is_closed
+}
+
+test "a face with no area is closed, and keeps the cubes along it" {
+  segment = Mesh { vertices: [at(5, 5, 5), at(35, 5, 5), at(35, 5, 5)], faces: [[0, 1, 2]] }
+  found = voxelize(segment, 10)
+  expect found.runs == List.filled_by(4, x => Run { x, y: 0, bottom: 0, top: 0, kind: :surface })
+  expect found.volume() == VolumeBounds { lower: 0, upper: 4000 }
+  expect closed_blocks(segment).runs.is_empty()
+  expect chosen_blocks(segment, :both).runs == runs_between(at(0, 0, 0), at(3, 0, 0))
 }
 
 test "a cavity stays empty, whichever cubes are chosen" {

@@ -3,7 +3,7 @@ import random
 import ./model
 import ./sample_blocks { chosen_blocks, closed_blocks, holed_box, runs_between, under_the_hole }
 import ./shapes { at, box, cube, high_end, joined, low_end, overlapping_boxes, tube }
-import ./voxels { Choice, Column, DifferentSizes, Mesh, blocks_of, voxelize }
+import ./voxels { BlockRun, Choice, Column, DifferentSizes, Mesh, blocks_of, voxelize }
 
 test "the union of boxes that stand on each other has no seam" {
   upper = closed_blocks(box(at(5, 5, 105), at(105, 105, 205)))
@@ -37,6 +37,15 @@ test "blocks that are made from cubes combine with a mesh's own, at the same siz
   expect outer.count() == 728 and outer.runs.size == 244 and outer.is_closed
   expect inner.count() == 488 and inner.runs.size == 164 and inner.is_closed
   expect both.union(closed_blocks(solid, 100)) fails DifferentSizes { first: 10, second: 100 }
+}
+
+test "boxes that only come near each other share a block from their cubes, but none of their own" {
+  (left, right) = (box(at(1, 1, 1), at(14, 9, 9)), box(at(16, 1, 1), at(29, 9, 9)))
+  expect closed_blocks(left).runs == [BlockRun { x: 0, y: 0, bottom: 0, top: 0 }]
+  expect closed_blocks(right).runs == [BlockRun { x: 2, y: 0, bottom: 0, top: 0 }]
+  expect closed_blocks(left).intersection(closed_blocks(right)).runs.is_empty()
+  expect chosen_blocks(left, :both).intersection(chosen_blocks(right, :both)).runs
+    == [BlockRun { x: 1, y: 0, bottom: 0, top: 0 }]
 }
 
 test "a column that's unbalanced in either set is listed, and has no blocks" {

@@ -2,12 +2,13 @@ import random
 import ./edges { Tally }
 import ./geometry { Point }
 import ./model
+import ./sample_blocks { closed_blocks }
 import ./shapes {
   Faces, at, bow, box, cube, fat_corners, high_end, inside_out, joined, low_end, mirrored, on_cube,
   overlapping_boxes, tetrahedron, triangles_of, unshared,
 }
 import ./sweep
-import ./voxels { Kind, Mesh, VolumeBounds, Voxels, voxelize }
+import ./voxels { Kind, Mesh, VolumeBounds, Voxels, blocks_of, voxelize }
 
 test "faces have one label just when the model puts them in one part" (faces: Faces) {
   triangles = triangles_of(on_cube(faces, 0, 1))
@@ -32,6 +33,45 @@ test "a box and an inside-out one fill as their union, whether or not faces shar
   found = expect_cubes(each(mesh, unshared(mesh)), 964, 972)
   expect found.volume() == VolumeBounds { lower: 972_000, upper: 1_936_000 }
   expect found.kind_at(7, 5, 5) == :interior
+}
+
+test "one stray face leaves a mesh open, and then no part is turned" {
+  mesh = joined([cube(5, 105), inside_out(box(at(55, 5, 5), at(155, 105, 105)))])
+  expect closed_blocks(mesh).count() == 1500
+
+  stray = Mesh { vertices: [at(501, 1, 1), at(501, 9, 1), at(501, 1, 9)], faces: [[0, 1, 2]] }
+  (found, blocks) = (voxelize(joined([mesh, stray]), 10), blocks_of(joined([mesh, stray]), 10))
+  expect found.open_edges.size == 3 and found.unbalanced.is_empty()
+  expect found.count(:surface) == 965 and found.count(:interior) == 648
+  expect blocks.count() == 1000 and blocks.unbalanced.is_empty() and not blocks.is_closed
+}
+
+test "a box that has every face in both windings has no interior" {
+  mesh = joined([cube(5, 105), inside_out(cube(5, 105))])
+  expect expect_cubes(mesh, 602, 0).volume() == VolumeBounds { lower: 0, upper: 602_000 }
+  expect closed_blocks(mesh).runs.is_empty()
+}
+
+test "a mirrored part makes a cavity of one that it holds, though they don't touch" {
+  rod = tetrahedron([at(-200, 150, 10), at(-200, 152, 10), at(-198, 150, 12), at(150, -200, 150)])
+  (part, interior, blocks) = each((rod, 537, 1072), (inside_out(rod), 362, 784))
+  mesh = joined([cube(5, 105), box(at(25, 25, 25), at(85, 85, 125)), part])
+  _ = expect_cubes(mesh, 1040, interior)
+  expect closed_blocks(mesh).count() == blocks
+}
+
+test "a hundred hollow boxes keep their cavities, even if every other one is inside out" {
+  are_half_turned = each(false, true)
+  mesh = joined(List.filled_by(100, i => {
+    x = i32(100 * i)
+    cavity = inside_out(box(at(x + 25, 25, 25), at(x + 55, 55, 55)))
+    hollow = joined([box(at(x + 5, 5, 5), at(x + 75, 75, 75)), cavity])
+    if are_half_turned and i % 2 == 1 { inside_out(hollow) } else { hollow }
+  }))
+
+  _ = expect_cubes(mesh, 35_200, 15_200)
+  blocks = closed_blocks(mesh)
+  expect blocks.count() == 31_600 and blocks.runs.size == 5800
 }
 
 test "a hollow box and its mirror image fill their overlap, and keep their cavities" {

@@ -15,6 +15,16 @@ test "a face that uses a missing vertex is refused" {
   expect voxelize(mesh, 1) fails :no_such_vertex(5, vertex)
 }
 
+test "of several missing vertices, the first is named" {
+  mesh = Mesh {
+    vertices: [at(0, 0, 0), at(9, 0, 0), at(0, 9, 0)],
+    faces: [[0, 1, 2], [0, 9, 7], [8, 0, 1]],
+  }
+
+  expect voxelize(mesh, 10) fails :no_such_vertex(1, 9)
+  expect blocks_of(mesh, 10) fails :no_such_vertex(1, 9)
+}
+
 fn doubled_face() -> Mesh {
   Mesh { vertices: [at(0, 0, 0), at(100, 0, 0), at(0, 100, 0)], faces: [[0, 1, 2], [0, 1, 2]] }
 }
@@ -28,6 +38,15 @@ test "work that's over the limit is refused, and work that's at it is done" {
     Edge { from: at(0, 100, 0), to: at(0, 0, 0) },
     Edge { from: at(100, 0, 0), to: at(0, 100, 0) },
   ]
+}
+
+test "a mesh with no faces passes a limit of 0, but not a negative one" {
+  mesh = Mesh { vertices: [], faces: [] }
+  (found, blocks) = (voxelize(mesh, 10, work_limit: 0), blocks_of(mesh, 10, work_limit: 0))
+  expect found.runs.is_empty() and found.unbalanced.is_empty() and found.open_edges.is_empty()
+  expect blocks.runs.is_empty() and blocks.unbalanced.is_empty() and blocks.is_closed
+  expect voxelize(mesh, 10, work_limit: -1) fails :too_much_work(0, -1)
+  expect blocks_of(mesh, 10, work_limit: -1) fails :too_much_work(0, -1)
 }
 
 test "a bad cube size or a missing vertex is reported before too much work" {
