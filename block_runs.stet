@@ -5,8 +5,7 @@ must not panic
 
 part proofs/block_runs
 
-import ./geometry { Index, first_index, last_index }
-import ./sweep { Column }
+import ./geometry { Column, Index, first_index, last_index }
 
 // The blocks of the column at x and y, from z = bottom to z = top, including both.
 pub data BlockRun { x: Index, y: Index, bottom: Index, top: Index } where bottom <= top

@@ -8,12 +8,14 @@ part proofs/centres
 import ./block_runs { BlockRun, are_compact, end_by, has_block }
 import ./columns { Columns, Reach, are_alike, are_of_row, faces_of, in_column }
 import ./crossing { Ray, Sign, side }
-import ./geometry { CubeSize, Index, Point, Triangle, first_index, is_in_space, last_index }
+import ./geometry {
+  Column, CubeSize, Index, Point, Triangle, are_in_order, first_index, is_in_space, last_index,
+}
+import ./proofs/rays { crossed_cube }
 import ./rows { Rows, all_miss_row }
 import ./rules {
   balance, centre_winding, is_block, meeting, meets_above_centre, ray_down, sign_of, touches,
 }
-import ./sweep { Column, are_in_order, crossed_cube }
 
 // Both lists are in order of x and then y, and a column's runs go from the bottom up.
 pub data Filled { runs: List<BlockRun> = [], unbalanced: List<Column> = [] }

@@ -6,9 +6,9 @@ must not panic
 part proofs/columns
 
 import ./geometry { CubeSize, Index, Span, Triangle, first_index, last_index }
+import ./proofs/rays { crossed_cube }
 import ./rows { Active, Position, Rows, all_miss_row, triangles_in }
 import ./rules { balance, centre_winding, is_surface, sign_of, touches, winding }
-import ./sweep { crossed_cube }
 
 // A triangle, and the columns of the row that it reaches.
 pub data Reach { face: read Active, ys: Span }

@@ -25,7 +25,17 @@ pub const last_index = 0x7fff_ffff
 // The cubes from first to last along one axis, including both.
 pub data Span { first: Index, last: Index } where first <= last
 
+// All the cubes that have this x and y.
+pub data Column { x: Index, y: Index }
+
 // Whether a Point can touch cube n, when cubes are this large.
 pub spec fn is_in_space(n: Int, size: Int) -> Bool {
   -0x8000_0000 - size <= n * size <= 0x7fff_ffff
+}
+
+// Whether columns are in order of x and then y, with none repeated.
+pub spec fn are_in_order(columns: [Column]) -> Bool {
+  every j in 0..columns.size {
+    every i in 0..j { (columns[i].x, columns[i].y) < (columns[j].x, columns[j].y) }
+  }
 }

@@ -7,8 +7,8 @@ part proofs/rows
 
 import ./geometry { CubeSize, Index, Triangle, first_index, last_index }
 import ./overlap { Outline }
+import ./proofs/rays { crossed_cube }
 import ./rules { sign_of, touches }
-import ./sweep { crossed_cube }
 
 // A triangle that reaches the current row.
 pub data Active { triangle: Triangle, outline: Outline }

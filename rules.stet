@@ -1,7 +1,7 @@
 // What the claims mean by the spec's words. Nothing here is built, or knows of axes, rows or runs.
 import ./bounds { Bounds }
-import ./column { Kind }
 import ./crossing { Ray, is_closed, side }
+import ./cube_runs { Kind }
 import ./geometry { CubeSize, Edge, Index, Point, Triangle, first_index, last_index }
 
 // A point of a triangle, as the weighted mean of its corners.

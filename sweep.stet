@@ -5,15 +5,13 @@ must not panic
 
 part proofs/sweep
 
-import ./column { Hit, Kind, Run, covers, gives, is_compact, is_hit, is_rising, winding_at }
 import ./columns { Columns, Reach, are_alike, are_of_row, faces_of, in_column }
 import ./crossing { Ray }
-import ./geometry { CubeSize, Index, Span, Triangle, first_index, last_index }
+import ./cube_runs { Hit, Kind, Run, covers, gives, is_compact, is_hit, is_rising, winding_at }
+import ./geometry { Column, CubeSize, Index, Span, Triangle, are_in_order, first_index, last_index }
+import ./proofs/rays { crossed_cube }
 import ./rows { Rows, all_miss_row }
 import ./rules { balance, is_surface, kind_of, meets_above, sign_of, touches, winding }
-
-// All the cubes that have this x and y.
-pub data Column { x: Index, y: Index }
 
 // Both lists are in order of x and then y, and a column's runs go from the bottom up.
 pub data Found { runs: List<Run> = [], unbalanced: List<Column> = [] }
@@ -107,17 +105,11 @@ fn Found.add_column(edit self, x: Index, y: Index, hits: [Hit]) {
   claim @is_in_order() and @ends_by(x, y)
   claim @adds_column(old self, x, y, hits)
 
-  column.add_runs(edit @runs, x, y, hits)
-  if not column.balances(hits) { @unbalanced.push(Column { x, y }) }
+  cube_runs.add_runs(edit @runs, x, y, hits)
+  if not cube_runs.balances(hits) { @unbalanced.push(Column { x, y }) }
 }
 
 // The claims above are written in terms of these definitions.
-
-pub spec fn are_in_order(columns: [Column]) -> Bool {
-  every j in 0..columns.size {
-    every i in 0..j { (columns[i].x, columns[i].y) < (columns[j].x, columns[j].y) }
-  }
-}
 
 pub spec fn Found.is_in_order(self) -> Bool { is_compact(@runs) and are_in_order(@unbalanced) }
 

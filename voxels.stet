@@ -13,26 +13,27 @@ part blocks, proofs/blocks, proofs/voxels
 
 import ./block_runs { Way, are_compact, has_block }
 import ./centres
-import ./column { covers, is_compact }
 import ./crossing { is_closed, is_open }
+import ./cube_runs { covers, is_compact }
 import ./edges { Tally }
-import ./geometry { CubeSize, Triangle, first_index, is_in_space, last_index }
+import ./geometry { CubeSize, Triangle, are_in_order, first_index, is_in_space, last_index }
 import ./overlap
 import ./parts
+import ./proofs/rays { crossed_cube }
 import ./proofs/turning { turning_changes_only_the_fill }
 import ./rules {
   balance, centre_winding, edges_rise, is_block, is_surface, kind_of, meets_above,
   meets_above_centre, oriented, sign_of, touches, winding, work_of,
 }
-import ./sweep { are_in_order, crossed_cube }
+import ./sweep
 
 pub type Index = geometry.Index
 
 pub type Point = geometry.Point
 pub type Edge = geometry.Edge
-pub type Kind = column.Kind
-pub type Run = column.Run
-pub type Column = sweep.Column
+pub type Kind = cube_runs.Kind
+pub type Run = cube_runs.Run
+pub type Column = geometry.Column
 
 // A face is a triangle, given by the positions of three vertices. Its corners go counterclockwise
 // as they're seen from outside the solid. A closed part whose faces all go the other way is a solid

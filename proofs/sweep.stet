@@ -2,35 +2,6 @@
 
 part of sweep
 
-// The sweep only tries a ray in the columns that a triangle touches, and takes a crossing to be
-// among the cubes that it touches there. This is the cube where the ray meets the triangle.
-pub spec fn crossed_cube(t: Triangle, size: CubeSize, x: Index, y: Index) -> Index {
-  opaque
-
-  require sign_of(t, size, x, y) != 0
-  claim touches(t, size, x, y, result)
-  claim every z: Index { meets_above(t, size, x, y, z) == (z < result) }
-
-  p = rules.meeting(rules.ray_down(size, x, y), t)
-  prove p.is_valid()
-  height = p.a * t.a.z + p.b * t.b.z + p.c * t.c.z
-  prove -0x8000_0000 * p.total() <= height <= 0x7fff_ffff * p.total()
-  z = layer_of(height, p.total(), size)
-  prove rules.is_in_cube(p, t, size, x, y, z)
-  z
-}
-
-// The lowest layer of cubes that holds height / total.
-spec fn layer_of(height: Int, total: Int, size: CubeSize) -> Index {
-  opaque
-
-  require total > 0, -0x8000_0000 * total <= height <= 0x7fff_ffff * total
-  claim result * size * total <= height <= (result + 1) * size * total
-  claim every z: Index { (height > (z + 1) * size * total) == (z < result) }
-
-  (height - 1).floor_div(size * total)
-}
-
 proof fn no_crossing_is_lost(hits: [Hit], t: Triangle, size: CubeSize, x: Index, y: Index) {
   require is_hit_of(hits, t, size, x, y)
   claim stand_for(hits, [t], size, x, y)
