@@ -44,7 +44,7 @@ pub fn blocks_of(mesh: Mesh, cube_size: Int, work_limit: i128? = none) -> Blocks
     == (is_good_size
       and mesh.is_valid()
       and not (work_limit is some(limit) and work_of(mesh.shape(), cube_size) > limit))
-  claim if fails { centres.fill never called }
+  claim if fails { sweep never called }
   claim if fails :bad_cube_size(bad) { bad == cube_size and not is_good_size }
   claim if fails :no_such_vertex(face, vertex) {
     mesh.faces.get(face) is some(corners) and corners.has(vertex) and not mesh.has_vertex(vertex)
@@ -78,7 +78,7 @@ pub fn blocks_of(mesh: Mesh, cube_size: Int, work_limit: i128? = none) -> Blocks
   var triangles = mesh.triangles()
   check_work(triangles, size, work_limit)
   has_no_open_edge = orient_if_closed(edit triangles).is_empty()
-  found = centres.fill(triangles, size)
+  found = sweep(BlockFinder(), triangles, size)
   proof turning_changes_only_the_fill(mesh.shape(), size)
   proof the_blocks_are_sound(found, oriented(mesh.shape()), size)
   Blocks { cube_size, runs: found.runs, unbalanced: found.unbalanced, is_closed: has_no_open_edge }

@@ -54,7 +54,7 @@ pub fn Columns.new(rows: Rows, x: Index) -> Columns {
 
 // Moves to the next column that a triangle reaches and returns its y, or none if there are no more.
 pub fn Columns.advance(edit self) -> Index? {
-  require @y <= last_index
+  proved require @y <= last_index
   claim @y > old @y
   claim result == Index.of(@y)
   claim @reaches == old @reaches and @active == in_column(@reaches, @y)

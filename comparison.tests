@@ -1,5 +1,6 @@
 // Compares what voxelize and blocks_of return for whole meshes with the model, cube by cube.
 import random
+import ./cube_finder { CubeFinder }
 import ./model
 import ./shapes {
   SmallPoint, SmallSize, Soup, at, fat_corners, joined, loose, scattered, tetrahedron, triangles_of,
@@ -245,6 +246,11 @@ test "faces that meet partway along an edge give the same cubes, and balance" (s
 
   // The cuts nearly always leave open edges, and then an inside-out part isn't turned round.
   is_closed = found.open_edges.is_empty()
-  runs = if is_closed { voxelize(whole, size).runs } else { sweep(triangles_of(whole), size).runs }
+  runs = if is_closed {
+    voxelize(whole, size).runs
+  } else {
+    sweep(CubeFinder(), triangles_of(whole), size).runs
+  }
+
   expect found.runs == runs
 }

@@ -11,7 +11,7 @@ part proofs/overlap
 
 import ./geometry { CubeSize, Index, Point, Span, Triangle, first_index, is_in_space, last_index }
 import ./proofs/octant {
-  Face, Layer, edge_excludes, face_excludes, may_all_meet, normal, plane_excludes, sum_excludes,
+  Face, Layer, edge_excludes, may_all_meet, normal, plane_excludes, sum_excludes,
 }
 import ./rules { Weights, is_in_cube, is_in_layer, layers_touched, touches, work_of }
 

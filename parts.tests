@@ -1,4 +1,5 @@
 import random
+import ./cube_finder { CubeFinder }
 import ./edges { Tally }
 import ./geometry { Point }
 import ./model
@@ -7,7 +8,7 @@ import ./shapes {
   Faces, at, bow, box, cube, fat_corners, high_end, inside_out, joined, low_end, mirrored, on_cube,
   overlapping_boxes, tetrahedron, triangles_of, unshared,
 }
-import ./sweep
+import ./sweep { sweep }
 import ./voxels { Kind, Mesh, VolumeBounds, Voxels, blocks_of, voxelize }
 
 test "faces have one label just when the model puts them in one part" (faces: Faces) {
@@ -146,7 +147,7 @@ test "any boxes, wound any way, are counted as the model winds them" (seed: u64)
   rng.shuffle(edit mesh.faces)
   if rng.below(8) == 0 { _ = mesh.faces.pop() }
   found = voxelize(mesh, 1)
-  expected = sweep.sweep(model.oriented(triangles_of(mesh)), 1)
+  expected = sweep(CubeFinder(), model.oriented(triangles_of(mesh)), 1)
   expect found.runs == expected.runs and found.unbalanced == expected.unbalanced
 }
 

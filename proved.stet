@@ -8,7 +8,6 @@ import ./rules {
   Cut, Weights, balance, centre_winding, is_in_cube, is_mixed, is_outer, is_surface, kind_of,
   oriented, part_of, ray_down, winding, wound,
 }
-import ./sweep { order_of_triangles_is_ignored }
 import ./voxels {
   Blocks, Column, Mesh, blocks_are_between_the_kinds, blocks_of, both_kinds_are_the_upper_bound,
   the_estimate_is_bounded, the_interior_is_covered, the_interior_is_the_lower_bound, voxelize,

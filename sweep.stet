@@ -1,4 +1,5 @@
-// Works through the grid one column at a time, so that only that column's hits are in memory.
+// Works through the grid one column at a time, so that only that column's work is in memory.
+// voxelize and blocks_of both sweep, and differ only in the Finder that works on each column.
 
 // The line in voxels.stet covers this file too, but `stet add` only believes one that's here.
 must not panic
@@ -6,21 +7,81 @@ must not panic
 part proofs/sweep
 
 import ./columns { Columns, Reach, are_alike, are_of_row, faces_of, in_column }
-import ./crossing { Ray }
-import ./cube_runs { Hit, Kind, Run, covers, gives, is_compact, is_hit, is_rising, winding_at }
-import ./geometry { Column, CubeSize, Index, Span, Triangle, are_in_order, first_index, last_index }
-import ./proofs/rays { crossed_cube }
+import ./geometry { Column, CubeSize, Index, Triangle, are_in_order, last_index }
 import ./rows { Rows, all_miss_row }
-import ./rules { balance, is_surface, kind_of, meets_above, sign_of, touches, winding }
+import ./rules { balance }
 
 // Both lists are in order of x and then y, and a column's runs go from the bottom up.
-pub data Found { runs: List<Run> = [], unbalanced: List<Column> = [] }
+pub data Found<F: Finder> { runs: List<F.Run> = [], unbalanced: List<Column> = [] }
 
-pub fn sweep(take triangles: List<Triangle>, size: CubeSize) -> Found {
+// The work on one column. cube_finder.stet and block_finder.stet each have one.
+pub trait Finder {
+  type Run: Plain
+  type Kind: Plain
+
+  // Adds the runs of the column at x and y, from the triangles that reach it, and returns whether
+  // it balances.
+  add_column(
+    edit self,
+    edit runs: List<Self.Run>,
+    active: [Reach],
+    x: Index,
+    y: Index,
+    size: CubeSize,
+  ) -> Bool
+    proved require every each in active {
+      each.is_in_row(size, x) and each.ys.first <= y <= each.ys.last
+    }
+    proved require Self.are_compact(runs) and end_by<Self>(runs, x, y - 1)
+    claim Self.are_compact(runs) and end_by<Self>(runs, x, y)
+    claim result == (balance(faces_of(active), size, x, y) == 0)
+    claim adds_column<Self>(old runs, runs, faces_of(active), size, x, y)
+    claim never panics
+    claim terminates
+
+  // The rest say what its runs mean. `stet add` proves the sweep for any Finder, so their claims
+  // have to give all that its proof needs.
+  spec column_of(run: Self.Run) -> Column
+
+  spec are_compact(runs: [Self.Run]) -> Bool
+    claim result or not runs.is_empty()
+
+  // Whether the runs have cube (x, y, z) as this kind.
+  spec has(runs: [Self.Run], x: Index, y: Index, z: Index, kind: Self.Kind) -> Bool
+    claim not (result and runs.is_empty())
+
+  // Whether rules.stet says that they should.
+  spec should_have(
+    triangles: [Triangle],
+    size: CubeSize,
+    x: Index,
+    y: Index,
+    z: Index,
+    kind: Self.Kind,
+  ) -> Bool
+    claim not (result and triangles.is_empty())
+
+  // Triangles that are alike in a column give it the same cubes. A trait can't hold a lemma, so a
+  // proof calls this for its claim.
+  spec treats_alike(a: [Triangle], b: [Triangle], size: CubeSize, x: Index, y: Index) -> Bool {
+    require are_alike(a, b, size, x, y)
+    claim result and every z: Index, kind: Self.Kind {
+      Self.should_have(a, size, x, y, z, kind) == Self.should_have(b, size, x, y, z, kind)
+    }
+
+    true
+  }
+}
+
+pub fn sweep<F: Finder>(
+  take finder: F,
+  take triangles: List<Triangle>,
+  size: CubeSize,
+) -> Found<F> {
   claim terminates
   claim result.is_in_order() and result.is_right(triangles, size, last_index, last_index)
 
-  var rows = Rows(triangles, size), found = Found {}, hits = List<Hit>()
+  var rows = Rows(triangles, size), found = Found<F> {}
   spec sorted = rows.triangles
   spec var done = Int(rows.x)
   while rows.advance() is some(x) {
@@ -30,7 +91,7 @@ pub fn sweep(take triangles: List<Triangle>, size: CubeSize) -> Found {
     decreases last_index - rows.x
 
     proof empty_rows_add_nothing(found, sorted, size, done, x - 1)
-    found.add_row(rows, x, edit hits)
+    found.add_row(edit finder, rows, x)
     spec done = x
   }
 
@@ -39,8 +100,7 @@ pub fn sweep(take triangles: List<Triangle>, size: CubeSize) -> Found {
   found
 }
 
-// Each column's hits go in the same list in turn.
-fn Found.add_row(edit self, rows: Rows, x: Index, edit hits: List<Hit>) {
+fn Found.add_row(edit self, edit finder: F, rows: Rows, x: Index) {
   spec triangles = rows.triangles
   proved require rows.x == x and @is_in_order() and @ends_by(x - 1, last_index)
   proved require @is_right(triangles, rows.size, x - 1, last_index)
@@ -57,61 +117,19 @@ fn Found.add_row(edit self, rows: Rows, x: Index, edit hits: List<Hit>) {
     decreases last_index - columns.y
 
     proof empty_columns_add_nothing(self, reaches, triangles, rows.size, x, done, y - 1)
-    gather(edit hits, columns.active, x, y, rows.size)
     spec before = self
-    @add_column(x, y, hits)
-    proof the_column_is_right(before, self, hits, reaches, triangles, rows.size, x, y)
+    balances = finder.add_column(edit @runs, columns.active, x, y, rows.size)
+    if not balances { @unbalanced.push(Column { x, y }) }
+    proof the_column_is_right(before, self, reaches, triangles, rows.size, x, y)
     spec done = y
   }
 
   proof empty_columns_add_nothing(self, reaches, triangles, rows.size, x, done, last_index)
 }
 
-// Replaces the hits with those of the column at x and y, in the order of their lowest cubes.
-fn gather(edit hits: List<Hit>, active: [Reach], x: Index, y: Index, size: CubeSize) {
-  proved require every each in active {
-    each.is_in_row(size, x) and each.ys.first <= y <= each.ys.last
-  }
-
-  claim is_rising(hits) and stand_for(hits, faces_of(active), size, x, y)
-
-  hits.clear()
-  for at, each in active {
-    invariant stand_for(hits, faces_of(active[..at]), size, x, y)
-
-    spec before = hits
-    if each.face.outline.cubes_at(x, y) is some(zs) {
-      hits.push(Hit { zs, sign: Ray(x, y, size).crossing(each.face.triangle) })
-    }
-
-    proof a_hit_is_added(
-      before,
-      hits[before.size..],
-      faces_of(active[..at]),
-      each.face.triangle,
-      size,
-      x,
-      y,
-    )
-  }
-
-  spec unsorted = hits
-  hits.sort_by_int(hit => hit.zs.first)
-  proof order_is_ignored(hits, unsorted, faces_of(active), size, x, y)
-}
-
-fn Found.add_column(edit self, x: Index, y: Index, hits: [Hit]) {
-  proved require is_rising(hits) and @is_in_order() and @ends_by(x, y - 1)
-  claim @is_in_order() and @ends_by(x, y)
-  claim @adds_column(old self, x, y, hits)
-
-  cube_runs.add_runs(edit @runs, x, y, hits)
-  if not cube_runs.balances(hits) { @unbalanced.push(Column { x, y }) }
-}
-
 // The claims above are written in terms of these definitions.
 
-pub spec fn Found.is_in_order(self) -> Bool { is_compact(@runs) and are_in_order(@unbalanced) }
+pub spec fn Found.is_in_order(self) -> Bool { F.are_compact(@runs) and are_in_order(@unbalanced) }
 
 // Whether it has just the cubes and the reports that it should as far as one column, and no more.
 pub spec fn Found.is_right(
@@ -122,9 +140,9 @@ pub spec fn Found.is_right(
   last_y: Int,
 ) -> Bool {
   opaque
-  cubes = every x: Index, y: Index, z: Index, kind: Kind {
-    covers(@runs, x, y, z, kind)
-      == ((x, y) <= (last_x, last_y) and kind_of(triangles, size, x, y, z) == kind)
+  cubes = every x: Index, y: Index, z: Index, kind: F.Kind {
+    F.has(@runs, x, y, z, kind)
+      == ((x, y) <= (last_x, last_y) and F.should_have(triangles, size, x, y, z, kind))
   }
 
   reports = every place: Column {
@@ -138,39 +156,26 @@ pub spec fn Found.is_right(
 
 // Whether nothing has been found past the column at x and y.
 spec fn Found.ends_by(self, x: Int, y: Int) -> Bool {
-  (every run in @runs { (run.x, run.y) <= (x, y) })
-    and every place in @unbalanced { (place.x, place.y) <= (x, y) }
+  end_by<F>(@runs, x, y) and every place in @unbalanced { (place.x, place.y) <= (x, y) }
 }
 
-// Whether it has what was found before, and what the hits of the column at x and y give.
-spec fn Found.adds_column(self, before: Found, x: Int, y: Int, hits: [Hit]) -> Bool {
-  (every i: Index, j: Index, z: Index, kind: Kind {
-    covers(@runs, i, j, z, kind)
-      == (covers(before.runs, i, j, z, kind) or (i == x and j == y and gives(hits, z, kind)))
-  })
-    and every place: Column {
-      @unbalanced.has(place)
-        == (before.unbalanced.has(place) or (place.x == x and place.y == y and leaks(hits)))
-    }
+pub spec fn end_by<F: Finder>(runs: [F.Run], x: Int, y: Int) -> Bool {
+  every run in runs { (F.column_of(run).x, F.column_of(run).y) <= (x, y) }
 }
 
-spec fn leaks(hits: [Hit]) -> Bool {
-  opaque
-  hits.sum(hit => hit.sign) != 0
-}
-
-// Whether these are what a triangle does in a column: one hit if it touches it, and otherwise none.
-spec fn is_hit_of(hits: [Hit], t: Triangle, size: CubeSize, x: Index, y: Index) -> Bool {
-  hits.size <= 1
-    and (every hit in hits { hit.sign == sign_of(t, size, x, y) })
-    and every z: Index { is_hit(hits, z) == touches(t, size, x, y, z) }
-}
-
-// Whether a column's hits give the same surface and the same counts as these triangles.
-spec fn stand_for(hits: [Hit], triangles: [Triangle], size: CubeSize, x: Index, y: Index) -> Bool {
-  opaque
-  hits.sum(hit => hit.sign) == balance(triangles, size, x, y) and every z: Index {
-    is_hit(hits, z) == is_surface(triangles, size, x, y, z)
-      and (is_hit(hits, z) or winding_at(hits, z) == winding(triangles, size, x, y, z))
+// Whether the runs have the cubes that they had before, and those that these triangles give in the
+// column at x and y.
+pub spec fn adds_column<F: Finder>(
+  before: [F.Run],
+  after: [F.Run],
+  triangles: [Triangle],
+  size: CubeSize,
+  x: Index,
+  y: Index,
+) -> Bool {
+  every i: Index, j: Index, z: Index, kind: F.Kind {
+    F.has(after, i, j, z, kind)
+      == (F.has(before, i, j, z, kind)
+        or (i == x and j == y and F.should_have(triangles, size, x, y, z, kind)))
   }
 }

@@ -11,9 +11,10 @@ must terminate
 
 part blocks, proofs/blocks, proofs/voxels
 
+import ./block_finder { BlockFinder }
 import ./block_runs { Way, are_compact, has_block }
-import ./centres
 import ./crossing { is_closed, is_open }
+import ./cube_finder { CubeFinder }
 import ./cube_runs { covers, is_compact }
 import ./edges { Tally }
 import ./geometry { CubeSize, Triangle, are_in_order, first_index, is_in_space, last_index }
@@ -25,7 +26,7 @@ import ./rules {
   balance, centre_winding, edges_rise, is_block, is_surface, kind_of, meets_above,
   meets_above_centre, oriented, sign_of, touches, winding, work_of,
 }
-import ./sweep
+import ./sweep { Found, sweep }
 
 pub type Index = geometry.Index
 
@@ -91,7 +92,7 @@ pub fn voxelize(mesh: Mesh, cube_size: Int, work_limit: i128? = none) -> Voxels 
     == (is_good_size
       and mesh.is_valid()
       and not (work_limit is some(limit) and work_of(mesh.shape(), cube_size) > limit))
-  claim if fails { sweep.sweep never called }
+  claim if fails { sweep never called }
   claim if fails :bad_cube_size(bad) { bad == cube_size and not is_good_size }
   claim if fails :no_such_vertex(face, vertex) {
     mesh.faces.get(face) is some(corners) and corners.has(vertex) and not mesh.has_vertex(vertex)
@@ -130,7 +131,7 @@ pub fn voxelize(mesh: Mesh, cube_size: Int, work_limit: i128? = none) -> Voxels 
   var triangles = mesh.triangles()
   check_work(triangles, size, work_limit)
   open_edges = orient_if_closed(edit triangles)
-  found = sweep.sweep(triangles, size)
+  found = sweep(CubeFinder(), triangles, size)
   proof turning_changes_only_the_fill(mesh.shape(), size)
   proof all_is_in_space(found, oriented(mesh.shape()), size)
   proof only_an_open_mesh_is_reported(found, oriented(mesh.shape()), size)

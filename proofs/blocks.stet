@@ -47,7 +47,7 @@ spec fn are_in_space(runs: [BlockRun], size: Int) -> Bool {
   }
 }
 
-proof fn the_blocks_are_sound(found: centres.Filled, triangles: [Triangle], size: CubeSize) {
+proof fn the_blocks_are_sound(found: Found<BlockFinder>, triangles: [Triangle], size: CubeSize) {
   require found.is_right(triangles, size, last_index, last_index)
   claim are_in_space(found.runs, size)
   claim not is_closed(triangles) or found.unbalanced.is_empty()

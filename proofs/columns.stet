@@ -52,7 +52,7 @@ proof fn likeness_carries_over(
   claim are_alike(a, c, size, x, y)
 }
 
-proof fn any_order_is_alike(a: [Triangle], b: [Triangle], size: CubeSize) {
+pub proof fn any_order_is_alike(a: [Triangle], b: [Triangle], size: CubeSize) {
   require is_permutation(a, b)
   claim every x: Index, y: Index { are_alike(a, b, size, x, y) }
 }

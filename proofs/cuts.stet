@@ -3,11 +3,10 @@
 // The faces of the pieces, with those of the whole turned round, make up flat closed sheets. A ray
 // crosses a sheet at just one height, and its crossings there cancel, so a sheet counts for
 // nothing.
-import ../crossing { a_closed_mesh_balances, is_closed, side }
+import ../crossing { a_closed_mesh_balances, is_closed }
 import ../geometry { CubeSize, Index, Point, Triangle }
 import ../rules {
-  Cut, Sheet, balance, centre_winding, has_no_area, meeting, meets_above_centre, ray_down, sign_of,
-  flipped,
+  Cut, Sheet, balance, centre_winding, flipped, meeting, meets_above_centre, ray_down, sign_of,
 }
 
 pub proof fn a_cut_keeps_the_count(

@@ -60,7 +60,7 @@ proof fn marked_cubes_are_in_space(
   }
 }
 
-proof fn all_is_in_space(found: sweep.Found, triangles: [Triangle], size: CubeSize) {
+proof fn all_is_in_space(found: Found<CubeFinder>, triangles: [Triangle], size: CubeSize) {
   require found.is_right(triangles, size, last_index, last_index)
   claim every run in found.runs { is_run_in_space(run, size) } by {
     prove covers(found.runs, run.x, run.y, run.bottom, run.kind)
@@ -77,7 +77,11 @@ proof fn all_is_in_space(found: sweep.Found, triangles: [Triangle], size: CubeSi
   }
 }
 
-proof fn only_an_open_mesh_is_reported(found: sweep.Found, triangles: [Triangle], size: CubeSize) {
+proof fn only_an_open_mesh_is_reported(
+  found: Found<CubeFinder>,
+  triangles: [Triangle],
+  size: CubeSize,
+) {
   require found.is_right(triangles, size, last_index, last_index)
   claim not is_closed(triangles) or found.unbalanced.is_empty()
 
