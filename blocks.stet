@@ -14,7 +14,7 @@ pub type Blocks {
   pub readonly is_closed: Bool,
 }
   // No block or column is listed twice, and no two runs could be joined.
-  claim are_compact(@runs) and are_in_order(@unbalanced)
+  claim block_runs.are_compact(@runs) and are_in_order(@unbalanced)
   // A column that's listed has no blocks, and a closed set lists none.
   claim every place: Column, z: Index {
     not (@unbalanced.has(place) and has_block(@runs, place.x, place.y, z))
@@ -253,9 +253,9 @@ spec fn length_of(runs: [BlockRun]) -> Int { runs.sum(run => run.top - run.botto
 // Whether cube (x, y, z) is of a kind that's chosen.
 spec fn is_chosen(runs: [Run], choice: Choice, x: Int, y: Int, z: Int) -> Bool {
   match choice {
-    :surface => covers(runs, x, y, z, :surface)
-    :interior => covers(runs, x, y, z, :interior)
-    :both => covers(runs, x, y, z, :surface) or covers(runs, x, y, z, :interior)
+    :surface => has_cube(runs, x, y, z, :surface)
+    :interior => has_cube(runs, x, y, z, :interior)
+    :both => has_cube(runs, x, y, z, :surface) or has_cube(runs, x, y, z, :interior)
   }
 }
 

@@ -11,7 +11,7 @@ part proofs/cube_finder
 
 import ./columns { Reach, faces_of }
 import ./crossing { Ray, Sign }
-import ./cube_runs { Kind, Run, covers, is_compact }
+import ./cube_runs { Kind, Run, are_compact, has_cube }
 import ./geometry { Column, CubeSize, Index, Span, Triangle }
 import ./proofs/rays { crossed_cube }
 import ./rules { balance, is_surface, kind_of, sign_of, touches, winding }
@@ -43,10 +43,10 @@ pub CubeFinder is Finder {
   }
 
   spec fn column_of(run: Run) -> Column { Column { x: run.x, y: run.y } }
-  spec fn are_compact(runs: [Run]) -> Bool { is_compact(runs) }
+  spec fn are_compact(runs: [Run]) -> Bool { cube_runs.are_compact(runs) }
 
   spec fn has(runs: [Run], x: Index, y: Index, z: Index, kind: Kind) -> Bool {
-    covers(runs, x, y, z, kind)
+    has_cube(runs, x, y, z, kind)
   }
 
   spec fn should_have(
@@ -105,7 +105,7 @@ fn add_runs(edit runs: List<Run>, x: Index, y: Index, hits: [Hit]) {
   spec start = old runs.size
   claim runs.size >= start and runs[..start] == old runs
   claim every run in runs[start..] { run.x == x and run.y == y }
-  claim is_compact(runs[start..])
+  claim are_compact(runs[start..])
   claim every z: Index { has_z(runs[start..], z, :surface) == is_hit(hits, z) }
   claim every z: Index { has_z(runs[start..], z, :interior) == is_enclosed(hits, z) }
 

@@ -12,14 +12,14 @@ pub fn Run.length(self) -> Int { @top - @bottom + 1 }
 // Claims are written in terms of these definitions.
 
 // Whether a run of this kind has cube (x, y, z).
-pub spec fn covers(runs: [Run], x: Int, y: Int, z: Int, kind: Kind) -> Bool {
+pub spec fn has_cube(runs: [Run], x: Int, y: Int, z: Int, kind: Kind) -> Bool {
   any run in runs {
     run.x == x and run.y == y and run.bottom <= z <= run.top and run.kind == kind
   }
 }
 
 // The runs are in order of x, y and z. No two share a cube, and no two could be joined.
-pub spec fn is_compact(runs: [Run]) -> Bool {
+pub spec fn are_compact(runs: [Run]) -> Bool {
   every j in 0..runs.size {
     every i in 0..j { runs[i].is_before(runs[j]) }
   }

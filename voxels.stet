@@ -12,10 +12,10 @@ must terminate
 part blocks, proofs/blocks, proofs/voxels
 
 import ./block_finder { BlockFinder }
-import ./block_runs { Way, are_compact, has_block }
+import ./block_runs { Way, has_block }
 import ./crossing { is_closed, is_open }
 import ./cube_finder { CubeFinder }
-import ./cube_runs { covers, is_compact }
+import ./cube_runs { has_cube }
 import ./edges { Tally }
 import ./geometry { CubeSize, Triangle, are_in_order, first_index, is_in_space, last_index }
 import ./overlap
@@ -68,7 +68,7 @@ pub type Voxels {
   pub readonly open_edges: List<Edge>,
 }
   // No cube or column is listed twice, and no two runs could be joined.
-  claim is_compact(@runs) and are_in_order(@unbalanced)
+  claim cube_runs.are_compact(@runs) and are_in_order(@unbalanced)
   // A closed mesh lists no column.
   claim not @open_edges.is_empty() or @unbalanced.is_empty()
   // These keep the volume from overflowing.
@@ -140,8 +140,8 @@ pub fn voxelize(mesh: Mesh, cube_size: Int, work_limit: i128? = none) -> Voxels 
 
 // Says what cube (x, y, z) is, or returns none if it's empty. This is a binary search.
 pub fn Voxels.kind_at(self, x: Int, y: Int, z: Int) -> Kind? {
-  claim (result == :surface) == covers(@runs, x, y, z, :surface)
-  claim (result == :interior) == covers(@runs, x, y, z, :interior)
+  claim (result == :surface) == has_cube(@runs, x, y, z, :surface)
+  claim (result == :interior) == has_cube(@runs, x, y, z, :interior)
 
   run = try @runs.get(@runs.partition_point(run => (run.x, run.y, run.top) < (x, y, z)))
   if run.x == x and run.y == y and run.bottom <= z { run.kind } else { none }
@@ -260,7 +260,7 @@ spec fn Voxels.cubes(self, kind: Kind) -> [(Int, Int, Int)] {
   opaque
 
   claim result.size == cubes_of(@runs, kind) and result.all_distinct(cube => cube)
-  claim every x: Int, y: Int, z: Int { result.has((x, y, z)) == covers(@runs, x, y, z, kind) }
+  claim every x: Int, y: Int, z: Int { result.has((x, y, z)) == has_cube(@runs, x, y, z, kind) }
 
   spread(@runs, kind)
 }

@@ -72,10 +72,10 @@ proof fn the_blocks_are_sound(found: Found<BlockFinder>, triangles: [Triangle], 
 
 // The same cubes, as runs that the lemmas about Voxels apply to.
 spec fn as_interior(runs: [BlockRun]) -> [Run] {
-  require are_compact(runs)
-  claim is_compact(result) and cubes_of(result, :interior) == length_of(runs)
+  require block_runs.are_compact(runs)
+  claim cube_runs.are_compact(result) and cubes_of(result, :interior) == length_of(runs)
   claim every x: Int, y: Int, z: Int {
-    covers(result, x, y, z, :interior) == has_block(runs, x, y, z)
+    has_cube(result, x, y, z, :interior) == has_block(runs, x, y, z)
   }
 
   runs.map(run => Run { x: run.x, y: run.y, bottom: run.bottom, top: run.top, kind: :interior })
@@ -87,8 +87,8 @@ proof fn the_estimate_fits(blocks: Blocks) {
 
   (half, runs) = (reach(blocks.cube_size), as_interior(blocks.runs))
   prove every run in runs { is_within(run, half) } by {
-    prove covers(runs, run.x, run.y, run.bottom, :interior)
-      and covers(runs, run.x, run.y, run.top, :interior)
+    prove has_cube(runs, run.x, run.y, run.bottom, :interior)
+      and has_cube(runs, run.x, run.y, run.top, :interior)
   }
 
   the_marked_cubes_are_few(runs, half)
@@ -98,9 +98,9 @@ proof fn the_estimate_fits(blocks: Blocks) {
 // Whether a cube is marked if it's a block, and otherwise isn't interior.
 internal spec fn Blocks.agrees_with(self, solid: Voxels, x: Int, y: Int, z: Int) -> Bool {
   if has_block(@runs, x, y, z) {
-    covers(solid.runs, x, y, z, :interior) or covers(solid.runs, x, y, z, :surface)
+    has_cube(solid.runs, x, y, z, :interior) or has_cube(solid.runs, x, y, z, :surface)
   } else {
-    not covers(solid.runs, x, y, z, :interior)
+    not has_cube(solid.runs, x, y, z, :interior)
   }
 }
 

@@ -63,8 +63,8 @@ proof fn marked_cubes_are_in_space(
 proof fn all_is_in_space(found: Found<CubeFinder>, triangles: [Triangle], size: CubeSize) {
   require found.is_right(triangles, size, last_index, last_index)
   claim every run in found.runs { is_run_in_space(run, size) } by {
-    prove covers(found.runs, run.x, run.y, run.bottom, run.kind)
-    prove covers(found.runs, run.x, run.y, run.top, run.kind)
+    prove has_cube(found.runs, run.x, run.y, run.bottom, run.kind)
+    prove has_cube(found.runs, run.x, run.y, run.top, run.kind)
     marked_cubes_are_in_space(triangles, size, run.x, run.y, run.bottom)
     marked_cubes_are_in_space(triangles, size, run.x, run.y, run.top)
   }
@@ -73,7 +73,7 @@ proof fn all_is_in_space(found: Found<CubeFinder>, triangles: [Triangle], size: 
     any run in found.runs { column_of(run) == place }
   } by {
     z = crossed_somewhere(triangles, size, place.x, place.y)
-    prove covers(found.runs, place.x, place.y, z, :surface)
+    prove has_cube(found.runs, place.x, place.y, z, :surface)
   }
 }
 
@@ -128,7 +128,7 @@ spec fn is_within(run: Run, half: Int) -> Bool {
 }
 
 proof fn no_more_cubes_than_ranks(runs: [Run], half: Int) {
-  require runs.size > 0, is_compact(runs), every run in runs { is_within(run, half) }
+  require runs.size > 0, cube_runs.are_compact(runs), every run in runs { is_within(run, half) }
 
   spec last = runs[runs.size - 1]
   claim runs.sum(run => run.top - run.bottom + 1) <= rank(last, last.top, half) + 1
@@ -138,7 +138,7 @@ proof fn no_more_cubes_than_ranks(runs: [Run], half: Int) {
 }
 
 proof fn the_marked_cubes_are_few(runs: [Run], half: Int) {
-  require half > 0, is_compact(runs), every run in runs { is_within(run, half) }
+  require half > 0, cube_runs.are_compact(runs), every run in runs { is_within(run, half) }
   claim runs.sum(run => run.top - run.bottom + 1) <= 8 * half * half * half
 
   if runs.last() is some(last) { no_more_cubes_than_ranks(runs, half) }
@@ -160,7 +160,7 @@ proof fn the_doubtful_cubes_are_few(solid: Voxels, half: Int) {
 // No column has more marked cubes than the model has layers.
 proof fn columns_are_not_overfull(runs: [Run], columns: [Column], bottom: Int, height: Int) {
   require height >= 0,
-    is_compact(runs),
+    cube_runs.are_compact(runs),
     every run in runs { bottom <= run.bottom and run.top < bottom + height }
   claim 0 <= marked_in(runs, columns) <= height * columns.size
 
@@ -172,7 +172,7 @@ proof fn columns_are_not_overfull(runs: [Run], columns: [Column], bottom: Int, h
 }
 
 proof fn a_column_is_not_overfull(runs: [Run], place: Column, bottom: Int, end: Int) {
-  require bottom <= end, is_compact(runs)
+  require bottom <= end, cube_runs.are_compact(runs)
   require every run in runs {
     if column_of(run) == place { bottom <= run.bottom and run.top < end }
   }
@@ -211,11 +211,11 @@ proof fn space_fits(cubes: Int, half: Int, size: Int) {
 
 // The cubes of the runs of one kind, one at a time.
 spec fn spread(runs: [Run], kind: Kind) -> [(Int, Int, Int)] {
-  require is_compact(runs)
+  require cube_runs.are_compact(runs)
   claim result.size == cubes_of(runs, kind) and result.all_distinct(cube => cube)
-  claim every cube in result { covers(runs, cube.0, cube.1, cube.2, kind) }
+  claim every cube in result { has_cube(runs, cube.0, cube.1, cube.2, kind) }
   claim every x: Int, y: Int, z: Int {
-    if covers(runs, x, y, z, kind) { result.has((x, y, z)) }
+    if has_cube(runs, x, y, z, kind) { result.has((x, y, z)) }
   }
 
   last = runs.last() else return []
