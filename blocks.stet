@@ -37,25 +37,10 @@ DifferentSizes is Shown {
 // hair higher, a far finer hair toward +y, and a finer one still toward +x. It refuses just what
 // `voxelize` does.
 pub fn blocks_of(mesh: Mesh, cube_size: Int, work_limit: i128? = none) -> Blocks fails Problem {
-  // Only bad input or too much work is refused, before any block is found, and the problem says
-  // why.
-  spec is_good_size = 1 <= cube_size <= 0x7fff_ffff
-  claim succeeds
-    == (is_good_size
-      and mesh.is_valid()
-      and not (work_limit is some(limit) and work_of(mesh.shape(), cube_size) > limit))
+  // Only bad input or too much work is refused, before the sweep, and the problem says why.
+  claim succeeds == is_accepted(mesh, cube_size, work_limit)
+  claim if fails problem { problem.is_true_of(mesh, cube_size, work_limit) }
   claim if fails { sweep never called }
-  claim if fails :bad_cube_size(bad) { bad == cube_size and not is_good_size }
-  claim if fails :no_such_vertex(face, vertex) {
-    mesh.faces.get(face) is some(corners) and corners.has(vertex) and not mesh.has_vertex(vertex)
-  }
-
-  claim if fails :too_much_work(work, limit) {
-    is_good_size
-      and mesh.is_valid()
-      and work == work_of(mesh.shape(), cube_size)
-      and work_limit == limit
-  }
 
   // The blocks are what rules.stet says, and just the columns that don't balance are listed.
   claim if succeeds {
@@ -74,10 +59,8 @@ pub fn blocks_of(mesh: Mesh, cube_size: Int, work_limit: i128? = none) -> Blocks
     }
   }
 
-  size = CubeSize.of(cube_size) else fail :bad_cube_size(cube_size)
-  var triangles = mesh.triangles()
-  check_work(triangles, size, work_limit)
-  has_no_open_edge = orient_if_closed(edit triangles).is_empty()
+  Prepared { size, triangles, open_edges } = take prepare(mesh, cube_size, work_limit)
+  has_no_open_edge = open_edges.is_empty()  // Asking now frees the edges before the sweep.
   found = sweep(BlockFinder(), triangles, size)
   proof turning_changes_only_the_fill(mesh.shape(), size)
   proof the_blocks_are_sound(found, oriented(mesh.shape()), size)
@@ -150,11 +133,7 @@ pub fn Blocks.estimate(self) -> i128 {
 // The blocks that are in either set. In this and the next two, a column that's unbalanced in either
 // is listed, and has no blocks.
 pub fn Blocks.union(self, other: Blocks) -> Blocks fails DifferentSizes {
-  claim succeeds == (@cube_size == other.cube_size)
-  claim if fails DifferentSizes { first, second } {
-    first == @cube_size and second == other.cube_size
-  }
-
+  claim if fails sizes { sizes.are_of(self, other) }
   claim if succeeds {
     result.is_made_of(self, other, (here, there) => here or there)
   }
@@ -164,11 +143,7 @@ pub fn Blocks.union(self, other: Blocks) -> Blocks fails DifferentSizes {
 
 // The blocks that are in both sets.
 pub fn Blocks.intersection(self, other: Blocks) -> Blocks fails DifferentSizes {
-  claim succeeds == (@cube_size == other.cube_size)
-  claim if fails DifferentSizes { first, second } {
-    first == @cube_size and second == other.cube_size
-  }
-
+  claim if fails sizes { sizes.are_of(self, other) }
   claim if succeeds {
     result.is_made_of(self, other, (here, there) => here and there)
   }
@@ -178,11 +153,7 @@ pub fn Blocks.intersection(self, other: Blocks) -> Blocks fails DifferentSizes {
 
 // The blocks that are in this set and not in the other.
 pub fn Blocks.without(self, other: Blocks) -> Blocks fails DifferentSizes {
-  claim succeeds == (@cube_size == other.cube_size)
-  claim if fails DifferentSizes { first, second } {
-    first == @cube_size and second == other.cube_size
-  }
-
+  claim if fails sizes { sizes.are_of(self, other) }
   claim if succeeds {
     result.is_made_of(self, other, (here, there) => here and not there)
   }
@@ -191,15 +162,6 @@ pub fn Blocks.without(self, other: Blocks) -> Blocks fails DifferentSizes {
 }
 
 fn Blocks.combine(self, other: Blocks, way: Way) -> Blocks fails DifferentSizes {
-  claim succeeds == (@cube_size == other.cube_size)
-  claim if fails DifferentSizes { first, second } {
-    first == @cube_size and second == other.cube_size
-  }
-
-  claim if succeeds {
-    result.is_made_of(self, other, (here, there) => block_runs.keeps(way, here, there))
-  }
-
   if @cube_size != other.cube_size {
     fail DifferentSizes { first: @cube_size, second: other.cube_size }
   }
@@ -259,7 +221,13 @@ spec fn is_chosen(runs: [Run], choice: Choice, x: Int, y: Int, z: Int) -> Bool {
   }
 }
 
-// Whether it's the combination of two sets that keeps the cubes which `keeps` does.
+// Whether the two sets' cube sizes really differ, and are these.
+spec fn DifferentSizes.are_of(self, a: Blocks, b: Blocks) -> Bool {
+  @first == a.cube_size and @second == b.cube_size and @first != @second
+}
+
+// Whether two sets have the same cube size, and it's their combination that keeps the cubes which
+// `keeps` does.
 spec fn Blocks.is_made_of(self, a: Blocks, b: Blocks, keeps: fn(Bool, Bool) -> Bool) -> Bool {
   blocks = every x: Index, y: Index, z: Index {
     has_block(@runs, x, y, z)
@@ -271,5 +239,8 @@ spec fn Blocks.is_made_of(self, a: Blocks, b: Blocks, keeps: fn(Bool, Bool) -> B
     @unbalanced.has(place) == (a.unbalanced.has(place) or b.unbalanced.has(place))
   }
 
-  blocks and reports and @cube_size == a.cube_size and @is_closed == (a.is_closed and b.is_closed)
+  blocks
+    and reports
+    and @cube_size == a.cube_size == b.cube_size
+    and @is_closed == (a.is_closed and b.is_closed)
 }

@@ -86,24 +86,10 @@ pub data VolumeBounds { lower: i128, upper: i128 }
 // result. `work_limit` refuses a mesh whose faces' bounding boxes touch more columns than that,
 // added up face by face.
 pub fn voxelize(mesh: Mesh, cube_size: Int, work_limit: i128? = none) -> Voxels fails Problem {
-  // Only bad input or too much work is refused, before any cube is found, and the problem says why.
-  spec is_good_size = 1 <= cube_size <= 0x7fff_ffff
-  claim succeeds
-    == (is_good_size
-      and mesh.is_valid()
-      and not (work_limit is some(limit) and work_of(mesh.shape(), cube_size) > limit))
+  // Only bad input or too much work is refused, before the sweep, and the problem says why.
+  claim succeeds == is_accepted(mesh, cube_size, work_limit)
+  claim if fails problem { problem.is_true_of(mesh, cube_size, work_limit) }
   claim if fails { sweep never called }
-  claim if fails :bad_cube_size(bad) { bad == cube_size and not is_good_size }
-  claim if fails :no_such_vertex(face, vertex) {
-    mesh.faces.get(face) is some(corners) and corners.has(vertex) and not mesh.has_vertex(vertex)
-  }
-
-  claim if fails :too_much_work(work, limit) {
-    is_good_size
-      and mesh.is_valid()
-      and work == work_of(mesh.shape(), cube_size)
-      and work_limit == limit
-  }
 
   // Every cube is what rules.stet says, and just the columns that don't balance are reported.
   claim if succeeds { result.cube_size == cube_size }
@@ -127,10 +113,7 @@ pub fn voxelize(mesh: Mesh, cube_size: Int, work_limit: i128? = none) -> Voxels 
   claim if succeeds { edges_rise(result.open_edges) }
   claim if succeeds { result.open_edges.is_empty() == is_closed(mesh.shape()) }
 
-  size = CubeSize.of(cube_size) else fail :bad_cube_size(cube_size)
-  var triangles = mesh.triangles()
-  check_work(triangles, size, work_limit)
-  open_edges = orient_if_closed(edit triangles)
+  Prepared { size, triangles, open_edges } = take prepare(mesh, cube_size, work_limit)
   found = sweep(CubeFinder(), triangles, size)
   proof turning_changes_only_the_fill(mesh.shape(), size)
   proof all_is_in_space(found, oriented(mesh.shape()), size)
@@ -198,6 +181,18 @@ fn Voxels.doubtful(self) -> i128 {
   i128(top - bottom + 1) * @unbalanced.size - marked
 }
 
+// A mesh that's ready to be swept. Its triangles are wound as their crossings are counted.
+data Prepared { size: CubeSize, triangles: List<Triangle>, open_edges: List<Edge> }
+
+// Every refusal of voxelize and blocks_of is made here.
+fn prepare(mesh: Mesh, cube_size: Int, work_limit: i128?) -> Prepared fails Problem {
+  size = CubeSize.of(cube_size) else fail :bad_cube_size(cube_size)
+  var triangles = mesh.triangles()
+  check_work(triangles, size, work_limit)
+  open_edges = orient_if_closed(edit triangles)
+  Prepared { size, triangles, open_edges }
+}
+
 fn Mesh.triangles(self) -> List<Triangle> fails Problem {
   claim succeeds == @is_valid()
   claim if succeeds { result == @shape() }
@@ -235,6 +230,31 @@ fn orient_if_closed(edit triangles: List<Triangle>) -> List<Edge> {
 }
 
 // The claims above are written in terms of these definitions, and those in rules.stet.
+
+spec fn is_accepted(mesh: Mesh, cube_size: Int, work_limit: i128?) -> Bool {
+  is_good_size(cube_size)
+    and mesh.is_valid()
+    and not (work_limit is some(limit) and work_of(mesh.shape(), cube_size) > limit)
+}
+
+// Whether it names a real fault of these arguments. Too much work is only named if there's no
+// other.
+spec fn Problem.is_true_of(self, mesh: Mesh, cube_size: Int, work_limit: i128?) -> Bool {
+  match self {
+    :bad_cube_size(bad) => bad == cube_size and not is_good_size(cube_size)
+    :no_such_vertex(face, vertex) => {
+      mesh.faces.get(face) is some(corners) and corners.has(vertex) and not mesh.has_vertex(vertex)
+    }
+    :too_much_work(work, limit) => {
+      is_good_size(cube_size)
+        and mesh.is_valid()
+        and work == work_of(mesh.shape(), cube_size)
+        and work_limit == limit
+    }
+  }
+}
+
+spec fn is_good_size(cube_size: Int) -> Bool { 1 <= cube_size <= 0x7fff_ffff }
 
 spec fn Mesh.has_vertex(self, vertex: Int) -> Bool { 0 <= vertex < @vertices.size }
 
