@@ -64,6 +64,7 @@ pub fn blocks_of(mesh: Mesh, cube_size: Int, work_limit: i128? = none) -> Blocks
   found = sweep(BlockFinder(), triangles, size)
   proof turning_changes_only_the_fill(mesh.shape(), size)
   proof the_blocks_are_sound(found, oriented(mesh.shape()), size)
+  proof only_an_open_mesh_is_reported(found, oriented(mesh.shape()), size)
   Blocks { cube_size, runs: found.runs, unbalanced: found.unbalanced, is_closed: has_no_open_edge }
 }
 

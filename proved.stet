@@ -1,12 +1,13 @@
 // The rules that a user relies on, as claims about what voxelize and blocks_of return.
-import ./crossing { a_closed_mesh_balances, is_closed }
+import ./crossing { is_closed }
 import ./geometry { CubeSize, Index, Triangle }
 import ./proofs/cuts { a_cut_keeps_the_count }
+import ./proofs/rays { every_column_balances }
 import ./proofs/turning { alike_parts_stay, outer_parts_add_up, turning_changes_only_the_fill }
 import ./proofs/watertight { neighbors_count_the_same }
 import ./rules {
   Cut, Weights, balance, centre_winding, is_in_cube, is_mixed, is_outer, is_surface, kind_of,
-  oriented, part_of, ray_down, winding, wound,
+  oriented, part_of, winding, wound,
 }
 import ./voxels {
   Blocks, Column, Mesh, blocks_are_between_the_kinds, blocks_of, both_kinds_are_the_upper_bound,
@@ -27,19 +28,6 @@ pub proof fn the_surface_is_what_is_touched(
     }
   } by {
     turning_changes_only_the_fill(mesh.shape(), size)
-  }
-}
-
-// A closed mesh has no unbalanced column, whatever edges and vertices the rays go through.
-pub proof fn a_closed_mesh_is_never_reported(mesh: Mesh, size: CubeSize) {
-  require mesh.is_valid() and is_closed(mesh.shape())
-  claim if voxelize(mesh, size) returns solid { solid.unbalanced.is_empty() }
-}
-
-// A result that lists no open edge has no unbalanced column.
-pub proof fn a_leak_has_an_open_edge(mesh: Mesh, size: CubeSize) {
-  claim if voxelize(mesh, size) returns solid and solid.open_edges.is_empty() {
-    solid.unbalanced.is_empty()
   }
 }
 
@@ -75,7 +63,7 @@ pub proof fn a_closed_mesh_is_sealed(mesh: Mesh, size: CubeSize, a: [Index; 3], 
     solid.kind_at(b[0], b[1], b[2]) is not none
   }
 
-  every_column_balances(mesh, size)
+  every_column_balances(mesh.shape(), size)
   turning_changes_only_the_fill(mesh.shape(), size)
   neighbors_count_the_same(oriented(mesh.shape()), size, a, b)
 }
@@ -104,7 +92,7 @@ pub proof fn outer_parts_fill_as_their_union(
       == any t in faces { winding(part_of(faces, t), size, x, y, z) != 0 }
   }
 
-  every_column_balances(mesh, size)
+  every_column_balances(faces, size)
   turning_changes_only_the_fill(faces, size)
   outer_parts_add_up(faces, size, x, y, z)
 }
@@ -145,8 +133,8 @@ pub proof fn closed_parts_fill_as_their_union(
   alike_parts_stay(a.shape())
   alike_parts_stay(b.shape())
   alike_parts_stay(both.shape())
-  every_column_balances(a, size)
-  every_column_balances(b, size)
+  every_column_balances(a.shape(), size)
+  every_column_balances(b.shape(), size)
   counts_add_up(a.shape(), b.shape(), both.shape(), size, x, y, z)
 }
 
@@ -302,6 +290,7 @@ proof fn a_closed_mesh_is_its_count(mesh: Mesh, size: CubeSize, x: Index, y: Ind
   spec faces = oriented(mesh.shape())
   claim rules.is_block(faces, size, x, y, z) == (centre_winding(faces, size, x, y, z) != 0)
 
+  every_column_balances(mesh.shape(), size)
   turning_changes_only_the_fill(mesh.shape(), size)
 }
 
@@ -323,11 +312,4 @@ proof fn counts_add_up(
 
   prove balance(both, size, x, y) == 0
   prove winding(both, size, x, y, z) == winding(a, size, x, y, z) + winding(b, size, x, y, z)
-}
-
-proof fn every_column_balances(mesh: Mesh, size: CubeSize) {
-  require mesh.is_valid() and is_closed(mesh.shape())
-  claim every x: Index, y: Index { balance(mesh.shape(), size, x, y) == 0 } by {
-    a_closed_mesh_balances(ray_down(size, x, y), mesh.shape())
-  }
 }

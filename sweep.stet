@@ -7,7 +7,9 @@ must not panic
 part proofs/sweep
 
 import ./columns { Columns, Reach, are_alike, are_of_row, faces_of, in_column }
+import ./crossing { is_closed }
 import ./geometry { Column, CubeSize, Index, Triangle, are_in_order, last_index }
+import ./proofs/rays { every_column_balances }
 import ./rows { Rows, all_miss_row }
 import ./rules { balance }
 

@@ -26,7 +26,7 @@ import ./rules {
   balance, centre_winding, edges_rise, is_block, is_surface, kind_of, meets_above,
   meets_above_centre, oriented, sign_of, touches, winding, work_of,
 }
-import ./sweep { Found, sweep }
+import ./sweep { Found, only_an_open_mesh_is_reported, sweep }
 
 pub type Index = geometry.Index
 
@@ -69,7 +69,7 @@ pub type Voxels {
 }
   // No cube or column is listed twice, and no two runs could be joined.
   claim cube_runs.are_compact(@runs) and are_in_order(@unbalanced)
-  // A closed mesh lists no column.
+  // A closed mesh lists no column, whatever edges and vertices the rays go through.
   claim not @open_edges.is_empty() or @unbalanced.is_empty()
   // These keep the volume from overflowing.
   claim 1 <= @cube_size <= 0x7fff_ffff

@@ -50,7 +50,6 @@ spec fn are_in_space(runs: [BlockRun], size: Int) -> Bool {
 proof fn the_blocks_are_sound(found: Found<BlockFinder>, triangles: [Triangle], size: CubeSize) {
   require found.is_right(triangles, size, last_index, last_index)
   claim are_in_space(found.runs, size)
-  claim not is_closed(triangles) or found.unbalanced.is_empty()
   claim every place: Column, z: Index {
     not (found.unbalanced.has(place) and has_block(found.runs, place.x, place.y, z))
   }
@@ -62,11 +61,6 @@ proof fn the_blocks_are_sound(found: Found<BlockFinder>, triangles: [Triangle], 
   } by {
     blocks_are_between_the_kinds(triangles, size, x, y, z)
     marked_cubes_are_in_space(triangles, size, x, y, z)
-  }
-
-  if is_closed(triangles) and found.unbalanced.first() is some(place) {
-    crossing.a_closed_mesh_balances(rules.ray_down(size, place.x, place.y), triangles)
-    prove found.unbalanced.has(place) and balance(triangles, size, place.x, place.y) == 0
   }
 }
 

@@ -1,6 +1,7 @@
-// Where a column's ray meets a triangle.
+// Where a column's ray meets a triangle, and what its crossings of a closed mesh add up to.
+import ../crossing { a_closed_mesh_balances, is_closed }
 import ../geometry { CubeSize, Index, Triangle }
-import ../rules { is_in_cube, meeting, meets_above, ray_down, sign_of, touches }
+import ../rules { balance, is_in_cube, meeting, meets_above, ray_down, sign_of, touches }
 
 // The sweep only tries a ray in the columns that a triangle touches, and takes a crossing to be
 // among the cubes that it touches there. This is the cube where the ray meets the triangle.
@@ -29,4 +30,11 @@ spec fn layer_of(height: Int, total: Int, size: CubeSize) -> Index {
   claim every z: Index { (height > (z + 1) * size * total) == (z < result) }
 
   (height - 1).floor_div(size * total)
+}
+
+pub proof fn every_column_balances(triangles: [Triangle], size: CubeSize) {
+  require is_closed(triangles)
+  claim every x: Index, y: Index { balance(triangles, size, x, y) == 0 } by {
+    a_closed_mesh_balances(ray_down(size, x, y), triangles)
+  }
 }

@@ -96,3 +96,17 @@ proof fn any_order_is_right<F: Finder>(
     prove F.treats_alike(a, b, size, x, y)
   }
 }
+
+pub proof fn only_an_open_mesh_is_reported<F: Finder>(
+  found: Found<F>,
+  triangles: [Triangle],
+  size: CubeSize,
+) {
+  require found.is_right(triangles, size, last_index, last_index)
+  claim not is_closed(triangles) or found.unbalanced.is_empty()
+
+  if is_closed(triangles) and found.unbalanced.first() is some(place) {
+    every_column_balances(triangles, size)
+    prove found.unbalanced.has(place) and balance(triangles, size, place.x, place.y) == 0
+  }
+}

@@ -1,14 +1,12 @@
 // Why turning whole parts round leaves a mesh closed, and makes its outer parts' counts add up.
-import ../crossing {
-  a_closed_mesh_balances, along, closed_is_never_open, is_closed, open_edges_have_a_surplus,
-  surplus,
-}
+import ../crossing { along, closed_is_never_open, is_closed, open_edges_have_a_surplus, surplus }
 import ../geometry { CubeSize, Edge, Index, Triangle }
 import ../rules {
   Weights, are_joined, as_counted, balance, flipped, has_edge, is_cavity, is_in_cube, is_mixed,
   is_outer, is_surface, is_turned, meeting, meets_above, oriented, part_of, ray_down, sign_of,
   touches, winding, wound,
 }
+import ./rays { every_column_balances }
 
 pub proof fn turning_changes_only_the_fill(mesh: [Triangle], size: CubeSize) {
   claim is_closed(oriented(mesh)) == is_closed(mesh)
@@ -22,13 +20,8 @@ pub proof fn turning_changes_only_the_fill(mesh: [Triangle], size: CubeSize) {
 
   if not is_closed(mesh) { return }
   it_stays_closed(mesh)
-  prove every x: Index, y: Index {
-    balance(oriented(mesh), size, x, y) == balance(mesh, size, x, y)
-  } by {
-    a_column_balances(mesh, size, x, y)
-    a_column_balances(oriented(mesh), size, x, y)
-  }
-
+  every_column_balances(mesh, size)
+  every_column_balances(oriented(mesh), size)
   prove every x: Index, y: Index, z: Index {
     is_surface(oriented(mesh), size, x, y, z) == is_surface(mesh, size, x, y, z)
   } by {
@@ -39,13 +32,6 @@ pub proof fn turning_changes_only_the_fill(mesh: [Triangle], size: CubeSize) {
       both_sides_touch(flipped(t), size, x, y, z)
     }
   }
-}
-
-proof fn a_column_balances(mesh: [Triangle], size: CubeSize, x: Index, y: Index) {
-  require is_closed(mesh)
-  claim balance(mesh, size, x, y) == 0
-
-  a_closed_mesh_balances(ray_down(size, x, y), mesh)
 }
 
 pub proof fn alike_parts_stay(mesh: [Triangle]) {

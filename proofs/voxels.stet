@@ -77,20 +77,6 @@ proof fn all_is_in_space(found: Found<CubeFinder>, triangles: [Triangle], size: 
   }
 }
 
-proof fn only_an_open_mesh_is_reported(
-  found: Found<CubeFinder>,
-  triangles: [Triangle],
-  size: CubeSize,
-) {
-  require found.is_right(triangles, size, last_index, last_index)
-  claim not is_closed(triangles) or found.unbalanced.is_empty()
-
-  if is_closed(triangles) and found.unbalanced.first() is some(place) {
-    crossing.a_closed_mesh_balances(rules.ray_down(size, place.x, place.y), triangles)
-    prove found.unbalanced.has(place) and balance(triangles, size, place.x, place.y) == 0
-  }
-}
-
 spec fn crossed_somewhere(triangles: [Triangle], size: CubeSize, x: Index, y: Index) -> Index {
   opaque
 
