@@ -28,6 +28,8 @@ pub fn Bounds.contains(self, other: Bounds) -> Bool {
 pub type Side = Int where 0 <= it < 6
 
 // How far in one side is. A box contains another just when none of its sides is further in.
+// The high sides count downward. `~n` is -n - 1, which reverses their order as `-n` would, but
+// doesn't overflow at the least i32.
 pub fn Bounds.inset(self, side: Side) -> i32 {
   [@low.x, @low.y, @low.z, ~@high.x, ~@high.y, ~@high.z][side]
 }

@@ -198,7 +198,7 @@ test "overlapping solids of any scale balance, and fill as their union" (seed: u
   expect found.runs == model.cube_runs(triangles_of(mesh), size, 4, (_, x, y, z) => {
     // An untouched cube is all on one side of each solid's surface, so any point of it will do.
     corner = at(i32(x * size), i32(y * size), i32(z * size))
-    solids.any(solid => model.holds(solid, corner))
+    solids.any(solid => model.is_in_tetrahedron(solid, corner))
   })
 }
 

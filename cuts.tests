@@ -1,6 +1,6 @@
 // Cuts solids into pieces, often through centres, and checks that the pieces share out the blocks.
 import random
-import ./model { Block }
+import ./model { Cuboid }
 import ./shapes {
   at, box, cube, fat_corners, inside_out, joined, reflected, tetrahedron, triangles_of, wedge,
 }
@@ -73,11 +73,11 @@ test "the pieces of a hollow box share out its blocks, wherever its cavity is cu
 }
 
 // Boxes that face outward, or are inside out.
-data Wound { block: Block, is_inside_out: Bool }
+data Wound { cuboid: Cuboid, is_inside_out: Bool }
 
 fn mesh_of(boxes: [Wound]) -> Mesh {
   joined(boxes.map(each => {
-    mesh = box(each.block.low, each.block.high)
+    mesh = box(each.cuboid.low, each.cuboid.high)
     if each.is_inside_out { inside_out(mesh) } else { mesh }
   }))
 }
@@ -86,17 +86,17 @@ fn mesh_of(boxes: [Wound]) -> Mesh {
 fn between(boxes: [Wound], bottom: i32, top: i32) -> List<Wound> {
   var pieces = copy boxes
   for edit each in pieces {
-    each.block.low.z = max(each.block.low.z, bottom)
-    each.block.high.z = min(each.block.high.z, top)
+    each.cuboid.low.z = max(each.cuboid.low.z, bottom)
+    each.cuboid.high.z = min(each.cuboid.high.z, top)
   }
 
-  pieces.filter(each => each.block.low.z < each.block.high.z)
+  pieces.filter(each => each.cuboid.low.z < each.cuboid.high.z)
 }
 
 test "a mirrored pin is a solid in the whole and a cavity in a piece, which loses its blocks" {
   boxes = [
-    Wound { block: Block { low: at(0, 0, 0), high: at(100, 100, 100) }, is_inside_out: false },
-    Wound { block: Block { low: at(20, 20, 20), high: at(80, 80, 150) }, is_inside_out: true },
+    Wound { cuboid: Cuboid { low: at(0, 0, 0), high: at(100, 100, 100) }, is_inside_out: false },
+    Wound { cuboid: Cuboid { low: at(20, 20, 20), high: at(80, 80, 150) }, is_inside_out: true },
   ]
 
   expect blocks_of(mesh_of(boxes), 10).count() == 1180
@@ -105,10 +105,10 @@ test "a mirrored pin is a solid in the whole and a cavity in a piece, which lose
 }
 
 test "a cavity in the whole is a solid in a piece that it sticks out of, which gains blocks" {
-  (top, cavity) = (at(0, 0, 300), Block { low: at(10, 10, 50), high: at(250, 250, 150) })
+  (top, cavity) = (at(0, 0, 300), Cuboid { low: at(10, 10, 50), high: at(250, 250, 150) })
   whole = tetrahedron([at(0, 0, 0), at(300, 0, 0), at(0, 300, 0), top])
   upper = tetrahedron([at(0, 0, 100), at(200, 0, 100), at(0, 200, 100), top])
-  boxes = [Wound { block: cavity, is_inside_out: true }]
+  boxes = [Wound { cuboid: cavity, is_inside_out: true }]
   expect not blocks_of(joined([whole, mesh_of(boxes)]), 10).has(2, 2, 12)
   expect blocks_of(joined([upper, mesh_of(between(boxes, 100, 300))]), 10).has(2, 2, 12)
 }
@@ -118,15 +118,15 @@ fn as_counted(boxes: [Wound]) -> List<Wound> {
   given = triangles_of(mesh_of(boxes))
   counted = model.oriented(given)
   List.filled_by(boxes.size, i => Wound {
-    block: boxes[i].block,
+    cuboid: boxes[i].cuboid,
     is_inside_out: boxes[i].is_inside_out == (counted[12 * i] == given[12 * i]),
   })
 }
 
 // Whether each box that has this centre is inside out. One on a box's low side is in it.
 fn windings_at(boxes: [Wound], centre: Point) -> List<Bool> {
-  around = Block { low: centre, high: at(centre.x + 1, centre.y + 1, centre.z + 1) }
-  boxes.filter(each => each.block.holds(around)).map(each => each.is_inside_out)
+  around = Cuboid { low: centre, high: at(centre.x + 1, centre.y + 1, centre.z + 1) }
+  boxes.filter(each => each.cuboid.holds(around)).map(each => each.is_inside_out)
 }
 
 test "any boxes share out their blocks, except inside two that a piece winds differently" (
@@ -135,8 +135,8 @@ test "any boxes share out their blocks, except inside two that a piece winds dif
   var rng = random.new(seed)
   boxes = List.filled_by(2 + rng.below(3), _ => {
     ends = List.filled_by(6, _ => i32(1 + rng.below(5)))
-    block = Block { low: at(-ends[0], -ends[1], -ends[2]), high: at(ends[3], ends[4], ends[5]) }
-    Wound { block, is_inside_out: rng.below(2) == 0 }
+    cuboid = Cuboid { low: at(-ends[0], -ends[1], -ends[2]), high: at(ends[3], ends[4], ends[5]) }
+    Wound { cuboid, is_inside_out: rng.below(2) == 0 }
   })
 
   cut = i32(rng.below(7) - 3)

@@ -81,7 +81,9 @@ pub fn Tally.open_edges(self) -> List<Edge> {
     }
   }
 
-  // The first sort is a fast one, which leaves the second little to do.
+  // The first sort is a fast one, by x and then y, which leaves the second little to do. No two ys
+  // differ by more than this multiplier, so y never outweighs x, and one more would overflow an
+  // Int.
   open.sort_by_int(edge => Int(edge.from.x) * 0xffff_ffff + edge.from.y)
   open.sort()
   open

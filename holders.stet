@@ -150,7 +150,9 @@ fn Split.outer_and_inner(self, boxes: [Bounds]) -> (List<Bounds>, List<Bounds>) 
 
 fn Split.is_inner(self, box: Bounds) -> Bool { box.inset(@side) > @inset }
 
-// If all of the sides are settled, one of the first two holders holds each box.
+// This is quick for any search that isn't split. Either it has few boxes or few holders, or all of
+// its sides are settled. Then every holder contains every box, and no two holders are equal, so
+// `any` stops at the first or the second.
 fn Search.try_every_pair(self, edit held: Set<Bounds>) {
   claim every box: Bounds { held.has(box) == ((old held).has(box) or @finds(box)) }
 

@@ -1,6 +1,6 @@
 import random
 import ./geometry { Point }
-import ./model { Block }
+import ./model { Cuboid }
 
 // Each side is at one of these places, so boxes often tie or coincide.
 fn random_box(edit rng: random.Rng, places: [i32]) -> Bounds {
@@ -12,10 +12,10 @@ fn random_box(edit rng: random.Rng, places: [i32]) -> Bounds {
   Bounds { low: ends[0], high: ends[0] }.joined(Bounds { low: ends[1], high: ends[1] })
 }
 
-fn Bounds.block(self) -> Block { Block { low: @low, high: @high } }
+fn Bounds.cuboid(self) -> Cuboid { Cuboid { low: @low, high: @high } }
 
 fn expect_plain_answer(boxes: [Bounds], holders: [Bounds]) {
-  expected = boxes.filter(box => holders.any(each => each.block().holds(box.block())))
+  expected = boxes.filter(box => holders.any(each => each.cuboid().holds(box.cuboid())))
   expect held_boxes(boxes, holders) == Set.of(expected)
 }
 

@@ -66,7 +66,7 @@ fn determinant(u: [i128; 3], v: [i128; 3], w: [i128; 3]) -> i128 {
 fn offset(a: Point, b: Point) -> [i128; 3] { [i128(b.x) - a.x, i128(b.y) - a.y, i128(b.z) - a.z] }
 
 // Whether a point is strictly inside a tetrahedron, decided with no ray.
-pub fn holds(corners: [Point; 4], point: Point) -> Bool {
+pub fn is_in_tetrahedron(corners: [Point; 4], point: Point) -> Bool {
   [a, b, c, d] = corners
   parts = [
     six_volumes(point, b, c, d),
@@ -246,15 +246,15 @@ pub fn work(t: Triangle, size: Int) -> Int {
 }
 
 // A box, by its lowest and highest corners.
-pub data Block { low: Point, high: Point }
+pub data Cuboid { low: Point, high: Point }
 
-pub fn Block.holds(self, other: Block) -> Bool {
+pub fn Cuboid.holds(self, other: Cuboid) -> Bool {
   self != other and [other.low, other.high].all(p => {
     @low.x <= p.x <= @high.x and @low.y <= p.y <= @high.y and @low.z <= p.z <= @high.z
   })
 }
 
-data Part { first: Int, block: Block, volume: i128 }
+data Part { first: Int, cuboid: Cuboid, volume: i128 }
 
 fn Part.new(first: Int, faces: [Triangle]) -> Part {
   points = faces.flat_map(t => [t.a, t.b, t.c])
@@ -262,7 +262,7 @@ fn Part.new(first: Int, faces: [Triangle]) -> Part {
     (points.map(p => p.x).sorted(), points.map(p => p.y).sorted(), points.map(p => p.z).sorted())
   ends = [0, points.size - 1].map(i => Point { x: xs[i], y: ys[i], z: zs[i] })
   volume = faces.sum(t => six_volumes(points[0], t.a, t.b, t.c))
-  Part { first, block: Block { low: ends[0], high: ends[1] }, volume }
+  Part { first, cuboid: Cuboid { low: ends[0], high: ends[1] }, volume }
 }
 
 fn Part.is_against(self, other: Part) -> Bool { (@volume > 0) != (other.volume > 0) }
@@ -275,12 +275,12 @@ pub fn oriented(triangles: [Triangle]) -> List<Triangle> {
   all = members
     .map((first, faces) => Part(first, faces.map(i => triangles[i])))
     .filter(part => part.volume != 0)
-  outer = all.filter(part => not all.any(other => other.block.holds(part.block)))
+  outer = all.filter(part => not all.any(other => other.cuboid.holds(part.cuboid)))
   if not outer.any(part => part.is_against(outer[0])) { return triangles }
 
   var faces = copy triangles
   for part in all {
-    is_cavity = outer.any(other => other.block.holds(part.block) and other.is_against(part))
+    is_cavity = outer.any(other => other.cuboid.holds(part.cuboid) and other.is_against(part))
     if is_cavity == (part.volume > 0) {
       for i in members[part.first] {
         faces[i] = Triangle { a: faces[i].c, b: faces[i].b, c: faces[i].a }
@@ -291,12 +291,12 @@ pub fn oriented(triangles: [Triangle]) -> List<Triangle> {
   faces
 }
 
-// The volume of the space that's in at least one of the blocks. The planes of their faces cut space
-// into cells, and each cell is wholly inside or outside each block.
-pub fn union_volume(blocks: [Block]) -> i128 {
+// The volume of the space that's in at least one of the cuboids. The planes of their faces cut
+// space into cells, and each cell is wholly inside or outside each cuboid.
+pub fn union_volume(cuboids: [Cuboid]) -> i128 {
   var volume = i128(0)
-  for (x, width) in gaps(blocks.flat_map(b => [b.low.x, b.high.x])) {
-    across = blocks.filter(b => b.low.x <= x < b.high.x)
+  for (x, width) in gaps(cuboids.flat_map(b => [b.low.x, b.high.x])) {
+    across = cuboids.filter(b => b.low.x <= x < b.high.x)
     for (y, depth) in gaps(across.flat_map(b => [b.low.y, b.high.y])) {
       around = across.filter(b => b.low.y <= y < b.high.y)
       for (z, height) in gaps(around.flat_map(b => [b.low.z, b.high.z])) {

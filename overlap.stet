@@ -31,8 +31,8 @@ pub type Outline {
   claim is_in_space(@xs.first, @size) and is_in_space(@xs.last, @size)
   claim is_in_space(@ys.first, @size) and is_in_space(@ys.last, @size)
 
-// These ranges show that nothing overflows. An edge is the difference of two points, an axis is at
-// most a product of two edges, and a shadow is the product of an axis and a point.
+// These ranges show that nothing overflows. An offset is the difference of two points, an axis is
+// at most a product of two offsets, and a shadow is the product of an axis and a point.
 type Difference = Int where -0xffff_ffff <= it <= 0xffff_ffff
 type Component = i128 where -max_component <= it <= max_component
 type Shadow = i128 where -max_shadow <= it <= max_shadow
@@ -47,7 +47,8 @@ const max_component: i128 = 1 << 65
 const max_shadow: i128 = 1 << 100
 const max_step: i128 = max_component * 0x7fff_ffff
 
-data Edge { x: Difference, y: Difference, z: Difference }
+// The way from one end of an edge to the other.
+data Offset { x: Difference, y: Difference, z: Difference }
 data Axis { x: Component, y: Component, z: Component }
 
 // The axis fails to separate a cube from the triangle exactly when its dot product with the cube's
@@ -80,7 +81,7 @@ fn width(a: i32, b: i32, c: i32, size: CubeSize) -> Width {
 }
 
 pub fn Outline.new(triangle: Triangle, size: CubeSize) -> Outline {
-  // The spans that it gives hold exactly the cubes that the triangle touches.
+  // The spans that it gives have exactly the cubes that the triangle touches.
   claim every x: Index, y: Index, z: Index {
     (result.has_column(x, y) and result.has_cube(x, y, z)) == touches(triangle, size, x, y, z)
   } by {
@@ -90,7 +91,7 @@ pub fn Outline.new(triangle: Triangle, size: CubeSize) -> Outline {
   claim result.xs == rows(triangle, size)
 
   Triangle { a, b, c } = triangle
-  (ab, bc, ca) = (edge(a, b), edge(b, c), edge(c, a))
+  (ab, bc, ca) = (offset(a, b), offset(b, c), offset(c, a))
   Outline {
     size,
     xs: rows(triangle, size),
@@ -105,7 +106,7 @@ pub fn Outline.new(triangle: Triangle, size: CubeSize) -> Outline {
 
 // The columns at this x that no level axis separates from the triangle.
 pub fn Outline.columns_at(self, x: Index) -> Span? {
-  claim every y: Index { holds(result, y) == @has_column(x, y) }
+  claim every y: Index { is_in_span(result, y) == @has_column(x, y) }
 
   if not @xs.first <= x <= @xs.last { return none }
   var ys = @ys
@@ -119,7 +120,7 @@ pub fn Outline.columns_at(self, x: Index) -> Span? {
 // The cubes of one of those columns that no other axis separates from it.
 pub fn Outline.cubes_at(self, x: Index, y: Index) -> Span? {
   proved require is_in_space(x, @size) and is_in_space(y, @size)
-  claim every z: Index { holds(result, z) == @has_cube(x, y, z) }
+  claim every z: Index { is_in_span(result, z) == @has_cube(x, y, z) }
 
   // The plane goes first, since it usually leaves the edges nothing to cut.
   var zs = try @plane.narrow_column(@zs, x, y, @size)
@@ -131,7 +132,7 @@ pub fn Outline.cubes_at(self, x: Index, y: Index) -> Span? {
 // The cubes along one axis that touch the stretch from the least of three numbers to the greatest.
 fn cubes_touching(a: i32, b: i32, c: i32, size: CubeSize) -> Span {
   claim every n: Index {
-    holds(result, n) == not are_apart(a, b, c, n * size, (n + 1) * size)
+    is_in_span(result, n) == not are_apart(a, b, c, n * size, (n + 1) * size)
   }
 
   Span {
@@ -162,7 +163,9 @@ fn Slab.new(axis: Axis, triangle: Triangle, size: CubeSize) -> Slab {
 
 fn Slab.narrow_column(self, zs: Span, x: Index, y: Index, size: CubeSize) -> Span? {
   proved require is_in_space(x, size) and is_in_space(y, size)
-  claim every z: Index { holds(result, z) == (holds(zs, z) and @has(x, y, z, size)) }
+  claim every z: Index {
+    is_in_span(result, z) == (is_in_span(zs, z) and @has(x, y, z, size))
+  }
 
   prove -(1 << 32) <= x * size <= 1 << 32 and -(1 << 32) <= y * size <= 1 << 32
   prove -(1 << 97) <= @axis.x * (x * size) <= 1 << 97
@@ -173,7 +176,7 @@ fn Slab.narrow_column(self, zs: Span, x: Index, y: Index, size: CubeSize) -> Spa
 // Keeps each n of the span for which start + step * n is in the slab.
 fn Slab.narrow(self, span: Span, start: Shadow, step: Step) -> Span? {
   claim every n: Index {
-    holds(result, n) == (holds(span, n) and @low <= start + step * n <= @high)
+    is_in_span(result, n) == (is_in_span(span, n) and @low <= start + step * n <= @high)
   }
 
   if step >= 0 {
@@ -187,7 +190,7 @@ fn Slab.narrow(self, span: Span, start: Shadow, step: Step) -> Span? {
 fn multiples_between(span: Span, step: Step, low: i128, high: i128) -> Span? {
   require step >= 0
   claim every n: Index {
-    holds(result, n) == (holds(span, n) and low <= step * n <= high)
+    is_in_span(result, n) == (is_in_span(span, n) and low <= step * n <= high)
   }
 
   least = step * span.first
@@ -198,41 +201,41 @@ fn multiples_between(span: Span, step: Step, low: i128, high: i128) -> Span? {
   if first <= last { Span { first, last } } else { none }
 }
 
-fn edge(from: Point, to: Point) -> Edge {
-  Edge { x: Int(to.x) - from.x, y: Int(to.y) - from.y, z: Int(to.z) - from.z }
+fn offset(from: Point, to: Point) -> Offset {
+  Offset { x: Int(to.x) - from.x, y: Int(to.y) - from.y, z: Int(to.z) - from.z }
 }
 
-fn cross(u: Edge, v: Edge) -> Axis {
+fn cross(u: Offset, v: Offset) -> Axis {
   Axis { x: u.y * v.z - u.z * v.y, y: u.z * v.x - u.x * v.z, z: u.x * v.y - u.y * v.x }
 }
 
 // These cross an edge with each of the grid's axes.
-fn cross_x(u: Edge) -> Axis { Axis { x: 0, y: u.z, z: -u.y } }
-fn cross_y(u: Edge) -> Axis { Axis { x: -u.z, y: 0, z: u.x } }
-fn cross_z(u: Edge) -> Axis { Axis { x: u.y, y: -u.x, z: 0 } }
+fn cross_x(u: Offset) -> Axis { Axis { x: 0, y: u.z, z: -u.y } }
+fn cross_y(u: Offset) -> Axis { Axis { x: -u.z, y: 0, z: u.x } }
+fn cross_z(u: Offset) -> Axis { Axis { x: u.y, y: -u.x, z: 0 } }
 
 fn dot(axis: Axis, point: Point) -> i128 { axis.x * point.x + axis.y * point.y + axis.z * point.z }
 
 // The claims above are written in terms of these definitions.
 
-spec fn holds(span: Span?, n: Int) -> Bool { span is some(s) and s.first <= n <= s.last }
+spec fn is_in_span(span: Span?, n: Int) -> Bool { span is some(s) and s.first <= n <= s.last }
 
 spec fn Slab.has(self, x: Int, y: Int, z: Int, size: Int) -> Bool {
   @low <= (@axis.x * x + @axis.y * y + @axis.z * z) * size <= @high
 }
 
 pub spec fn Outline.has_column(self, x: Int, y: Int) -> Bool {
-  holds(@xs, x) and holds(@ys, y) and every slab in @along_z { slab.has(x, y, 0, @size) }
+  is_in_span(@xs, x) and is_in_span(@ys, y) and every slab in @along_z { slab.has(x, y, 0, @size) }
 }
 
 pub spec fn Outline.has_cube(self, x: Int, y: Int, z: Int) -> Bool {
-  holds(@zs, z)
+  is_in_span(@zs, z)
     and @plane.has(x, y, z, @size)
     and (every slab in @along_x { slab.has(x, y, z, @size) })
     and every slab in @along_y { slab.has(x, y, z, @size) }
 }
 
-// Whether its spans hold exactly the cubes that this triangle touches.
+// Whether its spans have exactly the cubes that this triangle touches.
 pub spec fn Outline.is_of(self, triangle: Triangle, size: Int) -> Bool {
   opaque
   every x: Index, y: Index, z: Index {

@@ -41,9 +41,9 @@ fn label(numbers: [[u32; 3]]) -> List<Size> {
   var sets = UnionFind()
   for at, face in numbers {
     invariant every each in numbers[..at] { is_in_one_set(sets, each) }
-    invariant every cut: Cut, n: Size {
-      if cut.spares(numbers) {
-        cut.numbers.has(sets.smallest_in_set(n)) == cut.numbers.has(n)
+    invariant every chosen: EdgeGroup, n: Size {
+      if chosen.divides_no_face(numbers) {
+        chosen.numbers.has(sets.smallest_in_set(n)) == chosen.numbers.has(n)
       }
     }
 

@@ -14,7 +14,7 @@ import ./voxels {
   the_estimate_is_bounded, the_interior_is_covered, the_interior_is_the_lower_bound, voxelize,
 }
 
-// A cube is surface exactly when it holds some point of a triangle.
+// A cube is surface exactly when it contains some point of a triangle.
 pub proof fn the_surface_is_what_is_touched(
   mesh: Mesh,
   size: CubeSize,
@@ -264,7 +264,7 @@ pub proof fn the_chosen_cubes_give_the_bounds(mesh: Mesh, size: CubeSize) {
   }
 }
 
-// No wall of a closed mesh vanishes from its surface's set, however thin it is: a cube that holds
+// No wall of a closed mesh vanishes from its surface's set, however thin it is: a cube that has
 // any point of any face is a block.
 pub proof fn no_wall_vanishes(
   mesh: Mesh,

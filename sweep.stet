@@ -63,7 +63,7 @@ pub trait Finder {
   ) -> Bool
     claim not (result and triangles.is_empty())
 
-  // Triangles that are alike in a column give it the same cubes. A trait can't hold a lemma, so a
+  // Triangles that are alike in a column give it the same cubes. A trait can't have a lemma, so a
   // proof calls this for its claim.
   spec treats_alike(a: [Triangle], b: [Triangle], size: CubeSize, x: Index, y: Index) -> Bool {
     require are_alike(a, b, size, x, y)

@@ -1,6 +1,6 @@
 // Tests the bounds on volume, and compares them with true volumes.
 import random
-import ./model { Block }
+import ./model { Cuboid }
 import ./shapes { at, box, cube, cup, fat_corners, inside_out, joined, tetrahedron }
 import ./voxels { Column, Mesh, VolumeBounds, voxelize }
 
@@ -42,17 +42,17 @@ test "a tetrahedron's true volume is within the bounds, at any scale" (seed: u64
   expect 0 < 6 * volume.lower <= model.six_volumes(a, b, c, d).abs() <= 6 * volume.upper
 }
 
-// A block that starts from `from` to `to` along each axis, and is from `least` to `most` long.
-fn random_block(edit rng: random.Rng, from: Int, to: Int, least: Int, most: Int) -> Block {
+// A cuboid that starts from `from` to `to` along each axis, and is from `least` to `most` long.
+fn random_cuboid(edit rng: random.Rng, from: Int, to: Int, least: Int, most: Int) -> Cuboid {
   low = List.filled_by(3, _ => i32(from + rng.below(to - from + 1)))
   high = low.map(start => i32(start + least + rng.below(most - least + 1)))
-  Block { low: at(low[0], low[1], low[2]), high: at(high[0], high[1], high[2]) }
+  Cuboid { low: at(low[0], low[1], low[2]), high: at(high[0], high[1], high[2]) }
 }
 
-// Moves each face of each block outward, or inward if the distance is negative.
-fn grown(blocks: [Block], distance: Int) -> List<Block> {
+// Moves each face of each cuboid outward, or inward if the distance is negative.
+fn grown(cuboids: [Cuboid], distance: Int) -> List<Cuboid> {
   by = i32(distance)
-  blocks.map(b => Block {
+  cuboids.map(b => Cuboid {
     low: at(b.low.x - by, b.low.y - by, b.low.z - by),
     high: at(b.high.x + by, b.high.y + by, b.high.z + by),
   })
@@ -62,22 +62,23 @@ test "the true volume of overlapping parts is within the bounds, which are close
   var rng = random.new(seed)
   size = [1, 2, 7, 0x0400_0000][rng.below(4)]
   parts = 2 + rng.below(3)
-  blocks = List.filled_by(parts, _ => random_block(edit rng, -9 * size, 0, 10 * size, 24 * size))
-  volume = voxelize(joined(blocks.map(b => box(b.low, b.high))), size).volume()
-  expect volume.lower <= model.union_volume(blocks) <= volume.upper
+  cuboids = List.filled_by(parts, _ => random_cuboid(edit rng, -9 * size, 0, 10 * size, 24 * size))
+  volume = voxelize(joined(cuboids.map(b => box(b.low, b.high))), size).volume()
+  expect volume.lower <= model.union_volume(cuboids) <= volume.upper
 
   // A surface cube reaches at most its own size to either side of a face.
-  expect volume.upper <= model.union_volume(grown(blocks, size))
-  expect volume.upper - volume.lower
-    <= blocks.sum(b => model.union_volume(grown([b], size)) - model.union_volume(grown([b], -size)))
+  expect volume.upper <= model.union_volume(grown(cuboids, size))
+  shells =
+    cuboids.sum(b => model.union_volume(grown([b], size)) - model.union_volume(grown([b], -size)))
+  expect volume.upper - volume.lower <= shells
 }
 
 test "the true volume of a solid with a cavity is within the bounds" (seed: u64) {
   set_time_limit(120s)
   var rng = random.new(seed)
   size = [1, 2, 7, 0x0400_0000][rng.below(4)]
-  outer = random_block(edit rng, -22 * size, -20 * size, 42 * size, 44 * size)
-  hollow = random_block(edit rng, -17 * size, -15 * size, 30 * size, 32 * size)
+  outer = random_cuboid(edit rng, -22 * size, -20 * size, 42 * size, 44 * size)
+  hollow = random_cuboid(edit rng, -17 * size, -15 * size, 30 * size, 32 * size)
   mesh = joined([box(outer.low, outer.high), inside_out(box(hollow.low, hollow.high))])
   volume = voxelize(mesh, size).volume()
   whole = model.union_volume([outer])

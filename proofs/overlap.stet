@@ -7,7 +7,7 @@ proof fn the_axes_decide(t: Triangle, size: Int, x: Int, y: Int, z: Int) {
   claim touches(t, size, x, y, z) == not is_separated(t, size, x, y, z)
 
   if is_separated(t, size, x, y, z) {
-    // The surface has no gaps: by no_axis_separates, a cube that's ruled out holds no point.
+    // The surface has no gaps: by no_axis_separates, a cube that's ruled out has no point.
     prove every p: Weights { not is_in_cube(p, t, size, x, y, z) }
   } else {
     prove is_in_cube(shared_point(t, size, x, y, z), t, size, x, y, z)

@@ -8,24 +8,26 @@ spec fn is_in_one_set(sets: UnionFind, face: [u32; 3]) -> Bool {
   }
 }
 
-// The edges that are on one side of a cut.
-spec data Cut { numbers: List<Int> }
+// Some of a mesh's edges, by their numbers, as a Group is some of its faces.
+spec data EdgeGroup { numbers: List<Int> }
 
-spec fn Cut.spares(self, faces: [[u32; 3]]) -> Bool {
+// Whether it has all of each face's edges, or none.
+spec fn EdgeGroup.divides_no_face(self, faces: [[u32; 3]]) -> Bool {
   every face in faces {
     @numbers.has(face[1]) == @numbers.has(face[0])
       and @numbers.has(face[2]) == @numbers.has(face[0])
   }
 }
 
-// Whether faces that meet have one label, and no cut that spares every face divides a label's.
+// Whether faces that meet have one label, and no group of edges divides a label's faces unless it
+// also divides some face's edges.
 spec fn are_components(numbers: [[u32; 3]], labels: [Size]) -> Bool {
   labels.size == numbers.size and every i in 0..labels.size {
     every j in 0..labels.size {
       if labels[i] == labels[j] {
-        every cut: Cut {
-          if cut.spares(numbers) {
-            cut.numbers.has(numbers[i][0]) == cut.numbers.has(numbers[j][0])
+        every chosen: EdgeGroup {
+          if chosen.divides_no_face(numbers) {
+            chosen.numbers.has(numbers[i][0]) == chosen.numbers.has(numbers[j][0])
           }
         }
       } else {
@@ -71,17 +73,17 @@ proof fn one_label_is_joined(
   prove every group: Group {
     if group.is_apart(mesh) { group.faces.has(mesh[i]) == group.faces.has(mesh[j]) }
   } by {
-    cut = cut_around(group, mesh, numbers, mesh.size)
+    chosen = edges_of(group, mesh, numbers, mesh.size)
     prove every k, face in numbers {
-      every side in 0..3 { cut.numbers.has(face[side]) == group.faces.has(mesh[k]) }
+      every side in 0..3 { chosen.numbers.has(face[side]) == group.faces.has(mesh[k]) }
     }
 
-    prove cut.spares(numbers)
+    prove chosen.divides_no_face(numbers)
   }
 }
 
 // The edges of those of the first faces that are in a group.
-spec fn cut_around(group: Group, mesh: [Triangle], numbers: [[u32; 3]], end: Int) -> Cut {
+spec fn edges_of(group: Group, mesh: [Triangle], numbers: [[u32; 3]], end: Int) -> EdgeGroup {
   opaque
 
   require 0 <= end <= mesh.size, numbers.size == mesh.size
@@ -91,10 +93,10 @@ spec fn cut_around(group: Group, mesh: [Triangle], numbers: [[u32; 3]], end: Int
     }
   }
 
-  if end == 0 { return Cut { numbers: [] } }
-  (before, face) = (cut_around(group, mesh, numbers, end - 1), numbers[end - 1])
+  if end == 0 { return EdgeGroup { numbers: [] } }
+  (before, face) = (edges_of(group, mesh, numbers, end - 1), numbers[end - 1])
   if not group.faces.has(mesh[end - 1]) { return before }
-  Cut { numbers: before.numbers + [Int(face[0]), Int(face[1]), Int(face[2])] }
+  EdgeGroup { numbers: before.numbers + [Int(face[0]), Int(face[1]), Int(face[2])] }
 }
 
 proof fn other_labels_are_apart(mesh: [Triangle], labels: [Size], i: Int, j: Int) {

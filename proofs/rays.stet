@@ -21,7 +21,7 @@ pub spec fn crossed_cube(t: Triangle, size: CubeSize, x: Index, y: Index) -> Ind
   z
 }
 
-// The lowest layer of cubes that holds height / total.
+// The lowest layer of cubes that contains height / total.
 spec fn layer_of(height: Int, total: Int, size: CubeSize) -> Index {
   opaque
 
