@@ -2,7 +2,7 @@
 // they lie and are wound, a call may take at most ten times as long as with none inside out.
 import arrays
 import random
-import ./crowds/crowd { check, crowd, parts, time_of, turned }
+import ./support/crowds { check_time, crowd, parts, time_of, turned }
 
 // Each side of a part's bounding box is set in from a common one by less than this.
 const most = 400_000_000
@@ -60,6 +60,6 @@ fn main() {
     })
 
     is_turned = List.filled_by(parts + 1, _ => rng.below(2) == 0)
-    check(arrangement.name, :blocks, turned(plain, i => is_turned[i]), time_of(:blocks, plain))
+    check_time(arrangement.name, :blocks, turned(plain, i => is_turned[i]), time_of(:blocks, plain))
   }
 }

@@ -1,10 +1,9 @@
-// Runs large meshes through the package, checks what comes back, and prints how long each took.
+// Checks the cubes and blocks of large globes against their volumes, and prints how long each took.
 import math { pi, tau }
 import voxels { Mesh, Point, Voxels }
+import ./support/checks { check }
 
 const radius = 1_000_000_000
-
-data Wrong { name: Text }
 
 fn coordinate(fraction: F64) -> i32 {
   i32((fraction * F64(radius)).round().to_int() else panic("a fraction is from -1 to 1"))
@@ -44,7 +43,7 @@ fn six_volumes(mesh: Mesh) -> i128 {
   })
 }
 
-fn check(rings: Int, across: Int) {
+fn check_globe(rings: Int, across: Int) {
   mesh = globe(rings)
   name = "{mesh.faces.size.with_commas()} faces, {across} cubes across"
   start = Clock.monotonic()
@@ -57,7 +56,7 @@ fn check(rings: Int, across: Int) {
   is_bounded = 6 * volume.lower <= exact <= 6 * volume.upper
   is_close = 6 * (volume.upper - volume.lower) * across <= 10 * exact
   is_sound = solid.open_edges.is_empty() and solid.unbalanced.is_empty()
-  if not (is_sound and is_bounded and is_close) { fail Wrong { name } }
+  check(is_sound and is_bounded and is_close, name)
   check_chosen_blocks(solid)
   check_blocks(mesh, across, exact)
 }
@@ -69,9 +68,7 @@ fn check_chosen_blocks(solid: Voxels) {
 
   (interior, volume) = (solid.blocks(:interior), solid.volume())
   is_measured = interior.estimate() == volume.lower and both.estimate() == volume.upper
-  if not (is_measured and solid.blocks(:surface).union(interior) == both) {
-    fail Wrong { name: "the blocks from cubes" }
-  }
+  check(is_measured and solid.blocks(:surface).union(interior) == both, "the blocks from cubes")
 }
 
 fn check_blocks(mesh: Mesh, across: Int, exact: i128) {
@@ -81,18 +78,18 @@ fn check_blocks(mesh: Mesh, across: Int, exact: i128) {
 
   // The centres in a true ball that's 128 cubes across miss its volume by 1 / (8 * across).
   is_close = (6 * blocks.estimate() - exact).abs() * across * 5 <= exact
-  if not (blocks.is_closed and is_close) { fail Wrong { name: "the estimate" } }
+  check(blocks.is_closed and is_close, "the estimate")
 
   ball = voxels.blocks_of(globe(5), 2 * radius / across)
   cutting = Clock.monotonic()
   (rest, common) = (blocks.without(ball), blocks.intersection(ball))
   is_restored = rest.union(common) == blocks and rest.count() + common.count() == blocks.count()
   Console.print("  cut in two and joined in {Clock.monotonic() - cutting}")
-  if not is_restored { fail Wrong { name: "the combinations" } }
+  check(is_restored, "the combinations")
 }
 
 fn main() {
-  check(500, 128)
-  check(500, 1024)
-  check(8, 2048)
+  check_globe(500, 128)
+  check_globe(500, 1024)
+  check_globe(8, 2048)
 }

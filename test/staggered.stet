@@ -1,7 +1,8 @@
 // Times a crowd of overlapping parts, each of which starts and ends one unit further along an axis
 // than the one before, so that none holds another.
-import voxels
-import ./crowds/crowd { Call, Wrong, check, crowd, cube_size, time_of, turned }
+import voxels { Mesh }
+import ./support/checks { Call, check }
+import ./support/crowds { check_time, crowd, cube_size, time_of, turned }
 
 fn staggered(i: Int, axis: Int) -> [Int; 6] {
   low = [i, 1 + 1000 * (i * i % 499_979), 1 + 1000 * (i * i * i % 499_973)]
@@ -15,14 +16,22 @@ fn staggered(i: Int, axis: Int) -> [Int; 6] {
   corners
 }
 
+fn is_refused_at_one_less(mesh: Mesh) -> Bool {
+  _ = voxels.voxelize(mesh, cube_size, work_limit: 999_999) catch e {
+    return e is :too_much_work(1_000_000, 999_999)
+  }
+
+  false
+}
+
 fn main() {
   for axis, name in ["x", "y", "z"] {
     plain = crowd(i => staggered(i, axis))
     for call in Call.all {
       plain_time = time_of(call, plain)
-      check("along {name}, one inside out", call, turned(copy plain, i => i == 1), plain_time)
+      check_time("along {name}, one inside out", call, turned(copy plain, i => i == 1), plain_time)
       if axis == 0 {
-        check(
+        check_time(
           "along {name}, half inside out",
           call,
           turned(copy plain, i => i % 2 == 1),
@@ -32,11 +41,5 @@ fn main() {
     }
   }
 
-  mesh = turned(crowd(i => staggered(i, 0)), i => i == 1)
-  _ = voxels.voxelize(mesh, cube_size, work_limit: 999_999) catch e {
-    if e is :too_much_work(1_000_000, 999_999) { return }
-    fail e
-  }
-
-  fail Wrong { name: "the limit" }
+  check(is_refused_at_one_less(turned(crowd(i => staggered(i, 0)), i => i == 1)), "the limit")
 }

@@ -1,9 +1,8 @@
 // Makes one call on a wall of long slats, checks what comes back, and prints the peak of memory in
 // bytes. Its arguments are "cubes" or "blocks", and the axes that the wall lies along.
-import unix { Process }
-import voxels { BlockRun, Mesh, Point, Run }
-
-data Wrong { name: Text }
+import voxels { BlockRun, Mesh, Run }
+import ../support/checks { arguments, check, usage }
+import ../support/meshes { add_box }
 
 type Axis = x | y
 
@@ -12,17 +11,7 @@ fn walls(axes: [Axis]) -> Mesh {
   var mesh = Mesh { vertices: [], faces: [] }
   for axis in axes {
     (xs, ys) = if axis is :x { ([1, 40958], [1, 8]) } else { ([1, 8], [1, 40958]) }
-    for slat in 0..1000 {
-      (first, zs) = (mesh.vertices.size, [10 * slat + 2, 10 * slat + 7])
-      for i in 0..8 {
-        mesh.vertices.push(Point { x: i32(xs[i % 2]), y: i32(ys[i / 2 % 2]), z: i32(zs[i / 4]) })
-      }
-
-      sides = [[0, 2, 3, 1], [0, 1, 5, 4], [1, 3, 7, 5], [3, 2, 6, 7], [2, 0, 4, 6], [4, 5, 7, 6]]
-      for [a, b, c, d] in sides {
-        mesh.faces.extend([[first + a, first + b, first + c], [first + a, first + c, first + d]])
-      }
-    }
+    for slat in 0..1000 { add_box(edit mesh, xs, ys, [10 * slat + 2, 10 * slat + 7]) }
   }
 
   mesh
@@ -40,21 +29,22 @@ fn expected_runs(axes: [Axis]) -> List<Run> {
 }
 
 fn main() {
-  [call, names] = Env.args() else fail Wrong { name: "the arguments" }
+  (call, names) = arguments()
   axes = Axis.all.filter(axis => names.contains(axis.name))
   (mesh, runs) = (walls(axes), expected_runs(axes))
-  if call == "cubes" {
-    solid = voxels.voxelize(mesh, 10)
-    volume = solid.volume()
-    if solid.runs != runs or volume.lower != 0 or volume.upper != runs.size * 1_000_000 {
-      fail Wrong { name: "the cubes" }
+  is_right = match call {
+    :cubes => {
+      solid = voxels.voxelize(mesh, 10)
+      volume = solid.volume()
+      solid.runs == runs and volume.lower == 0 and volume.upper == runs.size * 1_000_000
     }
-  } else {
-    blocks = voxels.blocks_of(mesh, 10)
-    expected = runs.map(run => BlockRun { x: run.x, y: run.y, bottom: run.bottom, top: run.top })
-    if blocks.runs != expected or not blocks.is_closed { fail Wrong { name: "the blocks" } }
+    :blocks => {
+      blocks = voxels.blocks_of(mesh, 10)
+      expected = runs.map(run => BlockRun { x: run.x, y: run.y, bottom: run.bottom, top: run.top })
+      blocks.runs == expected and blocks.is_closed
+    }
   }
 
-  :ok(_, _, peak) = Process.resource_usage() else panic("a process can measure itself")
-  Console.print("{peak}")
+  check(is_right, "the {call.name}")
+  Console.print("{usage().peak_bytes}")
 }

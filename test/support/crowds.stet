@@ -1,13 +1,12 @@
-// Times calls on a million faces, in 250,000 tetrahedra that are all in one cube.
-import unix { Process }
-import voxels { Mesh, Point, Run }
+// Crowds of 250,000 tetrahedra, which have a million faces, and the time that calls take on them.
+import voxels { Mesh, Run }
+import ./checks { Call, check, usage }
+import ./meshes { add_tetrahedron }
 
 pub const parts = 250_000
+
+// A crowd that's timed is all in one cube of this size.
 pub const cube_size = 2_000_000_000
-
-pub type Call = cubes | blocks
-
-pub data Wrong { name: Text }
 
 // Part i, from 1 up, has the bounding box that `corners` gives, as its lowest x, y and z and then
 // its highest. All of them face outward.
@@ -15,14 +14,7 @@ pub fn crowd(corners: fn(Int) -> [Int; 6]) -> Mesh {
   var mesh = Mesh { vertices: [], faces: [] }
   for i in 1..=parts {
     [x, y, z, far_x, far_y, far_z] = corners(i)
-    first = mesh.vertices.size
-    for [a, b, c] in [[x, y, z], [far_x, y, z], [x, far_y, z], [x, y, far_z]] {
-      mesh.vertices.push(Point { x: i32(a), y: i32(b), z: i32(c) })
-    }
-
-    for [a, b, c] in [[0, 2, 1], [0, 1, 3], [1, 2, 3], [2, 0, 3]] {
-      mesh.faces.push([first + a, first + b, first + c])
-    }
+    add_tetrahedron(edit mesh, [[x, y, z], [far_x, y, z], [x, far_y, z], [x, y, far_z]])
   }
 
   mesh
@@ -37,15 +29,9 @@ pub fn turned(take mesh: Mesh, is_turned: fn(Int) -> Bool) -> Mesh {
   mesh
 }
 
-// The processor's time so far, in milliseconds. Unlike the clock's, it leaves out other programs.
-fn used() -> Int {
-  :ok(user, system, _) = Process.resource_usage() else panic("a process can measure itself")
-  (user + system) / 1000
-}
-
 // Makes a call at the least limit that allows it, checks the answer and returns the time it took.
 pub fn time_of(call: Call, mesh: Mesh) -> Int {
-  (start, work_limit) = (used(), i128(4 * parts))
+  (start, work_limit) = (usage().milliseconds, i128(4 * parts))
   is_right = match call {
     :cubes => {
       solid = voxels.voxelize(mesh, cube_size, work_limit)
@@ -58,13 +44,13 @@ pub fn time_of(call: Call, mesh: Mesh) -> Int {
     }
   }
 
-  if not is_right { fail Wrong { name: "the {call.name}" } }
-  used() - start
+  check(is_right, "the {call.name}")
+  usage().milliseconds - start
 }
 
 // Fails if a call takes over ten times as long as it did with no part inside out.
-pub fn check(name: Str, call: Call, mesh: Mesh, plain_time: Int) {
+pub fn check_time(name: Str, call: Call, mesh: Mesh, plain_time: Int) {
   time = time_of(call, mesh)
   Console.print("{name}: {call.name} in {time} ms, against {plain_time} ms")
-  if time > 10 * plain_time { fail Wrong { name: "the time for {name}" } }
+  check(time <= 10 * plain_time, "the time for {name}")
 }
