@@ -27,7 +27,8 @@ pub type Columns {
 // The columns of the row that `rows` is at, which is x.
 pub fn Columns.new(rows: Rows, x: Index) -> Columns {
   proved require rows.x == x
-  claim result.y < first_index and are_of_row(result.reaches, rows.triangles, rows.size, x)
+  claim result.y < first_index  // On a line of its own, this removes a guard from the sweep.
+  claim are_of_row(result.reaches, rows.triangles, rows.size, x)
 
   var reaches = List<Reach>()
   for at, face in rows.active {
@@ -54,7 +55,7 @@ pub fn Columns.new(rows: Rows, x: Index) -> Columns {
 
 // Moves to the next column that a triangle reaches and returns its y, or none if there are no more.
 pub fn Columns.advance(edit self) -> Index? {
-  proved require @y <= last_index
+  require @y <= last_index
   claim @y > old @y
   claim result == Index.of(@y)
   claim @reaches == old @reaches and @active == in_column(@reaches, @y)

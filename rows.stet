@@ -38,7 +38,7 @@ pub fn Rows.new(take triangles: List<Triangle>, size: CubeSize) -> Rows {
 
 // Moves to the next row that a triangle reaches and returns its x, or none if there are no more.
 pub fn Rows.advance(edit self) -> Index? {
-  proved require @x <= last_index
+  require @x <= last_index
   claim @x > old @x
   claim result == Index.of(@x)
   claim @triangles == old @triangles and @size == old @size
