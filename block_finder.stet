@@ -109,8 +109,6 @@ fn add_runs(edit runs: List<BlockRun>, x: Index, y: Index, crossings: [Crossing]
       == (has_block(old runs, i, j, z) or (i == x and j == y and above(crossings, z) != 0))
   }
 
-  proof the_count_is_of_the_rest(crossings, 0)
-
   // The sum of the crossings that are above those passed so far.
   var winding = 0
   for at, each in crossings {

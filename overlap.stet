@@ -169,7 +169,7 @@ fn Slab.narrow_column(self, zs: Span, x: Index, y: Index, size: CubeSize) -> Spa
 
   prove -(1 << 32) <= x * size <= 1 << 32 and -(1 << 32) <= y * size <= 1 << 32
   prove -(1 << 97) <= @axis.x * (x * size) <= 1 << 97
-  prove -(1 << 97) <= @axis.y * (y * size) <= 1 << 97
+  prove -(1 << 97) <= @axis.y * (y * size) <= 1 << 97  // So their sum is a Shadow.
   @narrow(zs, @axis.x * (x * size) + @axis.y * (y * size), @axis.z * size)
 }
 

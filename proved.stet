@@ -28,6 +28,10 @@ pub proof fn the_surface_is_what_is_touched(
     }
   } by {
     turning_changes_only_the_fill(mesh.shape(), size)
+
+    // This spares the prover a long search.
+    prove (kind_of(oriented(mesh.shape()), size, x, y, z) == :surface)
+      == is_surface(mesh.shape(), size, x, y, z)
   }
 }
 

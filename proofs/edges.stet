@@ -48,7 +48,7 @@ proof fn keys_meet_at_edges(s: Triangle, t: Triangle) {
   // Any of the three edges may be the shared one.
   a_key_is_an_edge(s, t.a, t.b)
   a_key_is_an_edge(s, t.b, t.c)
-  a_key_is_an_edge(s, t.c, t.a)
+  a_key_is_an_edge(s, t.c, t.a)  // The third edge.
 }
 
 proof fn a_key_is_an_edge(s: Triangle, from: Point, to: Point) {

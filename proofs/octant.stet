@@ -151,8 +151,8 @@ proof fn plane_cuts_off(f: Half, g: Half, h: Half, p: Weights, q: Weights, r: We
   prove normal(g, h) * f.depth(p) == offset(f, g, h) * p.total() by { is_in_plane(f, g, h, p) }
   prove normal(h, f) * g.depth(q) == offset(f, g, h) * q.total() by { is_in_plane(f, g, h, q) }
   prove normal(f, g) * h.depth(r) == offset(f, g, h) * r.total() by { is_in_plane(f, g, h, r) }
-  signs_differ(normal(g, h), f.depth(p), offset(f, g, h), p.total())
-  signs_differ(normal(h, f), g.depth(q), offset(f, g, h), q.total())
+  signs_differ(normal(g, h), f.depth(p), offset(f, g, h), p.total())  // The sign at p.
+  signs_differ(normal(h, f), g.depth(q), offset(f, g, h), q.total())  // At q.
   signs_differ(normal(f, g), h.depth(r), offset(f, g, h), r.total())  // So all three signs agree.
 }
 

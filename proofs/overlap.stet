@@ -139,7 +139,7 @@ proof fn no_corner_is_excluded(
   w = (b.x - a.x) * (c.y - b.y) - (b.y - a.y) * (c.x - b.x)
   prove u == normal(ys.half(:low), zs.half(:low))
   prove v == normal(zs.half(:low), xs.half(:low))  // The two tests use the same normal.
-  prove w == normal(xs.half(:low), ys.half(:low))
+  prove w == normal(xs.half(:low), ys.half(:low))  // In all three components.
   separates_layers(u, v, w, t, size, x, y, z)
   no_plane_excludes(xs, ys, zs, i, j, k)
 }

@@ -20,7 +20,7 @@ proof fn empty_rows_add_nothing<F: Finder>(
     if done < x <= last { is_empty<F>(triangles, size, x, y) }
   } by {
     columns.nothing_is_in_row(triangles, size, x)
-    prove F.treats_alike([], triangles, size, x, y)
+    prove F.treats_alike([], triangles, size, x, y)  // `stet add` needs this, for any Finder.
   }
 }
 
@@ -45,7 +45,7 @@ proof fn empty_columns_add_nothing<F: Finder>(
     if done < y <= last { is_empty<F>(triangles, size, x, y) }
   } by {
     prove are_alike([], triangles, size, x, y)
-    prove F.treats_alike([], triangles, size, x, y)
+    prove F.treats_alike([], triangles, size, x, y)  // `stet add` needs this, for any Finder.
   }
 }
 
@@ -76,7 +76,6 @@ proof fn the_column_is_right<F: Finder>(
 
   claim after.is_right(triangles, size, x, y)
 
-  prove are_alike(faces, triangles, size, x, y)
   prove F.treats_alike(faces, triangles, size, x, y)
 }
 
@@ -90,6 +89,8 @@ proof fn any_order_is_right<F: Finder>(
   claim found.is_right(b, size, last_index, last_index)
 
   columns.any_order_is_alike(a, b, size)
+
+  // `stet add` needs this, for any Finder.
   prove every x: Index, y: Index, z: Index, kind: F.Kind {
     F.should_have(a, size, x, y, z, kind) == F.should_have(b, size, x, y, z, kind)
   } by {
@@ -107,6 +108,5 @@ pub proof fn only_an_open_mesh_is_reported<F: Finder>(
 
   if is_closed(triangles) and found.unbalanced.first() is some(place) {
     every_column_balances(triangles, size)
-    prove found.unbalanced.has(place) and balance(triangles, size, place.x, place.y) == 0
   }
 }

@@ -63,6 +63,7 @@ proof fn marked_cubes_are_in_space(
 proof fn all_is_in_space(found: Found<CubeFinder>, triangles: [Triangle], size: CubeSize) {
   require found.is_right(triangles, size, last_index, last_index)
   claim every run in found.runs { is_run_in_space(run, size) } by {
+    // Both ends of a run are marked.
     prove has_cube(found.runs, run.x, run.y, run.bottom, run.kind)
     prove has_cube(found.runs, run.x, run.y, run.top, run.kind)
     marked_cubes_are_in_space(triangles, size, run.x, run.y, run.bottom)
@@ -119,6 +120,7 @@ proof fn no_more_cubes_than_ranks(runs: [Run], half: Int) {
   spec last = runs[runs.size - 1]
   claim runs.sum(run => run.top - run.bottom + 1) <= rank(last, last.top, half) + 1
 
+  // A run's cubes have consecutive ranks.
   prove rank(last, last.top, half) == rank(last, last.bottom, half) + last.top - last.bottom
   if runs.size > 1 { no_more_cubes_than_ranks(runs[..runs.size - 1], half) }
 }

@@ -225,7 +225,7 @@ proof fn met_going_along_x(start: Ray, end: Ray, near: Point, far: Point) {
   claim spot.is_between(start, end)
 
   prove spot.w == 2 * (far.y - near.y)
-  prove spot.y == start.y * (far.y - near.y)
+  prove spot.y == start.y * (far.y - near.y)  // So it's level with the rays in y.
 }
 
 // What passing an edge does to the count above the cubes.
@@ -264,6 +264,8 @@ proof fn a_crossing_is_with_its_triangle(pair: Pair, t: Triangle, x: Index, y: I
   p = meeting(ray_down(pair.size, x, y), t)
   prove pair.size * p.total() > 0
   it_stays_on_one_side(pair, t, p)
+
+  // The crossing is above the cube just when that point of the triangle is.
   prove meets_above(t, pair.size, x, y, pair.z) == pair.is_below(spot_of(p, t))
 }
 
